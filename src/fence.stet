@@ -1,0 +1,99 @@
+// The fence and its chargers. A position is a number of metres from the fence's start.
+
+// The positions from `from` to `to`, including both.
+pub data Span { from: Int, to: Int }
+
+pub fn Span.covers(self, other: Span) -> Bool { @from <= other.from and other.to <= @to }
+
+pub fn Span.join(self, other: Span) -> Span {
+  Span { from: min(@from, other.from), to: max(@to, other.to) }
+}
+
+pub fn distance(a: Int, b: Int) -> Int { (a - b).abs() }
+
+// Section n runs from post n to post n + 1. A charger may stand anywhere along the fence.
+pub type Fence { pub readonly posts: List<Int>, pub readonly chargers: List<Int> }
+  where posts.size >= 2 and chargers.size >= 1 and posts.is_sorted() and chargers.is_sorted()
+
+pub fn Fence.new(section_lengths: [Int], chargers: [Int]) -> Fence {
+  var posts: List<Int> = [0], end = 0
+  for length in section_lengths {
+    end += length
+    posts.push(end)
+  }
+
+  Fence { posts, chargers: chargers.sorted() }
+}
+
+pub fn Fence.section_count(self) -> Int { @posts.size - 1 }
+
+pub fn Fence.length(self) -> Int { @posts[@posts.size - 1] }
+
+pub fn Fence.section(self, section: Int) -> Span {
+  Span { from: @posts[section], to: @posts[section + 1] }
+}
+
+pub fn Fence.post_at(self, position: Int) -> Int? {
+  claim if result is some(post) { 0 <= post < @posts.size and @posts[post] == position }
+
+  post = @posts.partition_point(each => each < position)
+  if @posts.get(post) == position { post } else { none }
+}
+
+pub fn Fence.nearest_charger(self, position: Int) -> Int {
+  claim @chargers.has(result)
+  claim every charger in @chargers { (result - position).abs() <= (charger - position).abs() }
+
+  next = @chargers.partition_point(each => each < position)
+  if next == 0 { return @chargers[0] }
+  before = @chargers[next - 1]
+  after = @chargers.get(next) else return before
+  if position - before <= after - position { before } else { after }
+}
+
+pub fn Fence.distance_to_charger(self, position: Int) -> Int {
+  distance(position, @nearest_charger(position))
+}
+
+// Returns the first of the sorted `stops` that comes after `from` on the way to `to`, or else `to`.
+pub fn first_on_way(stops: [Int], from: Int, to: Int) -> Int {
+  claim min(from, to) <= result <= max(from, to)
+
+  next = if from < to {
+    stops.partition_point(stop => stop <= from)
+  } else {
+    stops.partition_point(stop => stop < from) - 1
+  }
+
+  stop = stops.get(next) else return to
+  if min(from, to) < stop < max(from, to) { stop } else { to }
+}
+
+// Returns the part of the fence that a drone can fly and come back from, if it starts at the
+// charger `base`. It hops between chargers that are within its range, and goes half of its range
+// past the last one.
+pub fn Fence.reach(self, base: Int, range: Int) -> Span {
+  var from = base, to = base
+  for charger in @chargers {
+    if to < charger <= to + range { to = charger }
+  }
+
+  for _, charger in reverse @chargers {
+    if from - range <= charger < from { from = charger }
+  }
+
+  Span { from: max(from - range / 2, 0), to: min(to + range / 2, @length()) }
+}
+
+test "reach stops at a gap between chargers that's longer than the range" {
+  fence = Fence([100], [70, 10, 30])
+  expect fence.reach(30, 19) == Span { from: 21, to: 39 }
+  expect fence.reach(30, 20) == Span { from: 0, to: 40 }
+  expect fence.reach(10, 40) == Span { from: 0, to: 90 }
+  expect fence.reach(70, 80) == Span { from: 0, to: 100 }
+}
+
+expect first_on_way([0, 10, 20, 30], 10, 25) == 20
+expect first_on_way([0, 10, 20, 30], 20, 25) == 25
+expect first_on_way([0, 10, 20, 30], 20, 0) == 10
+expect first_on_way([10, 20], 10, 0) == 0
