@@ -1,0 +1,64 @@
+// Who is responsible for each section.
+//
+// A drone takes a section by writing itself a deed that outranks the one that it knows of. It never
+// gives a section away: it only stops holding one on seeing a higher deed, which the new holder
+// must have written first. So whichever messages are lost, late or repeated, the drone that's named
+// in a section's highest deed still holds it.
+
+pub data Deed { edition: Int, holder: Int }
+
+pub fn Deed.outranks(self, other: Deed) -> Bool {
+  @edition > other.edition or (@edition == other.edition and @holder > other.holder)
+}
+
+// The highest deed that one drone has seen for each section.
+pub type Ledger { pub readonly owner: Int, pub readonly deeds: List<Deed> }
+
+pub fn Ledger.new(owner: Int, opening_holders: [Int]) -> Ledger {
+  Ledger { owner, deeds: opening_holders.map(holder => Deed { edition: 0, holder }) }
+}
+
+pub fn Ledger.holder(self, section: Int) -> Int { @deeds[section].holder }
+
+pub fn Ledger.holds(self, section: Int) -> Bool { @deeds[section].holder == @owner }
+
+// The only way that a ledger may change: each deed stays, or gives way to a higher one that either
+// was heard or names the ledger's owner.
+pub spec fn Ledger.follows(self, before: Ledger, heard: [Deed]) -> Bool {
+  @owner == before.owner and @deeds.size == before.deeds.size and every section, deed in @deeds {
+    deed == before.deeds[section]
+      or (deed.outranks(before.deeds[section])
+        and (deed.holder == @owner or heard.get(section) == deed))
+  }
+}
+
+pub fn Ledger.take_over(edit self, sections: [Int]) {
+  claim @follows(old self, [])
+  claim every section in sections { @holds(section) }
+
+  for section in sections {
+    if not @holds(section) {
+      @deeds[section] = Deed { edition: @deeds[section].edition + 1, holder: @owner }
+    }
+  }
+}
+
+pub fn Ledger.merge(edit self, heard: [Deed]) {
+  require heard.size == @deeds.size
+  claim @follows(old self, heard)
+  claim every section, deed in heard { not deed.outranks(@deeds[section]) }
+
+  for section, deed in heard {
+    if deed.outranks(@deeds[section]) { @deeds[section] = deed }
+  }
+}
+
+// Returns the sections that this ledger gives to a drone, in order.
+pub fn Ledger.sections_of(self, drone: Int) -> List<Int> {
+  var sections = List<Int>()
+  for section, deed in @deeds {
+    if deed.holder == drone { sections.push(section) }
+  }
+
+  sections
+}
