@@ -62,3 +62,12 @@ pub fn Ledger.sections_of(self, drone: Int) -> List<Int> {
 
   sections
 }
+
+pub fn Ledger.are_neighbors(self, a: Int, b: Int) -> Bool {
+  for section in 1..@deeds.size {
+    pair = (@holder(section - 1), @holder(section))
+    if pair == (a, b) or pair == (b, a) { return true }
+  }
+
+  false
+}

@@ -5,8 +5,13 @@ pub data Span { from: Int, to: Int }
 
 pub fn Span.covers(self, other: Span) -> Bool { @from <= other.from and other.to <= @to }
 
-pub fn Span.join(self, other: Span) -> Span {
-  Span { from: min(@from, other.from), to: max(@to, other.to) }
+pub fn Span.middle(self) -> Int { (@from + @to) / 2 }
+
+// Returns the shortest span that covers both.
+pub fn join(a: Span?, b: Span?) -> Span? {
+  first = a else return b
+  second = b else return a
+  Span { from: min(first.from, second.from), to: max(first.to, second.to) }
 }
 
 pub fn distance(a: Int, b: Int) -> Int { (a - b).abs() }
@@ -31,6 +36,11 @@ pub fn Fence.length(self) -> Int { @posts[@posts.size - 1] }
 
 pub fn Fence.section(self, section: Int) -> Span {
   Span { from: @posts[section], to: @posts[section + 1] }
+}
+
+// Returns the span from the first of these sections to the last. They have to be in order.
+pub fn Fence.stretch(self, sections: [Int]) -> Span? {
+  Span { from: @posts[try sections.first()], to: @posts[(try sections.last()) + 1] }
 }
 
 pub fn Fence.post_at(self, position: Int) -> Int? {

@@ -1,0 +1,55 @@
+// What every drone is told before it launches. A drone's id is its index in `drones`.
+import ./fence { Fence, Span, distance, first_on_way }
+import ./flight { Model }
+
+pub data Profile { name: Text, model: Model, base: Int, reach: Span }
+
+pub fn Profile.new(fence: Fence, name: Str, model: Model, base: Int) -> Profile {
+  Profile { name, model, base, reach: fence.reach(base, model.range) }
+}
+
+pub type Briefing {
+  pub readonly fence: Frozen<Fence>,
+  pub readonly drones: List<Profile>,
+  pub readonly opening_holders: List<Int>,
+}
+  claim every holder in @opening_holders { 0 <= holder < @drones.size }
+  claim @opening_holders.size == @fence.posts.size - 1
+
+pub data OutOfReach { section: Int }
+
+// Each section starts with the drone whose base is nearest, among those that can reach it.
+pub fn Briefing.new(take fence: Fence, take drones: List<Profile>) -> Briefing {
+  var opening_holders = List<Int>()
+  for section in 0..fence.section_count() {
+    span = fence.section(section)
+    holder = drones.find_min_by(drone => {
+      (not drone.reach.covers(span), distance(drone.base, span.middle()))
+    }) else fail OutOfReach { section }
+
+    if not drones[holder].reach.covers(span) { fail OutOfReach { section } }
+    opening_holders.push(holder)
+  }
+
+  Briefing { fence: Frozen.of(fence), drones, opening_holders }
+}
+
+pub fn Briefing.can_reach(self, drone: Int, section: Int) -> Bool {
+  @drones[drone].reach.covers(@fence.section(section))
+}
+
+// Estimates how long a drone takes to fly out and back over a stretch. That includes replacing the
+// charge that it uses, and the trip to a charger if the stretch has none.
+pub fn Briefing.lap_seconds(self, drone: Int, stretch: Span?) -> Int {
+  Span { from, to } = stretch else return 0
+  has_charger = first_on_way(@fence.chargers, from, to) != to
+  detour = if has_charger {
+    0
+  } else {
+    min(@fence.distance_to_charger(from), @fence.distance_to_charger(to))
+  }
+
+  model = @drones[drone].model
+  metres = 2 * (to - from + detour)
+  model.seconds_to_fly(metres) + model.seconds_to_charge(metres)
+}
