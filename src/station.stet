@@ -1,0 +1,95 @@
+// The manager's file, and the checks on it. The upper limits only keep the arithmetic in range.
+import json { Json }
+import ./briefing { Briefing, OutOfReach, Profile }
+import ./fence { Fence }
+import ./flight { Model }
+
+pub type Thousandths = Decimal(3)
+pub type Km = Thousandths where 0 <= it <= 1_000_000
+pub type Hours = Thousandths where 0 <= it <= 1_000_000
+pub type Minutes = Int where 0 <= it <= 1_000_000
+pub type Speed = Int where 1 <= it <= 1_000_000
+pub type Name = Text where not it.is_blank(), "can't be blank"
+
+pub data Section { name: Name, km: Km } where km > 0, "a section needs a length"
+
+pub data DroneEntry {
+  name: Name,
+  speed_kmh: Speed,
+  range_km: Km,
+  recharge_minutes: Minutes,
+  base_km: Km,
+} where range_km > 0, "a drone needs a range"
+
+pub data Station {
+  hours: Hours,
+  sections: List<Section>,
+  chargers_km: List<Km>,
+  drones: List<DroneEntry>,
+}
+
+pub Station is Json
+
+pub data Invalid { message: Text }
+
+pub fn metres(km: Km) -> Int { km.units }
+
+pub fn seconds(hours: Hours) -> Int { hours.units * 3600 / 1000 }
+
+pub fn km_text(position: Int) -> Text {
+  Thousandths.units(position).text().without_trailing_zeros()
+}
+
+pub fn parse(source: [u8]) -> Station {
+  json.decode_strict<Station>(source) catch e { fail Invalid { message: "{e}" } }
+}
+
+// Checks that the station's parts fit together, and returns what the drones may know of it.
+pub fn Station.briefing(self) -> Briefing {
+  check_names("section", @sections.map(section => section.name))
+  check_names("drone", @drones.map(drone => drone.name))
+  if @chargers_km.is_empty() { fail Invalid { message: "there has to be a charger" } }
+
+  fence = Fence(@sections.map(section => metres(section.km)), @chargers_km.map(km => metres(km)))
+  if Km.of(Thousandths.units(fence.length())) is none {
+    fail Invalid { message: "the fence is longer than 1,000,000 km" }
+  }
+
+  for km in @chargers_km { check_on_fence(fence, "a charger", km) }
+
+  Briefing(fence, @drones.map(drone => drone.profile(fence))) catch OutOfReach { section } {
+    name = @sections[section].name
+    fail Invalid { message: "no drone can fly all of {name} and get back to a charger" }
+  }
+}
+
+fn DroneEntry.profile(self, fence: Fence) -> Profile {
+  if not fence.chargers.has(metres(@base_km)) {
+    fail Invalid { message: "{@name}'s base has to be at a charger" }
+  }
+
+  model = Model {
+    speed_kmh: @speed_kmh,
+    range: metres(@range_km),
+    recharge_seconds: @recharge_minutes * 60,
+  }
+
+  Profile(fence, @name, model, metres(@base_km))
+}
+
+fn check_names(kind: Str, names: [Name]) {
+  if names.is_empty() { fail Invalid { message: "there has to be a {kind}" } }
+  var seen = Set<Text>()
+  for name in names {
+    if seen.has(name) { fail Invalid { message: "two {kind}s are named {name}" } }
+    seen.add(name)
+  }
+}
+
+fn check_on_fence(fence: Fence, what: Str, km: Km) {
+  if metres(km) > fence.length() {
+    fail Invalid {
+      message: "{what} at km {km_text(metres(km))} is past the fence's end at km {km_text(fence.length())}",
+    }
+  }
+}
