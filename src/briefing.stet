@@ -2,10 +2,14 @@
 import ./fence { Fence, Span, distance, first_on_way }
 import ./flight { Model }
 
-pub data Profile { name: Text, model: Model, base: Int, reach: Span }
+// A drone that has no sections waits at `standby`, where it can notice if another goes missing.
+pub data Profile { name: Text, model: Model, base: Int, reach: Span, standby: Int }
 
 pub fn Profile.new(fence: Fence, name: Str, model: Model, base: Int) -> Profile {
-  Profile { name, model, base, reach: fence.reach(base, model.range) }
+  reach = fence.reach(base, model.range)
+  posts_in_reach = fence.posts.filter(post => reach.from <= post <= reach.to)
+  standby = posts_in_reach.min_by(post => distance(post, base)) else base
+  Profile { name, model, base, reach, standby }
 }
 
 pub type Briefing {

@@ -5,6 +5,17 @@ pub data Span { from: Int, to: Int }
 
 pub fn Span.covers(self, other: Span) -> Bool { @from <= other.from and other.to <= @to }
 
+// Left is toward the fence's start.
+pub type Side = left | right
+
+pub fn Side.other(self) -> Side {
+  if self is :left { :right } else { :left }
+}
+
+pub fn Span.end(self, side: Side) -> Int {
+  if side is :left { @from } else { @to }
+}
+
 pub fn Span.middle(self) -> Int { (@from + @to) / 2 }
 
 // Returns the shortest span that covers both.

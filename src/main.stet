@@ -1,7 +1,9 @@
 import cli
 import io
 import system
-import ./station { km_text }
+import ./report
+import ./simulation
+import ./station
 
 // Simulates drones that share the inspection of a long fence.
 data Options {
@@ -11,24 +13,19 @@ data Options {
 Options is cli.Cli { station as "STATION" }
 
 fn report_for(options: Options) -> Text {
-  briefing = station.parse(io.read(options.station.path())).briefing()
-  var report = ""
-  for section, holder in briefing.opening_holders {
-    report.add("km {km_text(briefing.fence.posts[section])}: {briefing.drones[holder].name}\n")
-  }
-
-  report
+  plan = station.parse(io.read(options.station.path()))
+  report.text(plan, simulation.run(plan))
 }
 
 fn main() -> u8 {
   options = cli.read<Options>("fenceline") catch e { return cli.report(e) }
-  report = report_for(options) catch e {
+  output = report_for(options) catch e {
     return match e {
       station.Invalid(invalid) => io.report(1, "fenceline: {system.unquoted_line(invalid.message)}")
       io.Error(reason) => io.report(2, "fenceline: {reason}")
     }
   }
 
-  io.write_stdout(report) catch e { return io.report(3, "fenceline: output was lost: {e}") }
+  io.write_stdout(output) catch e { return io.report(3, "fenceline: output was lost: {e}") }
   0
 }

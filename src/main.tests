@@ -26,7 +26,15 @@ fn refusal(part: Str, replacement: Str) -> Text {
 
 test "one drone on a short fence" with scenarios {
   with_tool(() => {
-    expect run_on(paddock) == CommandResult { stdout: "km 0: Kite\nkm 10: Kite\n" }
+    // Kite flies a km a minute, so it's home after 30 minutes, and leaves again after 45.
+    expected = """
+      Sections
+      section  km     inspections  longest unchecked
+      Creek    0-10             6             0h 25m
+      Ridge    10-15            6             0h 40m
+
+      """
+    expect run_on(paddock) == CommandResult { stdout: expected }
   })
 }
 
