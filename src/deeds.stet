@@ -18,6 +18,12 @@ pub fn Ledger.new(owner: Int, opening_holders: [Int]) -> Ledger {
   Ledger { owner, deeds: opening_holders.map(holder => Deed { edition: 0, holder }) }
 }
 
+pub spec fn Ledger.is_opening(self, owner: Int, opening_holders: [Int]) -> Bool {
+  @owner == owner and @deeds.size == opening_holders.size and every section, deed in @deeds {
+    deed.edition == 0 and deed.holder == opening_holders[section]
+  }
+}
+
 pub fn Ledger.holder(self, section: Int) -> Int { @deeds[section].holder }
 
 pub fn Ledger.holds(self, section: Int) -> Bool { @deeds[section].holder == @owner }

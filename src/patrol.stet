@@ -28,6 +28,10 @@ fn stretch_for(briefing: Briefing, ledger: Ledger) -> Span {
   briefing.fence.stretch(ledger.sections_of(ledger.owner)) else Span { from: standby, to: standby }
 }
 
+pub fn Patrol.follow(edit self, briefing: Briefing, ledger: Ledger) {
+  @stretch = stretch_for(briefing, ledger)
+}
+
 pub fn Patrol.next_action(edit self, now: Int) -> Action {
   loop {
     if @aircraft.step_toward(@stretch.end(@heading)) is some(step) {

@@ -1,7 +1,7 @@
 // The world that the drones fly in, which moves on a second at a time.
 import ./briefing { Briefing }
 import ./coverage { Coverage }
-import ./drone { Drone }
+import ./fleet { Fleet }
 import ./flight { Leg }
 import ./station { Station, seconds }
 
@@ -10,7 +10,7 @@ data Body { leg: Leg, since: Int, until: Int }
 
 pub type World {
   pub readonly briefing: Frozen<Briefing>,
-  pub readonly drones: List<Drone>,
+  pub readonly fleet: Fleet,
   pub readonly coverage: List<Coverage>,
   bodies: List<Body>,
 }
@@ -19,7 +19,7 @@ pub fn World.new(station: Station) -> World {
   briefing = Frozen.of(station.briefing())
   World {
     briefing,
-    drones: List.filled_by(briefing.drones.size, id => Drone(briefing, id)),
+    fleet: Fleet(briefing),
     coverage: List.filled(station.sections.size, Coverage()),
     bodies: briefing.drones.map(drone => Body { leg: on_ground(drone.base), since: 0, until: 0 }),
   }
@@ -41,10 +41,10 @@ fn World.tick(edit self, now: Int) {
 
 fn World.start_next_action(edit self, id: Int, now: Int) {
   leg = @bodies[id].leg
-  if leg.from != leg.to and @drones[id].land(leg) is some(section) {
+  if leg.from != leg.to and @fleet.land(id, leg) is some(section) {
     @coverage[section].add_inspection(now)
   }
 
-  action = @drones[id].act(now)
+  action = @fleet.act(id, now)
   @bodies[id] = Body { leg: action.leg else on_ground(leg.to), since: now, until: action.until }
 }
