@@ -7,6 +7,7 @@
 // Any of them may be lost, late or repeated.
 import ./boundary
 import ./briefing { Briefing }
+import ./contact { Contact }
 import ./deeds { Deed, Ledger }
 import ./flight { Leg }
 import ./inspection { Pass }
@@ -21,6 +22,7 @@ pub type Drone {
   pub readonly patrol: Patrol,
   briefing: Frozen<Briefing>,
   pass: Pass,
+  contacts: List<Contact>,
 }
 
 pub fn Drone.new(briefing: Frozen<Briefing>, id: Int) -> Drone {
@@ -29,7 +31,7 @@ pub fn Drone.new(briefing: Frozen<Briefing>, id: Int) -> Drone {
   ledger = Ledger(id, briefing.opening_holders)
   patrol = Patrol(briefing, ledger)
   pass = Pass(briefing.fence, patrol.aircraft.position)
-  Drone { ledger, patrol, briefing, pass }
+  Drone { ledger, patrol, briefing, pass, contacts: List.filled(briefing.drones.size, Contact {}) }
 }
 
 // Decides what to do now that the last action is over.
@@ -46,15 +48,15 @@ pub fn Drone.land(edit self, leg: Leg) -> Int? {
   @pass.add(leg)
 }
 
-pub fn Drone.hear_beacon(edit self, peer: Int) -> Message? {
+pub fn Drone.hear_beacon(edit self, peer: Int, now: Int) -> Message? {
   claim @ledger == old @ledger
   claim if result is some(answer) { answer.deeds == @ledger.deeds }
 
-  @message(:hello, peer)
+  if @contacts[peer].is_due_for_exchange(now) { @message(:hello, peer) } else { none }
 }
 
 // Returns the answer to send back, if there is one.
-pub fn Drone.hear(edit self, message: Message) -> Message? {
+pub fn Drone.hear(edit self, message: Message, now: Int) -> Message? {
   claim @ledger.follows(old @ledger, message.deeds)
   claim if result is some(answer) { answer.deeds == @ledger.deeds }
 
@@ -65,6 +67,7 @@ pub fn Drone.hear(edit self, message: Message) -> Message? {
   }
 
   @patrol.follow(@briefing, @ledger)
+  if message.stage is not :hello { @contacts[peer].last_exchange = now }
   match message.stage {
     :hello => @message(:reply, peer)
     :reply => @message(:confirm, peer)

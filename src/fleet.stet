@@ -73,14 +73,14 @@ pub fn Fleet.act(edit self, id: Int, now: Int) -> Action { @drones[id].act(now) 
 pub fn Fleet.land(edit self, id: Int, leg: Leg) -> Int? { @drones[id].land(leg) }
 
 // Any answer arrives at each of the times in `answer_arrivals`, so an empty list loses it.
-pub fn Fleet.deliver_beacon(edit self, from: Int, to: Int, answer_arrivals: [Int]) {
-  answer = @drones[to].hear_beacon(from) else return
+pub fn Fleet.deliver_beacon(edit self, from: Int, to: Int, now: Int, answer_arrivals: [Int]) {
+  answer = @drones[to].hear_beacon(from, now) else return
   @send(answer, from, answer_arrivals)
 }
 
-pub fn Fleet.deliver(edit self, index: Int, answer_arrivals: [Int]) {
+pub fn Fleet.deliver(edit self, index: Int, now: Int, answer_arrivals: [Int]) {
   packet = @in_air.swap_remove(index)
-  answer = @drones[packet.to].hear(packet.message) else return
+  answer = @drones[packet.to].hear(packet.message, now) else return
   @send(answer, packet.message.from, answer_arrivals)
 }
 

@@ -21,13 +21,13 @@ fn Fleet.holder_counts(self) -> List<Int> {
 
 test "an exchange that's cut off before its last message leaves an overlap" {
   var fleet = fleet_of([60, 60])
-  fleet.deliver_beacon(0, 1, [0])
-  fleet.deliver(0, [0])
-  fleet.deliver(0, [])
+  fleet.deliver_beacon(0, 1, 0, [0])
+  fleet.deliver(0, 0, [0])
+  fleet.deliver(0, 0, [])
   expect fleet.holder_counts() == [1, 1, 1, 2, 2, 2]
 
-  fleet.deliver_beacon(1, 0, [0])
-  while not fleet.in_air.is_empty() { fleet.deliver(0, [0]) }
+  fleet.deliver_beacon(1, 0, 600, [0])
+  while not fleet.in_air.is_empty() { fleet.deliver(0, 600, [0]) }
   expect fleet.holder_counts() == [1, 1, 1, 1, 1, 1]
   expect fleet.drones[0].ledger.sections_of(0) == [0, 1, 2]
 }
@@ -38,14 +38,15 @@ type Move = beacon(Id, Id, Copies) | deliver(u8, Copies) | lose(u8)
 
 test "three drones that all talk at once leave no section unassigned" (moves: List<Move>) {
   var fleet = fleet_of([30, 60, 90])
-  for move in moves {
+  for turn, move in moves {
+    now = turn * 300
     waiting = fleet.in_air.size
     match move {
       :beacon(from, to, copies) => if from != to {
-        fleet.deliver_beacon(from, to, List.filled(copies, 0))
+        fleet.deliver_beacon(from, to, now, List.filled(copies, 0))
       }
       :deliver(pick, copies) => if waiting > 0 {
-        fleet.deliver(Int(pick) % waiting, List.filled(copies, 0))
+        fleet.deliver(Int(pick) % waiting, now, List.filled(copies, 0))
       }
       :lose(pick) => if waiting > 0 { fleet.lose(Int(pick) % waiting) }
     }

@@ -8,13 +8,14 @@ import ./station
 // Simulates drones that share the inspection of a long fence.
 data Options {
   station: cli.File,  // a JSON file with the fence, the chargers and the drones
+  seed: Int = 1,      // chooses which radio messages are lost, late or repeated
 }
 
 Options is cli.Cli { station as "STATION" }
 
 fn report_for(options: Options) -> Text {
   plan = station.parse(io.read(options.station.path()))
-  report.text(plan, simulation.run(plan))
+  report.text(plan, simulation.run(plan, options.seed))
 }
 
 fn main() -> u8 {

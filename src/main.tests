@@ -6,6 +6,7 @@ const paddock = """
     "hours": 2,
     "sections": [\{"name": "Creek", "km": 10}, \{"name": "Ridge", "km": 5}],
     "chargers_km": [0],
+    "radio": \{"range_km": 1},
     "drones": [\{"name": "Kite", "speed_kmh": 60, "range_km": 30, "recharge_minutes": 15, "base_km": 0}]
   }
   """

@@ -3,30 +3,40 @@ import ./briefing { Briefing }
 import ./coverage { Coverage }
 import ./fleet { Fleet }
 import ./flight { Leg }
+import ./radio { Radio }
 import ./station { Station, seconds }
+
+const beacon_seconds = 10
 
 // What a drone is physically doing. On the ground, its leg starts and ends at the same place.
 data Body { leg: Leg, since: Int, until: Int }
+
+fn Body.position(self, now: Int) -> Int {
+  if now >= @until { return @leg.to }
+  @leg.from + (@leg.to - @leg.from) * (now - @since) / (@until - @since)
+}
 
 pub type World {
   pub readonly briefing: Frozen<Briefing>,
   pub readonly fleet: Fleet,
   pub readonly coverage: List<Coverage>,
   bodies: List<Body>,
+  radio: Radio,
 }
 
-pub fn World.new(station: Station) -> World {
+pub fn World.new(station: Station, seed: Int) -> World {
   briefing = Frozen.of(station.briefing())
   World {
     briefing,
     fleet: Fleet(briefing),
     coverage: List.filled(station.sections.size, Coverage()),
     bodies: briefing.drones.map(drone => Body { leg: on_ground(drone.base), since: 0, until: 0 }),
+    radio: Radio(station.radio, seed),
   }
 }
 
-pub fn run(station: Station) -> World {
-  var world = World(station)
+pub fn run(station: Station, seed: Int) -> World {
+  var world = World(station, seed)
   for now in 0..=seconds(station.hours) { world.tick(now) }
   world
 }
@@ -37,6 +47,9 @@ fn World.tick(edit self, now: Int) {
   for id in 0..@bodies.size {
     if @bodies[id].until <= now { @start_next_action(id, now) }
   }
+
+  @deliver_messages(now)
+  for id in now % beacon_seconds..@bodies.size by beacon_seconds { @send_beacon(id, now) }
 }
 
 fn World.start_next_action(edit self, id: Int, now: Int) {
@@ -47,4 +60,30 @@ fn World.start_next_action(edit self, id: Int, now: Int) {
 
   action = @fleet.act(id, now)
   @bodies[id] = Body { leg: action.leg else on_ground(leg.to), since: now, until: action.until }
+}
+
+fn World.can_talk(self, a: Int, b: Int, now: Int) -> Bool {
+  @radio.spans(@bodies[a].position(now), @bodies[b].position(now))
+}
+
+fn World.send_beacon(edit self, from: Int, now: Int) {
+  for to in 0..@bodies.size {
+    if to != from and @can_talk(from, to, now) and @radio.gets_through() {
+      @fleet.deliver_beacon(from, to, now, @radio.arrivals(now))
+    }
+  }
+}
+
+// A message is lost if the drones have drifted out of range since it was sent.
+fn World.deliver_messages(edit self, now: Int) {
+  var index = 0
+  while @fleet.in_air.get(index) is some(packet) {
+    if packet.arrives > now {
+      index += 1
+    } else if @can_talk(packet.message.from, packet.to, now) {
+      @fleet.deliver(index, now, @radio.arrivals(now))
+    } else {
+      @fleet.lose(index)
+    }
+  }
 }

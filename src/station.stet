@@ -8,24 +8,33 @@ pub type Thousandths = Decimal(3)
 pub type Km = Thousandths where 0 <= it <= 1_000_000
 pub type Hours = Thousandths where 0 <= it <= 1_000_000
 pub type Minutes = Int where 0 <= it <= 1_000_000
-pub type Speed = Int where 1 <= it <= 1_000_000
+pub type Percent = Int where 0 <= it <= 100
+pub type Positive = Int where 1 <= it <= 1_000_000
 pub type Name = Text where not it.is_blank(), "can't be blank"
 
 pub data Section { name: Name, km: Km } where km > 0, "a section needs a length"
 
 pub data DroneEntry {
   name: Name,
-  speed_kmh: Speed,
+  speed_kmh: Positive,
   range_km: Km,
   recharge_minutes: Minutes,
   base_km: Km,
 } where range_km > 0, "a drone needs a range"
+
+pub data RadioEntry {
+  range_km: Km,
+  loss_percent: Percent = 0,
+  repeat_percent: Percent = 0,
+  max_delay_seconds: Positive = 2,
+}
 
 pub data Station {
   hours: Hours,
   sections: List<Section>,
   chargers_km: List<Km>,
   drones: List<DroneEntry>,
+  radio: RadioEntry,
 }
 
 pub Station is Json

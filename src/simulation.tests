@@ -1,0 +1,47 @@
+import ./station { DroneEntry, Km, Positive, RadioEntry, Section, Thousandths }
+
+fn km(count: Int) -> Km { Thousandths.units(count * 1000) }
+
+fn drone_at(base: Int, speed_kmh: Positive = 60) -> DroneEntry {
+  DroneEntry {
+    name: "from {base} at {speed_kmh}",
+    speed_kmh,
+    range_km: 60,
+    recharge_minutes: 30,
+    base_km: km(base),
+  }
+}
+
+// A fence of 60 km, in twelve sections, with a charger every 10 km.
+fn station_with(drones: [DroneEntry]) -> Station {
+  Station {
+    hours: 24,
+    sections: List.filled_by(12, n => Section { name: "section {n}", km: 5 }),
+    chargers_km: List.filled_by(7, n => km(n * 10)),
+    drones: copy drones,
+    radio: RadioEntry { range_km: 1 },
+  }
+}
+
+fn World.section_counts(self) -> List<Int> {
+  @fleet.drones.map(drone => drone.ledger.sections_of(drone.ledger.owner).size)
+}
+
+test "two drones that launch together split the fence" {
+  expect run(station_with([drone_at(30), drone_at(30, 61)]), 1).section_counts() == [6, 6]
+}
+
+test "drones that can't hear each other keep their opening stretches" {
+  var station = station_with([drone_at(30), drone_at(30, 61)])
+  station.radio.loss_percent = 100
+  expect run(station, 1).section_counts() == [12, 0]
+}
+
+test "drones don't hear each other until they're close" {
+  // They're 10 km apart at launch, and can't close to 1 km in the first 4 minutes.
+  var station = station_with([drone_at(0), drone_at(10)])
+  station.hours = 0.07
+  expect run(station, 1).section_counts() == [1, 11]
+  station.radio.range_km = 10
+  expect run(station, 1).section_counts() == [6, 6]
+}
