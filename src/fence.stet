@@ -54,6 +54,21 @@ pub fn Fence.stretch(self, sections: [Int]) -> Span? {
   Span { from: @posts[try sections.first()], to: @posts[(try sections.last()) + 1] }
 }
 
+// Returns a span for each unbroken run of these sections, which have to be in order.
+pub fn Fence.runs(self, sections: [Int]) -> List<Span> {
+  var spans = List<Span>()
+  for section in sections {
+    span = @section(section)
+    if spans.last()?.to == span.from {
+      spans[spans.size - 1].to = span.to
+    } else {
+      spans.push(span)
+    }
+  }
+
+  spans
+}
+
 pub fn Fence.post_at(self, position: Int) -> Int? {
   claim if result is some(post) { 0 <= post < @posts.size and @posts[post] == position }
 
@@ -113,6 +128,9 @@ test "reach stops at a gap between chargers that's longer than the range" {
   expect fence.reach(10, 40) == Span { from: 0, to: 90 }
   expect fence.reach(70, 80) == Span { from: 0, to: 100 }
 }
+
+expect Fence([1, 2, 3, 4], [0]).runs([0, 1, 3])
+  == [Span { from: 0, to: 3 }, Span { from: 6, to: 10 }]
 
 expect first_on_way([0, 10, 20, 30], 10, 25) == 20
 expect first_on_way([0, 10, 20, 30], 20, 25) == 25

@@ -29,6 +29,14 @@ test "one drone on a short fence" with scenarios {
   with_tool(() => {
     // Kite flies a km a minute, so it's home after 30 minutes, and leaves again after 45.
     expected = """
+      Territories
+                   km 0                                          15
+      day 1 00:00  AAAAAAAAAAAAAAAAAAAAAAAAAAAAAAAAAAAAAAAAAAAAAAAA  Kite has km 0-15
+
+      A  Kite
+      *  more than one drone
+      .  a lost drone's, and not taken over
+
       Sections
       section  km     inspections  longest unchecked
       Creek    0-10             6             0h 25m
@@ -36,6 +44,15 @@ test "one drone on a short fence" with scenarios {
 
       """
     expect run_on(paddock) == CommandResult { stdout: expected }
+  })
+}
+
+test "a drone that's lost partway along a section hasn't inspected it" with scenarios {
+  with_tool(() => {
+    output = run_on(paddock.replace(`"base_km"`, `"lost_at_hour": 0.245, "base_km"`)).stdout
+    expect output.contains("day 1 00:15  {".".repeat(48)}  Kite is lost at km 14.7\n")
+    expect output.contains("Creek    0-10             1             1h 50m\n")
+    expect output.contains("Ridge    10-15            0             2h 00m\n")
   })
 }
 

@@ -1,5 +1,5 @@
 // Where a drone goes next: back and forth between the ends of its stretch.
-import ./briefing { Briefing }
+import ./briefing { Briefing, Profile }
 import ./deeds { Ledger }
 import ./fence { Side, Span }
 import ./flight { Aircraft, Leg }
@@ -11,25 +11,29 @@ pub data Action { leg: Leg?, until: Int }
 
 pub type Patrol {
   pub readonly aircraft: Aircraft,
-  stretch: Span,  // This is a single point for a drone on standby.
+  pub readonly territory: List<Span> = [],
+  pub readonly stretch: Span,  // This is a single point for a drone on standby.
   heading: Side = :right,
 }
 
 pub fn Patrol.new(briefing: Frozen<Briefing>, ledger: Ledger) -> Patrol {
   profile = briefing.drones[ledger.owner]
-  Patrol {
+  var patrol = Patrol {
     aircraft: Aircraft(briefing.fence, profile.model, profile.base),
-    stretch: stretch_for(briefing, ledger),
+    stretch: standby_for(profile),
   }
+
+  patrol.follow(briefing, ledger)
+  patrol
 }
 
-fn stretch_for(briefing: Briefing, ledger: Ledger) -> Span {
-  standby = briefing.drones[ledger.owner].standby
-  briefing.fence.stretch(ledger.sections_of(ledger.owner)) else Span { from: standby, to: standby }
-}
+fn standby_for(profile: Profile) -> Span { Span { from: profile.standby, to: profile.standby } }
 
+// Fits the patrol to the sections that the drone now holds.
 pub fn Patrol.follow(edit self, briefing: Briefing, ledger: Ledger) {
-  @stretch = stretch_for(briefing, ledger)
+  sections = ledger.sections_of(ledger.owner)
+  @territory = briefing.fence.runs(sections)
+  @stretch = briefing.fence.stretch(sections) else standby_for(briefing.drones[ledger.owner])
 }
 
 pub fn Patrol.next_action(edit self, now: Int) -> Action {

@@ -3,8 +3,78 @@ import unicode
 import ./fence { Span }
 import ./simulation { World }
 import ./station { Station, km_text, seconds }
+import ./timeline { Entry, Event, Territory }
 
-pub fn text(station: Station, world: World) -> Text { sections(station, world) }
+const map_width = 48
+
+pub fn text(station: Station, world: World) -> Text {
+  [territories(station, world), sections(station, world)].join("\n")
+}
+
+fn territories(station: Station, world: World) -> Text {
+  length = world.briefing.fence.length()
+  scale = "km 0" + "{km_text(length)}".pad_start(map_width - 4)
+  var rows: List<List<Text>> = [["", scale]]
+  entries = world.timeline.entries
+  for index, entry in entries {
+    notes = entry.events.map(event => event_text(station, event))
+      + changes(station, entries.get(index - 1), entry)
+    for line, note in notes {
+      rows.push(
+        if line == 0 { [time_text(entry.time), map(length, entry), note] } else { ["", "", note] }
+      )
+    }
+  }
+
+  var key = List<List<Text>>()
+  for id, drone in station.drones { key.push(["{letter(id)}", drone.name]) }
+  key.push(["*", "more than one drone"])
+  key.push([".", "a lost drone's, and not taken over"])
+  "Territories\n" + unicode.format_table(rows, []) + "\n" + unicode.format_table(key, [])
+}
+
+// Letters repeat in a fleet of more than 26.
+fn letter(id: Int) -> Char { Char(u8(Int('A') + id % 26)) }
+
+// Draws the fence, with a character for the middle of each equal part.
+fn map(length: Int, entry: Entry) -> Text {
+  var cells = ""
+  for column in 0..map_width {
+    position = length * (2 * column + 1) / (2 * map_width)
+    var cell: Char = '.'
+    for id, territory in entry.territories {
+      if not territory.is_lost and territory.spans.any(span => span.from <= position < span.to) {
+        cell = if cell == '.' { letter(id) } else { '*' }
+      }
+    }
+
+    cells.push_char(cell)
+  }
+
+  cells
+}
+
+fn changes(station: Station, before: read Entry?, after: Entry) -> List<Text> {
+  var notes = List<Text>()
+  for id, territory in after.territories {
+    if before is some(entry) and entry.territories[id].spans == territory.spans { continue }
+    notes.push("{station.drones[id].name} {territory_text(territory)}")
+  }
+
+  notes
+}
+
+fn territory_text(territory: Territory) -> Text {
+  if territory.spans.is_empty() { return "stands by" }
+  "has km " + territory.spans.map(span => span_text(span)).join(", ")
+}
+
+fn event_text(station: Station, event: Event) -> Text {
+  name = station.drones[event.drone].name
+  match event.happening {
+    :lost(position) => "{name} is lost at km {km_text(position)}"
+  }
+}
 
 fn sections(station: Station, world: World) -> Text {
   var rows: List<List<Text>> = [["section", "km", "inspections", "longest unchecked"]]
@@ -22,6 +92,11 @@ fn sections(station: Station, world: World) -> Text {
 
 fn span_text(span: Span) -> Text { "{km_text(span.from)}-{km_text(span.to)}" }
 
+fn time_text(time: Int) -> Text {
+  minutes = time / 60
+  "day {minutes / 1440 + 1} {(minutes / 60 % 24).zero_pad(2)}:{(minutes % 60).zero_pad(2)}"
+}
+
 // Rounds up, so that a wait never looks shorter than it was.
 fn duration_text(duration: Int) -> Text {
   minutes = duration.ceil_div(60)
@@ -29,3 +104,4 @@ fn duration_text(duration: Int) -> Text {
 }
 
 expect duration_text(3541) == "1h 00m"
+expect time_text(90_119) == "day 2 01:01"

@@ -5,11 +5,12 @@ import ./fleet { Fleet }
 import ./flight { Leg }
 import ./radio { Radio }
 import ./station { Station, seconds }
+import ./timeline { Territory, Timeline }
 
 const beacon_seconds = 10
 
 // What a drone is physically doing. On the ground, its leg starts and ends at the same place.
-data Body { leg: Leg, since: Int, until: Int }
+data Body { leg: Leg, since: Int, until: Int, is_lost: Bool = false }
 
 fn Body.position(self, now: Int) -> Int {
   if now >= @until { return @leg.to }
@@ -20,6 +21,8 @@ pub type World {
   pub readonly briefing: Frozen<Briefing>,
   pub readonly fleet: Fleet,
   pub readonly coverage: List<Coverage>,
+  pub readonly timeline: Timeline,
+  station: Station,
   bodies: List<Body>,
   radio: Radio,
 }
@@ -30,6 +33,8 @@ pub fn World.new(station: Station, seed: Int) -> World {
     briefing,
     fleet: Fleet(briefing),
     coverage: List.filled(station.sections.size, Coverage()),
+    timeline: Timeline(),
+    station,
     bodies: briefing.drones.map(drone => Body { leg: on_ground(drone.base), since: 0, until: 0 }),
     radio: Radio(station.radio, seed),
   }
@@ -37,7 +42,13 @@ pub fn World.new(station: Station, seed: Int) -> World {
 
 pub fn run(station: Station, seed: Int) -> World {
   var world = World(station, seed)
-  for now in 0..=seconds(station.hours) { world.tick(now) }
+  end = seconds(station.hours)
+  world.observe(0)
+  for now in 0..=end {
+    world.tick(now)
+    if (now > 0 and now % 60 == 0) or now == end { world.observe(now) }
+  }
+
   world
 }
 
@@ -45,11 +56,25 @@ fn on_ground(position: Int) -> Leg { Leg { from: position, to: position } }
 
 fn World.tick(edit self, now: Int) {
   for id in 0..@bodies.size {
-    if @bodies[id].until <= now { @start_next_action(id, now) }
+    if @bodies[id].is_lost { continue }
+    if @station.drones[id].lost_at_hour is some(hour) and seconds(hour) <= now {
+      @bodies[id].is_lost = true
+      @timeline.note(id, :lost(@bodies[id].position(now)))
+    } else if @bodies[id].until <= now {
+      @start_next_action(id, now)
+    }
   }
 
   @deliver_messages(now)
   for id in now % beacon_seconds..@bodies.size by beacon_seconds { @send_beacon(id, now) }
+}
+
+fn World.observe(edit self, now: Int) {
+  territories = List.filled_by(@bodies.size, id => {
+    Territory { spans: @fleet.drones[id].patrol.territory, is_lost: @bodies[id].is_lost }
+  })
+
+  @timeline.observe(now, territories)
 }
 
 fn World.start_next_action(edit self, id: Int, now: Int) {
@@ -62,8 +87,12 @@ fn World.start_next_action(edit self, id: Int, now: Int) {
   @bodies[id] = Body { leg: action.leg else on_ground(leg.to), since: now, until: action.until }
 }
 
+fn World.is_on_air(self, id: Int) -> Bool { not @bodies[id].is_lost }
+
 fn World.can_talk(self, a: Int, b: Int, now: Int) -> Bool {
-  @radio.spans(@bodies[a].position(now), @bodies[b].position(now))
+  @is_on_air(a)
+    and @is_on_air(b)
+    and @radio.spans(@bodies[a].position(now), @bodies[b].position(now))
 }
 
 fn World.send_beacon(edit self, from: Int, now: Int) {

@@ -20,6 +20,7 @@ pub data DroneEntry {
   range_km: Km,
   recharge_minutes: Minutes,
   base_km: Km,
+  lost_at_hour: Hours? = none,
 } where range_km > 0, "a drone needs a range"
 
 pub data RadioEntry {
