@@ -3,9 +3,39 @@
 // Drones that stay within range don't swap the same records more often than this.
 const quiet_seconds = 600
 
-pub data Contact { last_exchange: Int? = none }
+pub data Contact {
+  meeting: Int? = none,  // When the two are next due at their boundary.
+  last_exchange: Int? = none,
+  last_bargain: Int? = none,  // The last exchange that settled their boundary and next meeting.
+}
 
 pub fn Contact.is_due_for_exchange(self, now: Int) -> Bool {
+  if @meeting is some(time) and time <= now { return true }
   last = @last_exchange else return true
   now - last >= quiet_seconds
+}
+
+// Two drones that expect the same meeting only swap records, and leave their boundary until then.
+pub fn Contact.expects(self, meeting: Int?, now: Int) -> Bool {
+  meeting is some(time) and time > now and @meeting == time
+}
+
+// Books the latest time that's proposed or already booked, so that both drones end up with the same
+// one, even if two exchanges cross.
+pub fn Contact.settle(edit self, proposals: [Int?], now: Int) {
+  @meeting = (proposals + [@meeting]).filter_map(time => time).filter(time => time > now).max()
+  @last_bargain = now
+}
+
+pub fn Contact.has_bargained_since(self, time: Int) -> Bool {
+  @last_bargain is some(last) and last >= time
+}
+
+test "crossed exchanges book the same meeting in either order" {
+  var first = Contact { meeting: 5 }, second = Contact {}
+  first.settle([70], 10)
+  first.settle([80], 11)
+  second.settle([80], 10)
+  second.settle([70], 11)
+  expect first.expects(second.meeting, 79) and not first.expects(second.meeting, 80)
 }

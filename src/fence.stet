@@ -69,6 +69,13 @@ pub fn Fence.runs(self, sections: [Int]) -> List<Span> {
   spans
 }
 
+// Returns the section that a drone would be over if it moved a little to one side.
+pub fn Fence.section_beside(self, position: Int, side: Side) -> Int? {
+  section =
+    @posts.partition_point(post => post < position or (post == position and side is :right)) - 1
+  if 0 <= section < @section_count() { section } else { none }
+}
+
 pub fn Fence.post_at(self, position: Int) -> Int? {
   claim if result is some(post) { 0 <= post < @posts.size and @posts[post] == position }
 

@@ -78,3 +78,16 @@ pub fn Aircraft.step_toward(edit self, goal: Int) -> Step? {
   @position = leg.to
   :fly(leg)
 }
+
+// Where an aircraft would be, and when. It takes the same steps as the real one, so it's exact.
+pub data Forecast { aircraft: Aircraft, time: Int }
+
+pub fn Forecast.after_flying_to(take self, goal: Int) -> Forecast {
+  var aircraft = take @aircraft, time = @time
+  while aircraft.step_toward(goal) is some(step) { time += aircraft.model.seconds_for(step) }
+  Forecast { aircraft, time }
+}
+
+pub fn Forecast.after_waiting_until(take self, time: Int) -> Forecast {
+  Forecast { ..self, time: max(@time, time) }
+}

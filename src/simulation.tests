@@ -45,3 +45,22 @@ test "drones don't hear each other until they're close" {
   station.radio.range_km = 10
   expect run(station, 1).section_counts() == [6, 6]
 }
+
+fn World.longest_waits(self) -> List<Int> {
+  @coverage.map(coverage => coverage.longest_unchecked(seconds(@station.hours)))
+}
+
+test "neighbors keep meeting until their stretches suit their speeds" {
+  var station = station_with([drone_at(0, 30), drone_at(50, 120), drone_at(60, 30)])
+  for edit drone in station.drones { drone.recharge_minutes = 0 }
+  station.radio.range_km = 0
+  expect run(station, 1).section_counts() == [2, 8, 2]
+}
+
+test "a drone flies extra laps while it waits for a slow neighbor" {
+  // The slow drone can't be relieved of the last 30 km, so they meet every 6.5 hours.
+  var station = station_with([DroneEntry { ..drone_at(10), range_km: 20 }, drone_at(60, 10)])
+  station.chargers_km = [10, 20, 60]
+  waits = run(station, 1).longest_waits()
+  expect waits[11] > 5 * 3600 and waits[..6].all(wait => wait < 5 * 3600)
+}
