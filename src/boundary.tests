@@ -7,7 +7,7 @@ const ordinary = Model { speed_kmh: 60, range: 60_000, recharge_seconds: 0 }
 // A fence of twelve 1 km sections, with these drones at its first charger.
 fn briefing_for(models: [Model], chargers: [Int] = [0, 4000, 8000, 12_000]) -> Briefing {
   fence = Fence(List.filled(12, 1000), chargers)
-  Briefing(fence, models.map(model => Profile(fence, "", model, chargers[0])))
+  Briefing(fence, models.map(model => Profile(fence, "", model, chargers[0])), 2)
 }
 
 // Holders are written as one digit for each section. Returns them after drones 0 and 1 have met.

@@ -16,6 +16,8 @@ pub type Briefing {
   pub readonly fence: Frozen<Fence>,
   pub readonly drones: List<Profile>,
   pub readonly opening_holders: List<Int>,
+  // Drones give up on a neighbor that misses this many meetings in a row.
+  pub readonly miss_limit: Int,
 }
   claim every holder in @opening_holders { 0 <= holder < @drones.size }
   claim @opening_holders.size == @fence.posts.size - 1
@@ -23,7 +25,7 @@ pub type Briefing {
 pub data OutOfReach { section: Int }
 
 // Each section starts with the drone whose base is nearest, among those that can reach it.
-pub fn Briefing.new(take fence: Fence, take drones: List<Profile>) -> Briefing {
+pub fn Briefing.new(take fence: Fence, take drones: List<Profile>, miss_limit: Int) -> Briefing {
   var opening_holders = List<Int>()
   for section in 0..fence.section_count() {
     span = fence.section(section)
@@ -35,7 +37,7 @@ pub fn Briefing.new(take fence: Fence, take drones: List<Profile>) -> Briefing {
     opening_holders.push(holder)
   }
 
-  Briefing { fence: Frozen.of(fence), drones, opening_holders }
+  Briefing { fence: Frozen.of(fence), drones, opening_holders, miss_limit }
 }
 
 pub fn Briefing.can_reach(self, drone: Int, section: Int) -> Bool {

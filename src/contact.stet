@@ -5,6 +5,8 @@ const quiet_seconds = 600
 
 pub data Contact {
   meeting: Int? = none,  // When the two are next due at their boundary.
+  misses: Int = 0,       // Meetings that it has missed in a row.
+  last_heard: Int? = none,
   last_exchange: Int? = none,
   last_bargain: Int? = none,  // The last exchange that settled their boundary and next meeting.
 }
@@ -29,6 +31,27 @@ pub fn Contact.settle(edit self, proposals: [Int?], now: Int) {
 
 pub fn Contact.has_bargained_since(self, time: Int) -> Bool {
   @last_bargain is some(last) and last >= time
+}
+
+pub fn Contact.hear(edit self, now: Int) {
+  @last_heard = now
+  @misses = 0
+}
+
+// Ends a meeting that settled nothing. It counts as missed, and this returns true, only if there
+// has been no sound from the other drone.
+pub fn Contact.stop_waiting(edit self, listening_since: Int) -> Bool {
+  @meeting = none
+  if @last_heard is some(time) and time >= listening_since { return false }
+  @misses += 1
+  true
+}
+
+test "a drone that was heard hasn't missed the meeting, and its earlier misses are forgiven" {
+  var contact = Contact {}
+  expect contact.stop_waiting(0) and contact.stop_waiting(10) and contact.misses == 2
+  contact.hear(25)
+  expect not contact.stop_waiting(20) and contact.misses == 0
 }
 
 test "crossed exchanges book the same meeting in either order" {

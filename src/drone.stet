@@ -11,6 +11,7 @@ import ./deeds { Deed, Ledger }
 import ./flight { Leg }
 import ./inspection { Pass }
 import ./patrol { Action, Patrol }
+import ./roll { Roll, Word }
 
 pub type Stage = hello | reply | confirm
 
@@ -18,31 +19,67 @@ pub data Message {
   stage: Stage,
   from: Int,
   deeds: List<Deed>,
+  roll: Roll,
   meeting: Int?,  // When the sender expects to meet the receiver.
   free_at: Int?,  // The earliest time that it could book a new meeting for.
 }
+
+pub data Miss { peer: Int, count: Int, gave_up: Bool }
 
 pub type Drone {
   pub readonly ledger: Ledger,
   pub readonly patrol: Patrol,
   briefing: Frozen<Briefing>,
   pass: Pass,
+  roll: Roll,
 }
 
 pub fn Drone.new(briefing: Frozen<Briefing>, id: Int) -> Drone {
   claim result.ledger.is_opening(id, briefing.opening_holders)
 
   ledger = Ledger(id, briefing.opening_holders)
-  patrol = Patrol(briefing, ledger)
+  roll = Roll(briefing.drones.size)
+  patrol = Patrol(briefing, ledger, roll)
   pass = Pass(briefing.fence, patrol.aircraft.position)
-  Drone { ledger, patrol, briefing, pass }
+  Drone { ledger, patrol, briefing, pass, roll }
 }
 
-// Decides what to do now that the last action is over.
-pub fn Drone.act(edit self, now: Int) -> Action {
+// Decides what to do now that the last action is over, and adds any missed meetings to `misses`.
+pub fn Drone.act(edit self, now: Int, edit misses: List<Miss>) -> Action {
   claim @ledger.follows(old @ledger, [])
 
-  @patrol.next_action(now)
+  loop {
+    match @patrol.decide(now) {
+      :act(action) => return action
+      :report_missing(peers) => for peer in peers { misses.push(@note_miss(peer, now)) }
+    }
+  }
+}
+
+fn Drone.note_miss(edit self, peer: Int, now: Int) -> Miss {
+  claim @ledger.follows(old @ledger, [])
+
+  count = @patrol.contacts[peer].misses
+  gave_up = count >= @briefing.miss_limit
+  if gave_up {
+    @roll.note(peer, Word { time: now, is_lost: true })
+    @ledger.take_over(@abandoned_sections())
+    @patrol.follow(@briefing, @ledger, @roll)
+  }
+
+  Miss { peer, count, gave_up }
+}
+
+// Returns the sections within this drone's reach whose holders are thought to be lost.
+fn Drone.abandoned_sections(self) -> List<Int> {
+  var sections = List<Int>()
+  for section, deed in @ledger.deeds {
+    if @roll.is_lost(deed.holder) and @briefing.can_reach(@ledger.owner, section) {
+      sections.push(section)
+    }
+  }
+
+  sections
 }
 
 // Tells the drone that it has come to the end of a leg. Returns the section that it has inspected.
@@ -56,6 +93,7 @@ pub fn Drone.hear_beacon(edit self, peer: Int, now: Int) -> Message? {
   claim @ledger == old @ledger
   claim if result is some(answer) { answer.deeds == @ledger.deeds }
 
+  @patrol.contacts[peer].hear(now)
   contact = @patrol.contacts[peer]
   needs_meeting = contact.meeting is none and @patrol.meeting_side(peer) is not none
   if needs_meeting or contact.is_due_for_exchange(now) { @message(:hello, peer, now) } else { none }
@@ -68,12 +106,16 @@ pub fn Drone.hear(edit self, message: Message, now: Int) -> Message? {
 
   peer = message.from
   is_bargaining = not @patrol.contacts[peer].expects(message.meeting, now)
+  @patrol.contacts[peer].hear(now)
+  @roll.merge(message.roll)
+  for id in [@ledger.owner, peer] { @roll.note(id, Word { time: now, is_lost: false }) }
   @ledger.merge(message.deeds)
+  @ledger.take_over(@abandoned_sections())
   if is_bargaining and message.stage is not :confirm {
     @ledger.take_over(boundary.sections_to_take(@briefing, @ledger, peer))
   }
 
-  @patrol.follow(@briefing, @ledger)
+  @patrol.follow(@briefing, @ledger, @roll)
   if message.stage is :hello { return @message(:reply, peer, now) }
 
   @patrol.contacts[peer].last_exchange = now
@@ -96,6 +138,7 @@ fn Drone.message(self, stage: Stage, peer: Int, now: Int) -> Message {
     stage,
     from: @ledger.owner,
     deeds: @ledger.deeds,
+    roll: @roll,
     meeting: @patrol.contacts[peer].meeting,
     free_at: if stage is :reply { @patrol.next_free_time(peer, now) } else { none },
   }

@@ -2,7 +2,7 @@
 // messages arrive, when and how often, so what's proved here holds on any network.
 import ./briefing { Briefing }
 import ./deeds { Deed }
-import ./drone { Drone, Message }
+import ./drone { Drone, Message, Miss }
 import ./flight { Leg }
 import ./patrol { Action }
 
@@ -68,7 +68,9 @@ pub fn Fleet.new(briefing: Frozen<Briefing>) -> Fleet {
   Fleet { drones, section_count: briefing.fence.section_count() }
 }
 
-pub fn Fleet.act(edit self, id: Int, now: Int) -> Action { @drones[id].act(now) }
+pub fn Fleet.act(edit self, id: Int, now: Int, edit misses: List<Miss>) -> Action {
+  @drones[id].act(now, edit misses)
+}
 
 pub fn Fleet.land(edit self, id: Int, leg: Leg) -> Int? { @drones[id].land(leg) }
 

@@ -9,7 +9,7 @@ fn fleet_of(speeds: [Int]) -> Fleet {
     Profile(fence, "", Model { speed_kmh, range: 12_000, recharge_seconds: 0 }, 0)
   })
 
-  Fleet(Frozen.of(Briefing(fence, profiles)))
+  Fleet(Frozen.of(Briefing(fence, profiles, 2)))
 }
 
 fn Fleet.holder_counts(self) -> List<Int> {

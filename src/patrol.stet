@@ -2,8 +2,9 @@
 import ./briefing { Briefing, Profile }
 import ./contact { Contact }
 import ./deeds { Ledger }
-import ./fence { Side, Span }
+import ./fence { Side, Span, join }
 import ./flight { Aircraft, Forecast, Leg }
+import ./roll { Roll }
 
 // A drone stays this long at a meeting, which leaves time to repeat an interrupted exchange.
 const meeting_seconds = 180
@@ -11,8 +12,14 @@ const meeting_seconds = 180
 // A drone is on the ground until the action's end, unless it has a leg to fly.
 pub data Action { leg: Leg?, until: Int }
 
-// The holder of the section just past one end of the stretch.
-data Neighbor { id: Int, lap_seconds: Int }
+pub type Decision = act(Action) | report_missing(peers: List<Int>)
+
+// The holder of the section just past one end of the stretch, unless it's thought to be lost.
+data Neighbor {
+  id: Int,
+  lap_seconds: Int,
+  end_without_it: Int,  // Where this drone's stretch would end after taking over from it.
+}
 
 type Choice = wait(until: Int) | move_on | stop_waiting_for(peer: Int)
 
@@ -23,14 +30,17 @@ pub type Patrol {
   pub contacts: List<Contact>,
   left: Neighbor? = none,
   right: Neighbor? = none,
+  enclosed: List<Int> = [],  // Other drones whose sections lie between this one's.
+  miss_limit: Int,
   heading: Side,
   goal: Int = 0,  // Where the stretch ended when the drone set off, unless it has shrunk since.
   set_off_at: Int = 0,
   arrived_at: Int? = none,
+  has_waited: Bool = false,
   busy_until: Int = 0,
 }
 
-pub fn Patrol.new(briefing: Frozen<Briefing>, ledger: Ledger) -> Patrol {
+pub fn Patrol.new(briefing: Frozen<Briefing>, ledger: Ledger, roll: Roll) -> Patrol {
   profile = briefing.drones[ledger.owner]
 
   // Drones set off in alternate directions, so that they meet in pairs.
@@ -40,10 +50,11 @@ pub fn Patrol.new(briefing: Frozen<Briefing>, ledger: Ledger) -> Patrol {
     aircraft: Aircraft(briefing.fence, profile.model, profile.base),
     stretch: standby_for(profile),
     contacts: List.filled(briefing.drones.size, Contact {}),
+    miss_limit: briefing.miss_limit,
     heading: if drones_to_left % 2 == 0 { :right } else { :left },
   }
 
-  patrol.follow(briefing, ledger)
+  patrol.follow(briefing, ledger, roll)
   patrol.goal = patrol.stretch.end(patrol.heading)
   patrol
 }
@@ -51,18 +62,41 @@ pub fn Patrol.new(briefing: Frozen<Briefing>, ledger: Ledger) -> Patrol {
 fn standby_for(profile: Profile) -> Span { Span { from: profile.standby, to: profile.standby } }
 
 // Fits the patrol to the sections that the drone now holds.
-pub fn Patrol.follow(edit self, briefing: Briefing, ledger: Ledger) {
+pub fn Patrol.follow(edit self, briefing: Briefing, ledger: Ledger, roll: Roll) {
   sections = ledger.sections_of(ledger.owner)
   @territory = briefing.fence.runs(sections)
   @stretch = briefing.fence.stretch(sections) else standby_for(briefing.drones[ledger.owner])
-  @left = find_neighbor(briefing, ledger, @stretch, :left)
-  @right = find_neighbor(briefing, ledger, @stretch, :right)
+  @left = @find_neighbor(briefing, ledger, roll, :left)
+  @right = @find_neighbor(briefing, ledger, roll, :right)
+
+  var holders = Set<Int>()
+  for section, deed in ledger.deeds {
+    if @stretch.covers(briefing.fence.section(section)) { holders.add(deed.holder) }
+  }
+
+  @enclosed = holders.keys().filter(id => {
+    id != ledger.owner and id != @left?.id and id != @right?.id and not roll.is_lost(id)
+  })
 }
 
-fn find_neighbor(briefing: Briefing, ledger: Ledger, stretch: Span, side: Side) -> Neighbor? {
-  id = ledger.holder(try briefing.fence.section_beside(stretch.end(side), side))
-  theirs = briefing.fence.stretch(ledger.sections_of(id))
-  Neighbor { id, lap_seconds: briefing.lap_seconds(id, theirs) }
+fn Patrol.find_neighbor(
+  self,
+  briefing: Briefing,
+  ledger: Ledger,
+  roll: Roll,
+  side: Side,
+) -> Neighbor? {
+  fence = briefing.fence
+  id = ledger.holder(try fence.section_beside(@stretch.end(side), side))
+  if roll.is_lost(id) { return none }
+
+  theirs = ledger.sections_of(id)
+  in_reach = fence.stretch(theirs.filter(section => briefing.can_reach(ledger.owner, section)))
+  Neighbor {
+    id,
+    lap_seconds: briefing.lap_seconds(id, fence.stretch(theirs)),
+    end_without_it: (join(@stretch, in_reach) else @stretch).end(side),
+  }
 }
 
 fn Patrol.neighbor(self, side: Side) -> Neighbor? {
@@ -79,39 +113,59 @@ pub fn Patrol.meeting_side(self, peer: Int) -> Side? {
   Side.all.first_where(side => @neighbor(side)?.id == peer)
 }
 
-pub fn Patrol.next_action(edit self, now: Int) -> Action {
-  action = @choose_action(now)
-  @busy_until = action.until
-  action
-}
-
-fn Patrol.choose_action(edit self, now: Int) -> Action {
+// After a report of missing drones, call this again for the action.
+pub fn Patrol.decide(edit self, now: Int) -> Decision {
   loop {
     end = @stretch.end(@heading)
     @goal = if @heading is :left { max(@goal, end) } else { min(@goal, end) }
     if @aircraft.step_toward(@goal) is some(step) {
       @arrived_at = none
       leg = if step is :fly(flown) { flown } else { none }
-      return Action { leg, until: now + @aircraft.model.seconds_for(step) }
+      return @start(Action { leg, until: now + @aircraft.model.seconds_for(step) })
     }
 
-    if @goal == end {
+    if @goal != end {
+      // The stretch has grown. If there's no time for the new part now, it waits for the next lap.
+      if @can_keep_other_meeting(@forecast(now).after_flying_to(end)) {
+        @goal = end
+        @has_waited = false
+        continue
+      }
+    } else if not @has_waited {
       arrived_at = @arrived_at else now
       @arrived_at = arrived_at
+      var expected = copy @enclosed
       match @choose_at_end(now, arrived_at) {
-        :wait(until) => return Action { leg: none, until }
+        :wait(until) => return @start(Action { leg: none, until })
         :move_on => {}
-        :stop_waiting_for(peer) => @contacts[peer].meeting = none
+        :stop_waiting_for(peer) => expected.push(peer)
       }
-    } else if @can_keep_other_meeting(@forecast(now).after_flying_to(end)) {
-      // The stretch has grown. If there's no time for the new part now, it waits for the next lap.
-      @goal = end
-      continue
+
+      @has_waited = true
+      missing = @call_roll(expected)
+      if not missing.is_empty() { return :report_missing(missing) }
     }
 
     @turn_around(now)
-    if @is_standing_by() { return Action { leg: none, until: now + meeting_seconds } }
+    if @is_standing_by() {
+      return @start(Action { leg: none, until: now + meeting_seconds })
+    }
   }
+}
+
+fn Patrol.start(edit self, action: Action) -> Decision {
+  @busy_until = action.until
+  :act(action)
+}
+
+// Returns the drones that should have been heard since this one last turned around, and weren't.
+fn Patrol.call_roll(edit self, expected: [Int]) -> List<Int> {
+  var missing = List<Int>()
+  for peer in expected {
+    if @contacts[peer].stop_waiting(@set_off_at) { missing.push(peer) }
+  }
+
+  missing
 }
 
 fn Patrol.turn_around(edit self, now: Int) {
@@ -119,6 +173,7 @@ fn Patrol.turn_around(edit self, now: Int) {
   @goal = @stretch.end(@heading)
   @set_off_at = now
   @arrived_at = none
+  @has_waited = false
 }
 
 fn Patrol.choose_at_end(self, now: Int, arrived_at: Int) -> Choice {
@@ -163,8 +218,13 @@ pub fn Patrol.next_free_time(self, peer: Int, now: Int) -> Int? {
   if @heading == side { trip = trip.after_flying_to(@stretch.end(side)) }
   trip = trip.after_flying_to(@stretch.end(side.other()))
   if @neighbor(side.other()) is some(neighbor) {
-    start = @meeting(side.other()) else (trip.time + neighbor.lap_seconds)
-    trip = trip.after_waiting_until(max(trip.time, start) + meeting_seconds)
+    begins = @meeting(side.other()) else (trip.time + neighbor.lap_seconds)
+    trip = trip.after_waiting_until(max(trip.time, begins) + meeting_seconds)
+
+    // If that neighbor is on its last chance, leave time to go straight on and cover for it.
+    if @contacts[neighbor.id].misses + 1 >= @miss_limit {
+      trip = trip.after_flying_to(neighbor.end_without_it)
+    }
   }
 
   trip.after_flying_to(@stretch.end(side)).time

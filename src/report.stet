@@ -73,6 +73,14 @@ fn event_text(station: Station, event: Event) -> Text {
   name = station.drones[event.drone].name
   match event.happening {
     :lost(position) => "{name} is lost at km {km_text(position)}"
+    :noticed(miss) => {
+      peer = station.drones[miss.peer].name
+      if miss.gave_up {
+        "{name} gives up on {peer}"
+      } else {
+        "{peer} misses a meeting with {name} ({miss.count} of {station.missed_meetings})"
+      }
+    }
   }
 }
 

@@ -1,6 +1,7 @@
 // The world that the drones fly in, which moves on a second at a time.
 import ./briefing { Briefing }
 import ./coverage { Coverage }
+import ./drone { Miss }
 import ./fleet { Fleet }
 import ./flight { Leg }
 import ./radio { Radio }
@@ -83,7 +84,9 @@ fn World.start_next_action(edit self, id: Int, now: Int) {
     @coverage[section].add_inspection(now)
   }
 
-  action = @fleet.act(id, now)
+  var misses = List<Miss>()
+  action = @fleet.act(id, now, edit misses)
+  for miss in misses { @timeline.note(id, :noticed(miss)) }
   @bodies[id] = Body { leg: action.leg else on_ground(leg.to), since: now, until: action.until }
 }
 

@@ -1,4 +1,4 @@
-import ./station { DroneEntry, Km, Positive, RadioEntry, Section, Thousandths }
+import ./station { DroneEntry, Hours, Km, Positive, RadioEntry, Section, Thousandths }
 
 fn km(count: Int) -> Km { Thousandths.units(count * 1000) }
 
@@ -31,10 +31,10 @@ test "two drones that launch together split the fence" {
   expect run(station_with([drone_at(30), drone_at(30, 61)]), 1).section_counts() == [6, 6]
 }
 
-test "drones that can't hear each other keep their opening stretches" {
+test "drones that can't hear each other end up both flying the whole fence" {
   var station = station_with([drone_at(30), drone_at(30, 61)])
   station.radio.loss_percent = 100
-  expect run(station, 1).section_counts() == [12, 0]
+  expect run(station, 1).section_counts() == [12, 12]
 }
 
 test "drones don't hear each other until they're close" {
@@ -63,4 +63,47 @@ test "a drone flies extra laps while it waits for a slow neighbor" {
   station.chargers_km = [10, 20, 60]
   waits = run(station, 1).longest_waits()
   expect waits[11] > 5 * 3600 and waits[..6].all(wait => wait < 5 * 3600)
+}
+
+fn DroneEntry.lost_at(self, hour: Hours) -> DroneEntry { DroneEntry { ..self, lost_at_hour: hour } }
+
+fn World.misses_seen_by(self, id: Int) -> List<Miss> {
+  @timeline.entries.flat_map(entry => entry.events).filter_map(event => {
+    if event.drone == id and event.happening is :noticed(miss) { miss } else { none }
+  })
+}
+
+test "a drone takes over only after its neighbor has missed enough meetings" {
+  var station = station_with([drone_at(0), drone_at(60).lost_at(5)])
+  station.missed_meetings = 3
+  world = run(station, 1)
+  expect world.misses_seen_by(0) == [
+    Miss { peer: 1, count: 1, gave_up: false },
+    Miss { peer: 1, count: 2, gave_up: false },
+    Miss { peer: 1, count: 3, gave_up: true },
+  ]
+  expect world.section_counts()[0] == 12
+
+  station.missed_meetings = 100
+  expect run(station, 1).section_counts()[0] == 6
+}
+
+test "two neighbors share the stretch of a drone that was between them" {
+  world = run(station_with([drone_at(0), drone_at(30).lost_at(3), drone_at(60)]), 1)
+  expect world.section_counts() == [6, 4, 6]
+}
+
+test "a drone further off takes what the lost drone's neighbor can't reach" {
+  short = DroneEntry { ..drone_at(40), range_km: 20 }
+  var station = station_with([drone_at(0).lost_at(0), short, drone_at(60)])
+  station.chargers_km = [0, 40, 50, 60]
+  drones = run(station, 1).fleet.drones
+  expect drones[2].ledger.holds(0) and drones[1].ledger.holder(0) == 2
+}
+
+test "a drone on standby takes over from the one that was doing the work" {
+  var station = station_with([drone_at(0).lost_at(2), drone_at(0, 1)])
+  station.sections = [Section { name: "only", km: 5 }]
+  station.chargers_km = [0]
+  expect run(station, 1).section_counts() == [1, 1]
 }

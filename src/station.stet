@@ -36,6 +36,7 @@ pub data Station {
   chargers_km: List<Km>,
   drones: List<DroneEntry>,
   radio: RadioEntry,
+  missed_meetings: Positive = 2,
 }
 
 pub Station is Json
@@ -67,7 +68,8 @@ pub fn Station.briefing(self) -> Briefing {
 
   for km in @chargers_km { check_on_fence(fence, "a charger", km) }
 
-  Briefing(fence, @drones.map(drone => drone.profile(fence))) catch OutOfReach { section } {
+  profiles = @drones.map(drone => drone.profile(fence))
+  Briefing(fence, profiles, @missed_meetings) catch OutOfReach { section } {
     name = @sections[section].name
     fail Invalid { message: "no drone can fly all of {name} and get back to a charger" }
   }

@@ -1,7 +1,8 @@
 // How the territories changed during a run.
+import ./drone { Miss }
 import ./fence { Span }
 
-pub type Happening = | lost(position: Int)
+pub type Happening = lost(position: Int) | noticed(Miss)
 
 pub data Event { drone: Int, happening: Happening }
 
