@@ -29,10 +29,6 @@ pub fn Contact.settle(edit self, proposals: [Int?], now: Int) {
   @last_bargain = now
 }
 
-pub fn Contact.has_bargained_since(self, time: Int) -> Bool {
-  @last_bargain is some(last) and last >= time
-}
-
 pub fn Contact.hear(edit self, now: Int) {
   @last_heard = now
   @misses = 0

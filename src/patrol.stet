@@ -179,7 +179,11 @@ fn Patrol.turn_around(edit self, now: Int) {
 fn Patrol.choose_at_end(self, now: Int, arrived_at: Int) -> Choice {
   neighbor = @neighbor(@heading) else return :move_on
   contact = @contacts[neighbor.id]
-  if contact.has_bargained_since(@set_off_at) { return :move_on }
+  if contact.last_bargain is some(time) and time >= @set_off_at {
+    // If the drones met only just now, the end of their exchange may still be on its way.
+    until = min(time, arrived_at) + meeting_seconds
+    return if now < until { :wait(until) } else { :move_on }
+  }
 
   if contact.meeting is some(meeting) {
     if now < meeting and @can_leave_before(meeting, now) { return :move_on }
@@ -187,11 +191,18 @@ fn Patrol.choose_at_end(self, now: Int, arrived_at: Int) -> Choice {
     return if now < deadline { :wait(deadline) } else { :stop_waiting_for(neighbor.id) }
   }
 
-  // With no meeting booked, the way to find a neighbor is to sit out one of its laps.
-  deadline = arrived_at + neighbor.lap_seconds + meeting_seconds
+  deadline = arrived_at + @patience(neighbor) + meeting_seconds
   if now >= deadline { return :stop_waiting_for(neighbor.id) }
   until = min(now + meeting_seconds, deadline)
   if @can_keep_other_meeting(@forecast(until)) { :wait(until) } else { :move_on }
+}
+
+// With no meeting booked, the way to find a neighbor is to sit out one of its laps. It may also
+// idle for most of a lap, so a drone that never books meetings with it allows two. That drone is on
+// standby or inside the neighbor's stretch, so no section suffers while it sits.
+fn Patrol.patience(self, neighbor: Neighbor) -> Int {
+  if @meeting_side(neighbor.id) is not none { return neighbor.lap_seconds }
+  2 * (neighbor.lap_seconds + 2 * meeting_seconds)
 }
 
 // A drone that's early for a meeting flies on if its other meeting comes first, or if it has time
@@ -215,10 +226,14 @@ fn Patrol.forecast(self, time: Int) -> Forecast { Forecast { aircraft: @aircraft
 pub fn Patrol.next_free_time(self, peer: Int, now: Int) -> Int? {
   side = try @meeting_side(peer)
   var trip = @forecast(max(now, @busy_until))
-  if @heading == side { trip = trip.after_flying_to(@stretch.end(side)) }
+  if @heading == side {
+    trip = trip.after_flying_to(@stretch.end(side))
+    if @arrived_at is none { trip.time += meeting_seconds }
+  }
+
   trip = trip.after_flying_to(@stretch.end(side.other()))
   if @neighbor(side.other()) is some(neighbor) {
-    begins = @meeting(side.other()) else (trip.time + neighbor.lap_seconds)
+    begins = @meeting(side.other()) else (trip.time + @patience(neighbor))
     trip = trip.after_waiting_until(max(trip.time, begins) + meeting_seconds)
 
     // If that neighbor is on its last chance, leave time to go straight on and cover for it.

@@ -107,3 +107,26 @@ test "a drone on standby takes over from the one that was doing the work" {
   station.chargers_km = [0]
   expect run(station, 1).section_counts() == [1, 1]
 }
+
+type CruiseSpeed = Int where 30 <= it <= 120
+type RechargeMinutes = Int where 0 <= it <= 90
+
+test "on a clear radio, two drones keep every meeting" (
+  speeds: [CruiseSpeed; 2],
+  recharge: [RechargeMinutes; 2],
+) {
+  var station = station_with([drone_at(0, speeds[0]), drone_at(60, speeds[1])])
+  for id, minutes in recharge { station.drones[id].recharge_minutes = minutes }
+  station.radio.range_km = 0.05
+  world = run(station, 1)
+  expect world.misses_seen_by(0) == [] and world.misses_seen_by(1) == []
+}
+
+test "a drone on standby raises no alarm about a neighbor that idles between laps" {
+  var station = station_with([drone_at(0), drone_at(0, 1), drone_at(60, 35)])
+  station.sections = [Section { name: "near", km: 30 }, Section { name: "far", km: 30 }]
+  station.chargers_km = [0, 30, 60]
+  for edit drone in station.drones { drone.recharge_minutes = 0 }
+  world = run(station, 1)
+  expect world.section_counts() == [1, 0, 1] and world.misses_seen_by(1) == []
+}
