@@ -29,5 +29,11 @@
     {"name": "Brolga", "speed_kmh": 55, "range_km": 50, "recharge_minutes": 45, "base_km": 70, "lost_at_hour": 30},
     {"name": "Wedgie", "speed_kmh": 90, "range_km": 90, "recharge_minutes": 50, "base_km": 120}
   ],
-  "radio": {"range_km": 1.5, "loss_percent": 20, "repeat_percent": 5}
+  "radio": {"range_km": 1.5, "loss_percent": 20, "repeat_percent": 5},
+  "damage": [
+    {"what": "Top wire down", "km": 37.2, "hour": 3},
+    {"what": "Camel push-through", "km": 93, "hour": 14.5},
+    {"what": "Floodgate washed out", "km": 64.8, "hour": 31},
+    {"what": "Dingo dig", "km": 128.4, "hour": 69}
+  ]
 }

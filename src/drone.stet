@@ -10,6 +10,7 @@ import ./briefing { Briefing }
 import ./deeds { Deed, Ledger }
 import ./flight { Leg }
 import ./inspection { Pass }
+import ./logbook { Finding, Logbook }
 import ./patrol { Action, Patrol }
 import ./roll { Roll, Word }
 
@@ -19,6 +20,7 @@ pub data Message {
   stage: Stage,
   from: Int,
   deeds: List<Deed>,
+  logbook: Logbook,
   roll: Roll,
   meeting: Int?,  // When the sender expects to meet the receiver.
   free_at: Int?,  // The earliest time that it could book a new meeting for.
@@ -29,6 +31,7 @@ pub data Miss { peer: Int, count: Int, gave_up: Bool }
 pub type Drone {
   pub readonly ledger: Ledger,
   pub readonly patrol: Patrol,
+  pub readonly logbook: Logbook,
   briefing: Frozen<Briefing>,
   pass: Pass,
   roll: Roll,
@@ -41,7 +44,8 @@ pub fn Drone.new(briefing: Frozen<Briefing>, id: Int) -> Drone {
   roll = Roll(briefing.drones.size)
   patrol = Patrol(briefing, ledger, roll)
   pass = Pass(briefing.fence, patrol.aircraft.position)
-  Drone { ledger, patrol, briefing, pass, roll }
+  logbook = Logbook(briefing.fence.section_count())
+  Drone { ledger, patrol, logbook, briefing, pass, roll }
 }
 
 // Decides what to do now that the last action is over, and adds any missed meetings to `misses`.
@@ -82,11 +86,15 @@ fn Drone.abandoned_sections(self) -> List<Int> {
   sections
 }
 
-// Tells the drone that it has come to the end of a leg. Returns the section that it has inspected.
-pub fn Drone.land(edit self, leg: Leg) -> Int? {
+// Tells the drone that it has come to the end of a leg, and what its camera saw on the way. Returns
+// the section that it has inspected.
+pub fn Drone.land(edit self, leg: Leg, seen: [Finding], now: Int) -> Int? {
   claim @ledger == old @ledger
 
-  @pass.add(leg)
+  for finding in seen { @logbook.add_finding(finding) }
+  section = try @pass.add(leg)
+  @logbook.add_inspection(section, now)
+  section
 }
 
 pub fn Drone.hear_beacon(edit self, peer: Int, now: Int) -> Message? {
@@ -107,6 +115,7 @@ pub fn Drone.hear(edit self, message: Message, now: Int) -> Message? {
   peer = message.from
   is_bargaining = not @patrol.contacts[peer].expects(message.meeting, now)
   @patrol.contacts[peer].hear(now)
+  @logbook.merge(message.logbook)
   @roll.merge(message.roll)
   for id in [@ledger.owner, peer] { @roll.note(id, Word { time: now, is_lost: false }) }
   @ledger.merge(message.deeds)
@@ -138,6 +147,7 @@ fn Drone.message(self, stage: Stage, peer: Int, now: Int) -> Message {
     stage,
     from: @ledger.owner,
     deeds: @ledger.deeds,
+    logbook: @logbook,
     roll: @roll,
     meeting: @patrol.contacts[peer].meeting,
     free_at: if stage is :reply { @patrol.next_free_time(peer, now) } else { none },

@@ -4,6 +4,7 @@ import ./briefing { Briefing }
 import ./deeds { Deed }
 import ./drone { Drone, Message, Miss }
 import ./flight { Leg }
+import ./logbook { Finding }
 import ./patrol { Action }
 
 pub data Packet { to: Int, arrives: Int, message: Message }
@@ -72,7 +73,9 @@ pub fn Fleet.act(edit self, id: Int, now: Int, edit misses: List<Miss>) -> Actio
   @drones[id].act(now, edit misses)
 }
 
-pub fn Fleet.land(edit self, id: Int, leg: Leg) -> Int? { @drones[id].land(leg) }
+pub fn Fleet.land(edit self, id: Int, leg: Leg, seen: [Finding], now: Int) -> Int? {
+  @drones[id].land(leg, seen, now)
+}
 
 // Any answer arrives at each of the times in `answer_arrivals`, so an empty list loses it.
 pub fn Fleet.deliver_beacon(edit self, from: Int, to: Int, now: Int, answer_arrivals: [Int]) {

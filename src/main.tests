@@ -6,6 +6,11 @@ const paddock = """
     "hours": 2,
     "sections": [\{"name": "Creek", "km": 10}, \{"name": "Ridge", "km": 5}],
     "chargers_km": [0],
+    "damage": [
+      \{"what": "Broken wire", "km": 12},
+      \{"what": "Fallen tree", "km": 3, "hour": 0.1},
+      \{"what": "Open gate", "km": 14, "hour": 1.9}
+    ],
     "radio": \{"range_km": 1},
     "drones": [\{"name": "Kite", "speed_kmh": 60, "range_km": 30, "recharge_minutes": 15, "base_km": 0}]
   }
@@ -37,10 +42,16 @@ test "one drone on a short fence" with scenarios {
       *  more than one drone
       .  a lost drone's, and not taken over
 
+      Damage
+      what         km  happened     found        by    homestead told
+      Broken wire  12  day 1 00:00  day 1 00:12  Kite  day 1 00:29
+      Fallen tree  3   day 1 00:06  day 1 00:27  Kite  day 1 00:30
+      Open gate    14  day 1 01:54  not found
+
       Sections
-      section  km     inspections  longest unchecked
-      Creek    0-10             6             0h 25m
-      Ridge    10-15            6             0h 40m
+      section  km     inspections  longest unchecked  homestead's latest
+      Creek    0-10             6             0h 25m  day 1 02:00
+      Ridge    10-15            6             0h 40m  day 1 01:50
 
       """
     expect run_on(paddock) == CommandResult { stdout: expected }
@@ -51,8 +62,8 @@ test "a drone that's lost partway along a section hasn't inspected it" with scen
   with_tool(() => {
     output = run_on(paddock.replace(`"base_km"`, `"lost_at_hour": 0.245, "base_km"`)).stdout
     expect output.contains("day 1 00:15  {".".repeat(48)}  Kite is lost at km 14.7\n")
-    expect output.contains("Creek    0-10             1             1h 50m\n")
-    expect output.contains("Ridge    10-15            0             2h 00m\n")
+    expect output.contains("Creek    0-10             1             1h 50m  never\n")
+    expect output.contains("Ridge    10-15            0             2h 00m  never\n")
   })
 }
 
@@ -61,6 +72,7 @@ test "a station that makes no sense is refused, with the reason" with scenarios 
     expect refusal("30", "29.999") == "no drone can fly all of Ridge and get back to a charger"
     expect refusal("[0]", "[]") == "there has to be a charger"
     expect refusal("[0]", "[0, 15.5]") == "a charger at km 15.5 is past the fence's end at km 15"
+    expect refusal("14", "16") == "damage at km 16 is past the fence's end at km 15"
     expect refusal("[0]", "[1]") == "Kite's base has to be at a charger"
     expect refusal("Ridge", "Creek") == "two sections are named Creek"
     expect refusal("10", "1000000") == "the fence is longer than 1,000,000 km"

@@ -2,13 +2,13 @@
 import unicode
 import ./fence { Span }
 import ./simulation { World }
-import ./station { Station, km_text, seconds }
+import ./station { Station, km_text, metres, seconds }
 import ./timeline { Entry, Event, Territory }
 
 const map_width = 48
 
 pub fn text(station: Station, world: World) -> Text {
-  [territories(station, world), sections(station, world)].join("\n")
+  [territories(station, world), damage(station, world), sections(station, world)].join("\n")
 }
 
 fn territories(station: Station, world: World) -> Text {
@@ -84,14 +84,35 @@ fn event_text(station: Station, event: Event) -> Text {
   }
 }
 
+fn damage(station: Station, world: World) -> Text {
+  if station.damage.is_empty() { return "Damage\nnone\n" }
+  var rows: List<List<Text>> = [["what", "km", "happened", "found", "by", "homestead told"]]
+  for index, item in station.damage {
+    var row: List<Text> = [item.what, km_text(metres(item.km)), time_text(seconds(item.hour))]
+    if world.sightings.findings.get(index) is some(finding) {
+      told = optional_time_text(world.reported_at.get(index))
+      row.extend([time_text(finding.time), station.drones[finding.drone].name, told])
+    } else {
+      row.push("not found")
+    }
+
+    rows.push(row)
+  }
+
+  "Damage\n" + unicode.format_table(rows, [])
+}
+
 fn sections(station: Station, world: World) -> Text {
-  var rows: List<List<Text>> = [["section", "km", "inspections", "longest unchecked"]]
+  var rows: List<List<Text>> = [
+    ["section", "km", "inspections", "longest unchecked", "homestead's latest"],
+  ]
   for section, coverage in world.coverage {
     rows.push([
       station.sections[section].name,
       span_text(world.briefing.fence.section(section)),
       "{coverage.inspections}",
       duration_text(coverage.longest_unchecked(seconds(station.hours))),
+      optional_time_text(world.homestead.last_inspected[section]),
     ])
   }
 
@@ -104,6 +125,8 @@ fn time_text(time: Int) -> Text {
   minutes = time / 60
   "day {minutes / 1440 + 1} {(minutes / 60 % 24).zero_pad(2)}:{(minutes % 60).zero_pad(2)}"
 }
+
+fn optional_time_text(time: Int?) -> Text { time.map(known => time_text(known)) else "never" }
 
 // Rounds up, so that a wait never looks shorter than it was.
 fn duration_text(duration: Int) -> Text {

@@ -2,10 +2,12 @@
 import ./briefing { Briefing }
 import ./coverage { Coverage }
 import ./drone { Miss }
+import ./fence { distance }
 import ./fleet { Fleet }
 import ./flight { Leg }
+import ./logbook { Finding, Logbook }
 import ./radio { Radio }
-import ./station { Station, seconds }
+import ./station { Station, metres, seconds }
 import ./timeline { Territory, Timeline }
 
 const beacon_seconds = 10
@@ -18,11 +20,21 @@ fn Body.position(self, now: Int) -> Int {
   @leg.from + (@leg.to - @leg.from) * (now - @since) / (@until - @since)
 }
 
+// Returns when a drone in flight is over a position, if its leg goes there.
+fn Body.time_over(self, position: Int) -> Int? {
+  span = @leg.span()
+  if not (span.from <= position <= span.to) { return none }
+  @since + (@until - @since) * distance(@leg.from, position) / (span.to - span.from)
+}
+
 pub type World {
   pub readonly briefing: Frozen<Briefing>,
   pub readonly fleet: Fleet,
   pub readonly coverage: List<Coverage>,
   pub readonly timeline: Timeline,
+  pub readonly sightings: Logbook,  // All the damage that was seen, even if no word of it got home.
+  pub readonly homestead: Logbook,
+  pub readonly reported_at: Map<Int, Int> = Map(),  // When the homestead heard of each damage.
   station: Station,
   bodies: List<Body>,
   radio: Radio,
@@ -35,6 +47,8 @@ pub fn World.new(station: Station, seed: Int) -> World {
     fleet: Fleet(briefing),
     coverage: List.filled(station.sections.size, Coverage()),
     timeline: Timeline(),
+    sightings: Logbook(station.sections.size),
+    homestead: Logbook(station.sections.size),
     station,
     bodies: briefing.drones.map(drone => Body { leg: on_ground(drone.base), since: 0, until: 0 }),
     radio: Radio(station.radio, seed),
@@ -80,14 +94,27 @@ fn World.observe(edit self, now: Int) {
 
 fn World.start_next_action(edit self, id: Int, now: Int) {
   leg = @bodies[id].leg
-  if leg.from != leg.to and @fleet.land(id, leg) is some(section) {
-    @coverage[section].add_inspection(now)
-  }
+  if leg.from != leg.to { @finish_leg(id, now) }
 
   var misses = List<Miss>()
   action = @fleet.act(id, now, edit misses)
   for miss in misses { @timeline.note(id, :noticed(miss)) }
   @bodies[id] = Body { leg: action.leg else on_ground(leg.to), since: now, until: action.until }
+}
+
+fn World.finish_leg(edit self, id: Int, now: Int) {
+  body = @bodies[id]
+  var seen = List<Finding>()
+  for index, damage in @station.damage {
+    if body.time_over(metres(damage.km)) is some(time) and time >= seconds(damage.hour) {
+      seen.push(Finding { damage: index, time, drone: id })
+    }
+  }
+
+  for finding in seen { @sightings.add_finding(finding) }
+  if @fleet.land(id, body.leg, seen, now) is some(section) {
+    @coverage[section].add_inspection(now)
+  }
 }
 
 fn World.is_on_air(self, id: Int) -> Bool { not @bodies[id].is_lost }
@@ -98,7 +125,17 @@ fn World.can_talk(self, a: Int, b: Int, now: Int) -> Bool {
     and @radio.spans(@bodies[a].position(now), @bodies[b].position(now))
 }
 
+// The homestead only listens. It takes a copy of the records of any drone whose beacon it hears.
+fn World.call_homestead(edit self, id: Int, now: Int) {
+  is_close = @radio.spans(@bodies[id].position(now), metres(@station.homestead_km))
+  if not (is_close and @radio.gets_through()) { return }
+  @homestead.merge(@fleet.drones[id].logbook)
+  for damage, _ in @homestead.findings { _ = @reported_at.get_or_insert(damage, now) }
+}
+
 fn World.send_beacon(edit self, from: Int, now: Int) {
+  if not @is_on_air(from) { return }
+  @call_homestead(from, now)
   for to in 0..@bodies.size {
     if to != from and @can_talk(from, to, now) and @radio.gets_through() {
       @fleet.deliver_beacon(from, to, now, @radio.arrivals(now))

@@ -1,4 +1,4 @@
-import ./station { DroneEntry, Hours, Km, Positive, RadioEntry, Section, Thousandths }
+import ./station { Damage, DroneEntry, Hours, Km, Positive, RadioEntry, Section, Thousandths }
 
 fn km(count: Int) -> Km { Thousandths.units(count * 1000) }
 
@@ -129,4 +129,19 @@ test "a drone on standby raises no alarm about a neighbor that idles between lap
   for edit drone in station.drones { drone.recharge_minutes = 0 }
   world = run(station, 1)
   expect world.section_counts() == [1, 0, 1] and world.misses_seen_by(1) == []
+}
+
+test "word of damage is passed from drone to drone until it gets home" {
+  var station = station_with([drone_at(0), drone_at(30), drone_at(60)])
+  station.damage = [Damage { what: "washout", km: 58 }]
+  world = run(station, 1)
+  expect world.homestead.findings[0].drone == 2 and world.reported_at.has(0)
+}
+
+test "word of damage is lost with a drone that hadn't passed it on" {
+  var station = station_with([drone_at(0), drone_at(60).lost_at(0.25)])
+  station.damage = [Damage { what: "washout", km: 58 }]
+  station.missed_meetings = 100
+  world = run(station, 1)
+  expect world.sightings.findings[0].drone == 1 and world.reported_at.is_empty()
 }

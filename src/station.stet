@@ -30,6 +30,8 @@ pub data RadioEntry {
   max_delay_seconds: Positive = 2,
 }
 
+pub data Damage { what: Name, km: Km, hour: Hours = 0 }
+
 pub data Station {
   hours: Hours,
   sections: List<Section>,
@@ -37,6 +39,8 @@ pub data Station {
   drones: List<DroneEntry>,
   radio: RadioEntry,
   missed_meetings: Positive = 2,
+  homestead_km: Km = 0,
+  damage: List<Damage> = [],
 }
 
 pub Station is Json
@@ -67,6 +71,8 @@ pub fn Station.briefing(self) -> Briefing {
   }
 
   for km in @chargers_km { check_on_fence(fence, "a charger", km) }
+  for damage in @damage { check_on_fence(fence, "damage", damage.km) }
+  check_on_fence(fence, "the homestead", @homestead_km)
 
   profiles = @drones.map(drone => drone.profile(fence))
   Briefing(fence, profiles, @missed_meetings) catch OutOfReach { section } {
