@@ -69,12 +69,17 @@ pub fn run(station: Station, seed: Int) -> World {
 
 fn on_ground(position: Int) -> Leg { Leg { from: position, to: position } }
 
-fn World.tick(edit self, now: Int) {
+pub fn World.position(self, id: Int, now: Int) -> Int { @bodies[id].position(now) }
+
+pub fn World.is_lost(self, id: Int) -> Bool { @bodies[id].is_lost }
+
+// Call this once for each second, in order.
+pub fn World.tick(edit self, now: Int) {
   for id in 0..@bodies.size {
     if @bodies[id].is_lost { continue }
     if @station.drones[id].lost_at_hour is some(hour) and seconds(hour) <= now {
       @bodies[id].is_lost = true
-      @timeline.note(id, :lost(@bodies[id].position(now)))
+      @timeline.note(id, :lost(@position(id, now)))
     } else if @bodies[id].until <= now {
       @start_next_action(id, now)
     }
@@ -117,24 +122,26 @@ fn World.finish_leg(edit self, id: Int, now: Int) {
   }
 }
 
-fn World.is_on_air(self, id: Int) -> Bool { not @bodies[id].is_lost }
+fn World.is_on_air(self, id: Int, now: Int) -> Bool {
+  outages = @station.drones[id].radio_outages
+  not @bodies[id].is_lost
+    and not outages.any(outage => seconds(outage.from_hour) <= now < seconds(outage.to_hour))
+}
 
 fn World.can_talk(self, a: Int, b: Int, now: Int) -> Bool {
-  @is_on_air(a)
-    and @is_on_air(b)
-    and @radio.spans(@bodies[a].position(now), @bodies[b].position(now))
+  @is_on_air(a, now) and @is_on_air(b, now) and @radio.spans(@position(a, now), @position(b, now))
 }
 
 // The homestead only listens. It takes a copy of the records of any drone whose beacon it hears.
 fn World.call_homestead(edit self, id: Int, now: Int) {
-  is_close = @radio.spans(@bodies[id].position(now), metres(@station.homestead_km))
+  is_close = @radio.spans(@position(id, now), metres(@station.homestead_km))
   if not (is_close and @radio.gets_through()) { return }
   @homestead.merge(@fleet.drones[id].logbook)
   for damage, _ in @homestead.findings { _ = @reported_at.get_or_insert(damage, now) }
 }
 
 fn World.send_beacon(edit self, from: Int, now: Int) {
-  if not @is_on_air(from) { return }
+  if not @is_on_air(from, now) { return }
   @call_homestead(from, now)
   for to in 0..@bodies.size {
     if to != from and @can_talk(from, to, now) and @radio.gets_through() {

@@ -1,4 +1,6 @@
-import ./station { Damage, DroneEntry, Hours, Km, Positive, RadioEntry, Section, Thousandths }
+import ./station {
+  Damage, DroneEntry, Hours, Km, Outage, Positive, RadioEntry, Section, Thousandths,
+}
 
 fn km(count: Int) -> Km { Thousandths.units(count * 1000) }
 
@@ -144,4 +146,18 @@ test "word of damage is lost with a drone that hadn't passed it on" {
   station.missed_meetings = 100
   world = run(station, 1)
   expect world.sightings.findings[0].drone == 1 and world.reported_at.is_empty()
+}
+
+test "a drone that was given up for lost gets a stretch back once it's heard again" {
+  var station = station_with([drone_at(0), drone_at(30), drone_at(60)])
+  station.drones[1].radio_outages = [Outage { from_hour: 2, to_hour: 12 }]
+  station.hours = 12
+  expect run(station, 1).section_counts().sum() > 12
+
+  station.hours = 36
+  world = run(station, 1)
+  expect world.misses_seen_by(0).any(miss => miss.peer == 1 and miss.gave_up)
+
+  // It rejoins at the far end, and bargaining stops once no two neighbors can do better.
+  expect world.section_counts() == [5, 3, 4]
 }

@@ -14,6 +14,9 @@ pub type Name = Text where not it.is_blank(), "can't be blank"
 
 pub data Section { name: Name, km: Km } where km > 0, "a section needs a length"
 
+pub data Outage { from_hour: Hours, to_hour: Hours }
+  where from_hour <= to_hour, "an outage can't end before it starts"
+
 pub data DroneEntry {
   name: Name,
   speed_kmh: Positive,
@@ -21,6 +24,7 @@ pub data DroneEntry {
   recharge_minutes: Minutes,
   base_km: Km,
   lost_at_hour: Hours? = none,
+  radio_outages: List<Outage> = [],
 } where range_km > 0, "a drone needs a range"
 
 pub data RadioEntry {
