@@ -4,8 +4,9 @@
 const quiet_seconds = 600
 
 pub data Contact {
-  meeting: Int? = none,  // When the two are next due at their boundary.
-  misses: Int = 0,       // Meetings that it has missed in a row.
+  meeting: Int? = none,               // When the two are next due at their boundary.
+  misses: Int = 0,                    // Meetings that it has missed in a row.
+  was_wait_broken_off: Bool = false,  // Whether the last wait for it gave way to another meeting.
   last_heard: Int? = none,
   last_exchange: Int? = none,
   last_bargain: Int? = none,  // The last exchange that settled their boundary and next meeting.
@@ -32,12 +33,14 @@ pub fn Contact.settle(edit self, proposals: [Int?], now: Int) {
 pub fn Contact.hear(edit self, now: Int) {
   @last_heard = now
   @misses = 0
+  @was_wait_broken_off = false
 }
 
 // Ends a meeting that settled nothing. It counts as missed, and this returns true, only if there
 // has been no sound from the other drone.
 pub fn Contact.stop_waiting(edit self, listening_since: Int) -> Bool {
   @meeting = none
+  @was_wait_broken_off = false
   if @last_heard is some(time) and time >= listening_since { return false }
   @misses += 1
   true

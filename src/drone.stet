@@ -121,6 +121,7 @@ pub fn Drone.hear(edit self, message: Message, now: Int) -> Message? {
   @ledger.merge(message.deeds)
   @ledger.take_over(@abandoned_sections())
   if is_bargaining and message.stage is not :confirm {
+    @patrol.note_bargaining(now)
     @ledger.take_over(boundary.sections_to_take(@briefing, @ledger, peer))
   }
 

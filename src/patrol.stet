@@ -9,6 +9,9 @@ import ./roll { Roll }
 // A drone stays this long at a meeting, which leaves time to repeat an interrupted exchange.
 const meeting_seconds = 180
 
+// A drone that's about to leave stays this long for the rest of a bargain that it has begun.
+const linger_seconds = 30
+
 // A drone is on the ground until the action's end, unless it has a leg to fly.
 pub data Action { leg: Leg?, until: Int }
 
@@ -21,7 +24,10 @@ data Neighbor {
   end_without_it: Int,  // Where this drone's stretch would end after taking over from it.
 }
 
-type Choice = wait(until: Int) | move_on | stop_waiting_for(peer: Int)
+// A drone's stay at the end of a trip along its stretch.
+data Stop { arrived_at: Int, has_lingered: Bool = false, has_waited: Bool = false }
+
+type Choice = wait(until: Int) | move_on | break_off(peer: Int) | stop_waiting_for(peer: Int)
 
 pub type Patrol {
   pub readonly aircraft: Aircraft,
@@ -35,8 +41,8 @@ pub type Patrol {
   heading: Side,
   goal: Int = 0,  // Where the stretch ended when the drone set off, unless it has shrunk since.
   set_off_at: Int = 0,
-  arrived_at: Int? = none,
-  has_waited: Bool = false,
+  stop: Stop? = none,
+  bargaining_until: Int = 0,
   busy_until: Int = 0,
 }
 
@@ -113,37 +119,25 @@ pub fn Patrol.meeting_side(self, peer: Int) -> Side? {
   Side.all.first_where(side => @neighbor(side)?.id == peer)
 }
 
+pub fn Patrol.note_bargaining(edit self, now: Int) { @bargaining_until = now + linger_seconds }
+
 // After a report of missing drones, call this again for the action.
 pub fn Patrol.decide(edit self, now: Int) -> Decision {
   loop {
     end = @stretch.end(@heading)
     @goal = if @heading is :left { max(@goal, end) } else { min(@goal, end) }
     if @aircraft.step_toward(@goal) is some(step) {
-      @arrived_at = none
+      @stop = none
       leg = if step is :fly(flown) { flown } else { none }
       return @start(Action { leg, until: now + @aircraft.model.seconds_for(step) })
     }
 
-    if @goal != end {
-      // The stretch has grown. If there's no time for the new part now, it waits for the next lap.
-      if @can_keep_other_meeting(@forecast(now).after_flying_to(end)) {
-        @goal = end
-        @has_waited = false
-        continue
-      }
-    } else if not @has_waited {
-      arrived_at = @arrived_at else now
-      @arrived_at = arrived_at
-      var expected = copy @enclosed
-      match @choose_at_end(now, arrived_at) {
-        :wait(until) => return @start(Action { leg: none, until })
-        :move_on => {}
-        :stop_waiting_for(peer) => expected.push(peer)
-      }
+    if @reason_to_stay(now) is some(decision) { return decision }
 
-      @has_waited = true
-      missing = @call_roll(expected)
-      if not missing.is_empty() { return :report_missing(missing) }
+    // If the stretch has grown and there's no time for the new part, it waits for the next lap.
+    if @goal != end and @can_keep_other_meeting(@forecast(now).after_flying_to(end)) {
+      @goal = end
+      continue
     }
 
     @turn_around(now)
@@ -151,6 +145,30 @@ pub fn Patrol.decide(edit self, now: Int) -> Decision {
       return @start(Action { leg: none, until: now + meeting_seconds })
     }
   }
+}
+
+// Returns what a drone that has reached its goal has to do before it leaves.
+fn Patrol.reason_to_stay(edit self, now: Int) -> Decision? {
+  stop = @stop else Stop { arrived_at: now }
+  @stop = stop
+  if now < @bargaining_until and not stop.has_lingered {
+    @stop = Stop { ..stop, has_lingered: true }
+    return @start(Action { leg: none, until: @bargaining_until })
+  }
+
+  if stop.has_waited or @goal != @stretch.end(@heading) { return none }
+
+  var expected = copy @enclosed
+  match @choose_at_end(now, stop.arrived_at) {
+    :wait(until) => return @start(Action { leg: none, until })
+    :move_on => {}
+    :break_off(peer) => @contacts[peer].was_wait_broken_off = true
+    :stop_waiting_for(peer) => expected.push(peer)
+  }
+
+  @stop = Stop { ..stop, has_waited: true }
+  missing = @call_roll(expected)
+  if missing.is_empty() { none } else { :report_missing(missing) }
 }
 
 fn Patrol.start(edit self, action: Action) -> Decision {
@@ -172,18 +190,13 @@ fn Patrol.turn_around(edit self, now: Int) {
   @heading = @heading.other()
   @goal = @stretch.end(@heading)
   @set_off_at = now
-  @arrived_at = none
-  @has_waited = false
+  @stop = none
 }
 
 fn Patrol.choose_at_end(self, now: Int, arrived_at: Int) -> Choice {
   neighbor = @neighbor(@heading) else return :move_on
   contact = @contacts[neighbor.id]
-  if contact.last_bargain is some(time) and time >= @set_off_at {
-    // If the drones met only just now, the end of their exchange may still be on its way.
-    until = min(time, arrived_at) + meeting_seconds
-    return if now < until { :wait(until) } else { :move_on }
-  }
+  if contact.last_bargain is some(time) and time >= @set_off_at { return :move_on }
 
   if contact.meeting is some(meeting) {
     if now < meeting and @can_leave_before(meeting, now) { return :move_on }
@@ -194,7 +207,14 @@ fn Patrol.choose_at_end(self, now: Int, arrived_at: Int) -> Choice {
   deadline = arrived_at + @patience(neighbor) + meeting_seconds
   if now >= deadline { return :stop_waiting_for(neighbor.id) }
   until = min(now + meeting_seconds, deadline)
-  if @can_keep_other_meeting(@forecast(until)) { :wait(until) } else { :move_on }
+
+  // A broken-off wait isn't a missed meeting. So it can't happen twice in a row, or a lost neighbor
+  // might never be given up on.
+  if contact.was_wait_broken_off or @can_keep_other_meeting(@forecast(until)) {
+    return :wait(until)
+  }
+
+  :break_off(neighbor.id)
 }
 
 // With no meeting booked, the way to find a neighbor is to sit out one of its laps. It may also
@@ -227,8 +247,9 @@ pub fn Patrol.next_free_time(self, peer: Int, now: Int) -> Int? {
   side = try @meeting_side(peer)
   var trip = @forecast(max(now, @busy_until))
   if @heading == side {
+    // A drone that's still on its way may yet sit through the meeting that this one replaces.
     trip = trip.after_flying_to(@stretch.end(side))
-    if @arrived_at is none { trip.time += meeting_seconds }
+    if @stop is none { trip.time += meeting_seconds }
   }
 
   trip = trip.after_flying_to(@stretch.end(side.other()))

@@ -209,3 +209,32 @@ test "no rule is broken, whichever drones and messages are lost" (sketch: Sketch
   set_time_limit(120s)
   watch(sketch.station(), seed)
 }
+
+test "a drone with a tight timetable still gives up on its lost neighbor" {
+  slow = DroneSketch {
+    speed: 30,
+    range: 3000,
+    recharge: 0,
+    base: 1,
+    lost_at: none,
+    silent_until: 0,
+  }
+
+  sketch = Sketch {
+    lengths: [241, 479, 939, 899, 899, 984, 418, 951],
+    chargers: [4988, 5956, 0],
+    drones: [
+      DroneSketch { ..slow, speed: 61, base: 0 },
+      DroneSketch { ..slow, base: 2, lost_at: 0 },
+      DroneSketch { ..slow, speed: 41 },
+      slow,
+    ],
+    radio_range: 100,
+    loss: 0,
+    repeats: 0,
+    delay: 1,
+    miss_limit: 3,
+  }
+
+  watch(sketch.station(), 0)
+}

@@ -80,8 +80,9 @@ pub fn World.tick(edit self, now: Int) {
     if @station.drones[id].lost_at_hour is some(hour) and seconds(hour) <= now {
       @bodies[id].is_lost = true
       @timeline.note(id, :lost(@position(id, now)))
-    } else if @bodies[id].until <= now {
-      @start_next_action(id, now)
+    } else {
+      // An action may take no time, if the drone's battery is swapped and not charged.
+      while @bodies[id].until <= now { @start_next_action(id, now) }
     }
   }
 

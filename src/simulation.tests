@@ -113,15 +113,23 @@ test "a drone on standby takes over from the one that was doing the work" {
 type CruiseSpeed = Int where 30 <= it <= 120
 type RechargeMinutes = Int where 0 <= it <= 90
 
-test "on a clear radio, two drones keep every meeting" (
-  speeds: [CruiseSpeed; 2],
-  recharge: [RechargeMinutes; 2],
-) {
+fn misses_on_clear_radio(speeds: [CruiseSpeed; 2], recharge: [RechargeMinutes; 2]) -> List<Miss> {
   var station = station_with([drone_at(0, speeds[0]), drone_at(60, speeds[1])])
   for id, minutes in recharge { station.drones[id].recharge_minutes = minutes }
   station.radio.range_km = 0.05
   world = run(station, 1)
-  expect world.misses_seen_by(0) == [] and world.misses_seen_by(1) == []
+  world.misses_seen_by(0) + world.misses_seen_by(1)
+}
+
+test "on a clear radio, two drones keep every meeting" (
+  speeds: [CruiseSpeed; 2],
+  recharge: [RechargeMinutes; 2],
+) {
+  expect misses_on_clear_radio(speeds, recharge) == []
+}
+
+test "a drone that gains sections stays to hear when the next meeting is" {
+  expect misses_on_clear_radio([106, 106], [0, 45]) == []
 }
 
 test "a drone on standby raises no alarm about a neighbor that idles between laps" {
