@@ -51,6 +51,7 @@ pub fn Drone.new(briefing: Frozen<Briefing>, id: Int) -> Drone {
 // Decides what to do now that the last action is over, and adds any missed meetings to `misses`.
 pub fn Drone.act(edit self, now: Int, edit misses: List<Miss>) -> Action {
   claim @ledger.follows(old @ledger, [])
+  claim if result.leg is some(leg) { (old @patrol.aircraft).can_afford(leg) }
 
   loop {
     match @patrol.decide(now) {
@@ -62,6 +63,7 @@ pub fn Drone.act(edit self, now: Int, edit misses: List<Miss>) -> Action {
 
 fn Drone.note_miss(edit self, peer: Int, now: Int) -> Miss {
   claim @ledger.follows(old @ledger, [])
+  claim identical(@patrol.aircraft, old @patrol.aircraft)
 
   count = @patrol.contacts[peer].misses
   gave_up = count >= @briefing.miss_limit

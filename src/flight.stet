@@ -42,21 +42,26 @@ pub fn Aircraft.new(take fence: Frozen<Fence>, model: Model, base: Int) -> Aircr
   Aircraft { fence, model, position, charge: model.range }
 }
 
+// Whether the aircraft can fly this leg from where it is, and then go on to a charger.
+pub spec fn Aircraft.can_afford(self, leg: Leg) -> Bool {
+  leg.from == @position and any charger in @fence.chargers {
+    (leg.to - leg.from).abs() + (charger - leg.to).abs() <= @charge
+  }
+}
+
 // Takes the next step toward `goal`, which has to be within the aircraft's reach. Returns none once
 // it's there. It fills up at every charger, since a minute of charging buys the same distance
 // whenever it's spent.
 pub fn Aircraft.step_toward(edit self, goal: Int) -> Step? {
+  claim @fence == old @fence and @model == old @model
   claim match result {
-    some(:fly(leg)) => leg.from == old @position
-      and leg.to == @position
+    some(:fly(leg)) => (old self).can_afford(leg)
+      and @position == leg.to
       and @charge == old @charge - (leg.to - leg.from).abs()
-      and any charger in @fence.chargers {
-        (leg.to - leg.from).abs() + (charger - leg.to).abs() <= old @charge
-      }
-    some(:charge(metres)) => @position == old @position
-      and @fence.chargers.has(@position)
+    some(:charge(metres)) => @fence.chargers.has(@position)
+      and @position == old @position
       and @charge == old @charge + metres
-    none => old @position == goal and identical(self, old self)
+    none => @position == goal and identical(self, old self)
   }
 
   refuge = @fence.nearest_charger(@position)

@@ -69,6 +69,8 @@ fn standby_for(profile: Profile) -> Span { Span { from: profile.standby, to: pro
 
 // Fits the patrol to the sections that the drone now holds.
 pub fn Patrol.follow(edit self, briefing: Briefing, ledger: Ledger, roll: Roll) {
+  claim identical(@aircraft, old @aircraft)
+
   sections = ledger.sections_of(ledger.owner)
   @territory = briefing.fence.runs(sections)
   @stretch = briefing.fence.stretch(sections) else standby_for(briefing.drones[ledger.owner])
@@ -123,7 +125,14 @@ pub fn Patrol.note_bargaining(edit self, now: Int) { @bargaining_until = now + l
 
 // After a report of missing drones, call this again for the action.
 pub fn Patrol.decide(edit self, now: Int) -> Decision {
+  claim match result {
+    :act(action) => if action.leg is some(leg) { (old @aircraft).can_afford(leg) } else { true }
+    :report_missing(_) => identical(@aircraft, old @aircraft)
+  }
+
   loop {
+    invariant identical(@aircraft, old @aircraft)
+
     end = @stretch.end(@heading)
     @goal = if @heading is :left { max(@goal, end) } else { min(@goal, end) }
     if @aircraft.step_toward(@goal) is some(step) {
