@@ -61,6 +61,16 @@ pub fn Ledger.merge(edit self, heard: [Deed]) {
 
 // Returns the sections that this ledger gives to a drone, in order.
 pub fn Ledger.sections_of(self, drone: Int) -> List<Int> {
+  claim every section in result {
+    0 <= section < @deeds.size and @deeds[section].holder == drone
+  }
+
+  claim every section, deed in @deeds {
+    if deed.holder == drone { result.has(section) }
+  }
+
+  claim result.is_sorted()
+
   var sections = List<Int>()
   for section, deed in @deeds {
     if deed.holder == drone { sections.push(section) }

@@ -36,6 +36,7 @@ pub type Drone {
   pass: Pass,
   roll: Roll,
 }
+  claim @patrol.covers(@ledger, @briefing.fence.posts)
 
 pub fn Drone.new(briefing: Frozen<Briefing>, id: Int) -> Drone {
   claim result.ledger.is_opening(id, briefing.opening_holders)
@@ -69,18 +70,18 @@ fn Drone.note_miss(edit self, peer: Int, now: Int) -> Miss {
   gave_up = count >= @briefing.miss_limit
   if gave_up {
     @roll.note(peer, Word { time: now, is_lost: true })
-    @ledger.take_over(@abandoned_sections())
+    @ledger.take_over(abandoned_sections(@briefing, @ledger, @roll))
     @patrol.follow(@briefing, @ledger, @roll)
   }
 
   Miss { peer, count, gave_up }
 }
 
-// Returns the sections within this drone's reach whose holders are thought to be lost.
-fn Drone.abandoned_sections(self) -> List<Int> {
+// Returns the sections within reach of the ledger's owner whose holders are thought to be lost.
+fn abandoned_sections(briefing: Briefing, ledger: Ledger, roll: Roll) -> List<Int> {
   var sections = List<Int>()
-  for section, deed in @ledger.deeds {
-    if @roll.is_lost(deed.holder) and @briefing.can_reach(@ledger.owner, section) {
+  for section, deed in ledger.deeds {
+    if roll.is_lost(deed.holder) and briefing.can_reach(ledger.owner, section) {
       sections.push(section)
     }
   }
@@ -121,7 +122,7 @@ pub fn Drone.hear(edit self, message: Message, now: Int) -> Message? {
   @roll.merge(message.roll)
   for id in [@ledger.owner, peer] { @roll.note(id, Word { time: now, is_lost: false }) }
   @ledger.merge(message.deeds)
-  @ledger.take_over(@abandoned_sections())
+  @ledger.take_over(abandoned_sections(@briefing, @ledger, @roll))
   if is_bargaining and message.stage is not :confirm {
     @patrol.note_bargaining(now)
     @ledger.take_over(boundary.sections_to_take(@briefing, @ledger, peer))

@@ -67,9 +67,21 @@ pub fn Patrol.new(briefing: Frozen<Briefing>, ledger: Ledger, roll: Roll) -> Pat
 
 fn standby_for(profile: Profile) -> Span { Span { from: profile.standby, to: profile.standby } }
 
+// Whether the drone's stretch takes in every section that it holds.
+pub spec fn Patrol.covers(self, ledger: Ledger, posts: [Int]) -> Bool {
+  every section, deed in ledger.deeds {
+    if deed.holder == ledger.owner {
+      section + 1 < posts.size
+        and @stretch.from <= posts[section]
+        and posts[section + 1] <= @stretch.to
+    }
+  }
+}
+
 // Fits the patrol to the sections that the drone now holds.
 pub fn Patrol.follow(edit self, briefing: Briefing, ledger: Ledger, roll: Roll) {
   claim identical(@aircraft, old @aircraft)
+  claim @covers(ledger, briefing.fence.posts)
 
   sections = ledger.sections_of(ledger.owner)
   @territory = briefing.fence.runs(sections)
@@ -125,6 +137,7 @@ pub fn Patrol.note_bargaining(edit self, now: Int) { @bargaining_until = now + l
 
 // After a report of missing drones, call this again for the action.
 pub fn Patrol.decide(edit self, now: Int) -> Decision {
+  claim @stretch == old @stretch
   claim match result {
     :act(action) => if action.leg is some(leg) { (old @aircraft).can_afford(leg) } else { true }
     :report_missing(_) => identical(@aircraft, old @aircraft)
