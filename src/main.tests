@@ -62,8 +62,21 @@ test "a drone that's lost partway along a section hasn't inspected it" with scen
   with_tool(() => {
     output = run_on(paddock.replace(`"base_km"`, `"lost_at_hour": 0.245, "base_km"`)).stdout
     expect output.contains("day 1 00:15  {".".repeat(48)}  Kite is lost at km 14.7\n")
-    expect output.contains("Creek    0-10             1             1h 50m  never\n")
-    expect output.contains("Ridge    10-15            0             2h 00m  never\n")
+    expect output.contains("Creek    0-10             1             1h 50m  not yet\n")
+    expect output.contains("Ridge    10-15            0             2h 00m  not yet\n")
+  })
+}
+
+test "missed meetings, a takeover and the overlap are charted" with scenarios {
+  silent = `{"name": "Owl", "speed_kmh": 60, "range_km": 30, "recharge_minutes": 0, "base_km": 15,`
+    + `"radio_outages": [{"from_hour": 0, "to_hour": 2}]}, {"name": "Kite"`
+  with_tool(() => {
+    output = run_on(paddock.replace("[0]", "[0, 15]").replace(`{"name": "Kite"`, silent)).stdout
+    kites = "B".repeat(32)
+    expect output.contains("day 1 00:00  {kites}{"A".repeat(16)}  Owl has km 10-15\n")
+    expect output.contains("Kite doesn't hear Owl (missed meeting 1 of 2)\n")
+    expect output.contains("{kites}{"*".repeat(16)}  Kite gives up on Owl\n")
+    expect output.contains("Kite has km 0-15\n")
   })
 }
 

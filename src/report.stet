@@ -78,7 +78,7 @@ fn event_text(station: Station, event: Event) -> Text {
       if miss.gave_up {
         "{name} gives up on {peer}"
       } else {
-        "{peer} misses a meeting with {name} ({miss.count} of {station.missed_meetings})"
+        "{name} doesn't hear {peer} (missed meeting {miss.count} of {station.missed_meetings})"
       }
     }
   }
@@ -126,7 +126,7 @@ fn time_text(time: Int) -> Text {
   "day {minutes / 1440 + 1} {(minutes / 60 % 24).zero_pad(2)}:{(minutes % 60).zero_pad(2)}"
 }
 
-fn optional_time_text(time: Int?) -> Text { time.map(known => time_text(known)) else "never" }
+fn optional_time_text(time: Int?) -> Text { time.map(known => time_text(known)) else "not yet" }
 
 // Rounds up, so that a wait never looks shorter than it was.
 fn duration_text(duration: Int) -> Text {

@@ -10,6 +10,7 @@ pub type Hours = Thousandths where 0 <= it <= 1_000_000
 pub type Minutes = Int where 0 <= it <= 1_000_000
 pub type Percent = Int where 0 <= it <= 100
 pub type Positive = Int where 1 <= it <= 1_000_000
+pub type Delay = Int where 1 <= it <= 600  // This bounds how many messages can be in the air.
 pub type Name = Text where not it.is_blank(), "can't be blank"
 
 pub data Section { name: Name, km: Km } where km > 0, "a section needs a length"
@@ -31,7 +32,7 @@ pub data RadioEntry {
   range_km: Km,
   loss_percent: Percent = 0,
   repeat_percent: Percent = 0,
-  max_delay_seconds: Positive = 2,
+  max_delay_seconds: Delay = 2,
 }
 
 pub data Damage { what: Name, km: Km, hour: Hours = 0 }

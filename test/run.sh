@@ -1,8 +1,20 @@
 #!/bin/sh
 # Tests the output and exit codes of the built program, $PROGRAM. It runs in an empty folder.
 set -eu
+station="$(dirname "$0")/../examples/station.json"
 
 "$PROGRAM" --help | grep -q usage
+
+# In the example, the survivors cover for Brolga, and all the damage is found.
+"$PROGRAM" "$station" > first
+grep -q 'gives up on Brolga' first
+grep '^day' first | tail -n 1 | grep -Eq '^day . ..:..  [ABD]{48} '
+[ "$(grep -c 'not found' first)" = 0 ]
+
+# A seed repeats a run exactly, and another seed gives another run.
+"$PROGRAM" "$station" --seed 1 | cmp - first
+"$PROGRAM" "$station" --seed 2 > second
+if cmp -s first second; then exit 1; fi
 
 echo '{}' > empty.json
 code=0
