@@ -6,6 +6,9 @@
   for good.
 - **Does the fence close in a ring?** It's taken to be a line with two ends, with every charger on it.
 - **Does waiting use charge?** No: a drone lands to wait, and its radio's draw is ignored.
+- **Is bargaining in pairs good enough?** It stops when no two neighbors can shorten their longer
+  lap. Sections aren't split, so that can fall short of the best division for the whole fleet: three
+  equal drones may keep 5, 4 and 3 of twelve equal sections.
 
 ## Rules that must always hold
 1. Every section is some drone's job, however a boundary exchange is interrupted. Overlap is allowed.
@@ -13,5 +16,26 @@
 3. A section counts as inspected only when one drone has flown its whole length.
 4. Drones learn from each other only while they're within radio range.
 5. When a drone never comes back, the survivors take over all of its stretch that they can reach.
-6. The report never makes a section look better checked than it was, and lists all damage, found or
+6. The report never shortens the wait between a section's inspections, and lists all damage, found or
    not.
+
+## Other rules
+- A station is refused if no drone can fly one of its sections and get back to a charger.
+- Drones share a clock, and know the fence, the chargers and each other's speeds and batteries.
+- Each section starts with the drone whose base is nearest to its middle, among those that can reach
+  it. The first in the file wins a tie.
+- A drone with no sections stands by near its base, and takes over if the drone that works there goes
+  missing.
+- A drone may hold sections on both sides of others', if they can't reach those. It flies over theirs.
+- A charger serves any number of drones at once, at a steady rate.
+- A meeting lasts three minutes. A drone that has time for a whole extra lap before one flies it.
+- Any signal from a neighbor clears its missed meetings. A live drone can still be given up on, as
+  when its radio fails or boundaries are moving fast. It bargains again once it's heard.
+- A stop to charge doesn't spoil an inspection. Any drone's flight counts, whoever holds the section,
+  and even if the drone is lost before passing on the record.
+- A section is unchecked from the end of one inspection to the end of the next. The start and end of
+  the run count too, and the time is rounded up to a minute.
+- Damage is found when a drone flies over it and finishes that leg. It's never repaired.
+- The homestead only listens, and relays nothing.
+- The chart is sampled each minute, so it may not show a shorter overlap. Its letters repeat after 26
+  drones.
