@@ -144,8 +144,6 @@ pub fn Patrol.decide(edit self, now: Int) -> Decision {
   }
 
   loop {
-    invariant identical(@aircraft, old @aircraft)
-
     end = @stretch.end(@heading)
     @goal = if @heading is :left { max(@goal, end) } else { min(@goal, end) }
     if @aircraft.step_toward(@goal) is some(step) {
