@@ -2,75 +2,10 @@
 // NOTES.md. The watcher goes by where the drones physically are, and keeps its own batteries and
 // records. It calls none of the drones' rules.
 import ./simulation { World }
-import ./station { DroneEntry, Outage, RadioEntry, Section, Station, Thousandths }
+import ./sketch { DroneSketch, Sketch, drawn }
+import ./station { Station }
 
 const hours = 48
-
-type Length = Int where 200 <= it <= 2000
-type Speed = Int where 30 <= it <= 120
-type Range = Int where 3000 <= it <= 20_000
-type Recharge = Int where 0 <= it <= 10
-type EarlyHour = Int where 0 <= it <= 5
-type RadioRange = Int where 100 <= it <= 3000
-type Rate = Int where 0 <= it <= 50
-type Delay = Int where 1 <= it <= 20
-type MissLimit = Int where 1 <= it <= 3
-
-data DroneSketch {
-  speed: Speed,
-  range: Range,
-  recharge: Recharge,
-  base: u8,
-  lost_at: EarlyHour?,
-  silent_until: EarlyHour,
-}
-
-data Sketch {
-  lengths: [Length; 8],
-  chargers: [u16; 3],
-  drones: [DroneSketch; 4],
-  radio_range: RadioRange,
-  loss: Rate,
-  repeats: Rate,
-  delay: Delay,
-  miss_limit: MissLimit,
-}
-
-fn thousandths(count: Int) -> Thousandths { Thousandths.units(count) }
-
-fn Sketch.station(self) -> Station {
-  length = @lengths.sum(each => Int(each))
-  chargers = @chargers.map(each => Int(each) * 97 % (length + 1))
-  var station = Station {
-    hours,
-    sections: List.filled_by(8, n => Section { name: "s{n}", km: thousandths(@lengths[n]) }),
-    chargers_km: chargers.map(each => thousandths(each)),
-    drones: [],
-    radio: RadioEntry {
-      range_km: thousandths(@radio_range),
-      loss_percent: @loss,
-      repeat_percent: @repeats,
-      max_delay_seconds: @delay,
-    },
-    missed_meetings: @miss_limit,
-  }
-
-  for id, drone in @drones {
-    station.drones.push(DroneEntry {
-      name: "d{id}",
-      speed_kmh: drone.speed,
-      range_km: thousandths(drone.range),
-      recharge_minutes: drone.recharge,
-      base_km: thousandths(chargers[drone.base % 3]),
-      lost_at_hour: drone.lost_at.map(hour => thousandths(hour * 1000)),
-      radio_outages: [Outage { from_hour: 0, to_hour: thousandths(drone.silent_until * 1000) }],
-    })
-  }
-
-  // A station with a section that nobody can reach is refused, so give one drone the range for it.
-  _ = station.briefing() catch _ { station.drones[0].range_km = thousandths(2 * length) }
-  station
-}
 
 // What the watcher knows of one drone. `flown` has the lowest and highest places that it has been
 // since each section's last inspection.
@@ -207,22 +142,19 @@ fn watch(station: Station, seed: Int) {
 
 test "no rule is broken, whichever drones and messages are lost" (sketch: Sketch, seed: u32) {
   set_time_limit(120s)
-  watch(sketch.station(), seed)
+  watch(sketch.station(hours), seed)
+}
+
+test "no rule is broken on a station of any shape" (seed: u32) {
+  set_time_limit(120s)
+  watch(drawn(seed).station(hours), seed)
 }
 
 test "a drone with a tight timetable still gives up on its lost neighbor" {
-  slow = DroneSketch {
-    speed: 30,
-    range: 3000,
-    recharge: 0,
-    base: 1,
-    lost_at: none,
-    silent_until: 0,
-  }
-
+  slow = DroneSketch { speed: 30, range: 3000, base: 1 }
   sketch = Sketch {
     lengths: [241, 479, 939, 899, 899, 984, 418, 951],
-    chargers: [4988, 5956, 0],
+    chargers: [:along(4988), :along(5956), :along(0)],
     drones: [
       DroneSketch { ..slow, speed: 61, base: 0 },
       DroneSketch { ..slow, base: 2, lost_at: 0 },
@@ -230,11 +162,8 @@ test "a drone with a tight timetable still gives up on its lost neighbor" {
       slow,
     ],
     radio_range: 100,
-    loss: 0,
-    repeats: 0,
-    delay: 1,
     miss_limit: 3,
   }
 
-  watch(sketch.station(), 0)
+  watch(sketch.station(hours), 0)
 }

@@ -1,0 +1,136 @@
+// Generated stations. Every sketch makes a station that the program accepts.
+import random { Rng }
+import ./station {
+  Damage, Delay, DroneEntry, Hours, Outage, Percent, RadioEntry, Section, Station, Thousandths,
+}
+
+pub type Length = Int where 200 <= it <= 2000
+pub type Speed = Int where 30 <= it <= 120
+pub type Range = Int where 1 <= it <= 20_000
+pub type Recharge = Int where 0 <= it <= 10
+pub type RadioRange = Int where 0 <= it <= 3000
+pub type MissLimit = Int where 1 <= it <= 3
+pub type Millihours = Int where 0 <= it <= 6000
+
+// A place is often at a post, since that's where the ties are.
+pub type Place = post(u8) | along(u16)
+
+pub type Lengths = List<Length> where 1 <= it.size <= 12
+pub type Chargers = List<Place> where 1 <= it.size <= 5
+pub type Drones = List<DroneSketch> where 1 <= it.size <= 6
+pub type Outages = List<OutageSketch> where it.size <= 3
+pub type Breaks = List<DamageSketch> where it.size <= 4
+
+pub data OutageSketch { from: Millihours, lasts: Millihours }
+
+pub data DamageSketch { place: Place, at: Millihours }
+
+pub data DroneSketch {
+  speed: Speed,
+  range: Range,
+  recharge: Recharge = 0,
+  base: u8,
+  lost_at: Millihours? = none,
+  outages: Outages = [],
+}
+
+pub data Sketch {
+  lengths: Lengths,
+  chargers: Chargers,
+  drones: Drones,
+  radio_range: RadioRange,
+  loss: Percent = 0,
+  repeats: Percent = 0,
+  delay: Delay = 1,
+  miss_limit: MissLimit,
+  homestead: Place = :post(0),
+  damage: Breaks = [],
+}
+
+// A test's own parameters lean toward short lists and small numbers. This spreads them evenly.
+pub fn drawn(seed: Int) -> Sketch {
+  var rng = random.new(seed)
+  Sketch {
+    lengths: List.filled_by(rng.between(1, 12), _ => Length(rng.between(200, 2000))),
+    chargers: List.filled_by(rng.between(1, 5), _ => draw_place(edit rng)),
+    drones: List.filled_by(rng.between(1, 6), _ => draw_drone(edit rng)),
+    radio_range: rng.between(0, [0, 100, 1000, 3000][rng.below(4)]),
+    loss: rng.between(0, [0, 50, 100][rng.below(3)]),
+    repeats: rng.between(0, 100),
+    delay: rng.between(1, [2, 20, 600][rng.below(3)]),
+    miss_limit: rng.between(1, 3),
+    homestead: draw_place(edit rng),
+    damage: List.filled_by(rng.between(0, 4), _ => {
+      DamageSketch { place: draw_place(edit rng), at: rng.between(0, 6000) }
+    }),
+  }
+}
+
+fn draw_place(edit rng: Rng) -> Place {
+  if rng.below(2) == 0 { :post(u8(rng.below(256))) } else { :along(u16(rng.below(65_536))) }
+}
+
+fn draw_drone(edit rng: Rng) -> DroneSketch {
+  DroneSketch {
+    speed: rng.between(30, 120),
+    range: rng.between(1, [6000, 20_000][rng.below(2)]),
+    recharge: rng.between(0, 10),
+    base: u8(rng.below(256)),
+    lost_at: if rng.below(3) == 0 { Millihours(rng.between(0, 6000)) } else { none },
+    outages: List.filled_by(rng.between(0, [0, 3][rng.below(2)]), _ => {
+      OutageSketch { from: rng.between(0, 6000), lasts: rng.between(0, 6000) }
+    }),
+  }
+}
+
+pub fn thousandths(count: Int) -> Thousandths { Thousandths.units(count) }
+
+fn Sketch.length(self) -> Int { @lengths.sum(each => Int(each)) }
+
+fn Sketch.km(self, place: Place) -> Thousandths {
+  thousandths(match place {
+    :post(n) => @lengths[..Int(n) % (@lengths.size + 1)].sum(each => Int(each))
+    :along(n) => Int(n) * 97 % (@length() + 1)
+  })
+}
+
+fn Sketch.drone(self, id: Int) -> DroneEntry {
+  drone = @drones[id]
+  DroneEntry {
+    name: "d{id}",
+    speed_kmh: drone.speed,
+    range_km: thousandths(drone.range),
+    recharge_minutes: drone.recharge,
+    base_km: @km(@chargers[Int(drone.base) % @chargers.size]),
+    lost_at_hour: drone.lost_at.map(time => thousandths(time)),
+    radio_outages: drone.outages.map(each => {
+      Outage { from_hour: thousandths(each.from), to_hour: thousandths(each.from + each.lasts) }
+    }),
+  }
+}
+
+pub fn Sketch.station(self, hours: Hours) -> Station {
+  var station = Station {
+    hours,
+    sections: List.filled_by(@lengths.size, n => {
+      Section { name: "s{n}", km: thousandths(@lengths[n]) }
+    }),
+    chargers_km: @chargers.map(place => @km(place)),
+    drones: List.filled_by(@drones.size, id => @drone(id)),
+    radio: RadioEntry {
+      range_km: thousandths(@radio_range),
+      loss_percent: @loss,
+      repeat_percent: @repeats,
+      max_delay_seconds: @delay,
+    },
+    missed_meetings: @miss_limit,
+    homestead_km: @km(@homestead),
+    damage: List.filled_by(@damage.size, n => {
+      Damage { what: "break{n}", km: @km(@damage[n].place), hour: thousandths(@damage[n].at) }
+    }),
+  }
+
+  // A station with a section that nobody can reach is refused, so give one drone the range for it.
+  _ = station.briefing() catch _ { station.drones[0].range_km = thousandths(2 * @length()) }
+  station
+}
