@@ -1,40 +1,75 @@
 // Watches a run, a second at a time, for any breach of the rules in NOTES.md. The watcher goes by
 // where the drones physically are, and keeps its own batteries and records. It calls none of the
 // drones' rules.
+import ./deeds { Deed }
+import ./logbook { Logbook }
 import ./simulation { World }
 import ./station { Hours, Station }
 
 pub fn in_seconds(hours: Hours) -> Int { hours.units * 36 / 10 }
 
-// What the watcher knows of one drone. `flown` has the lowest and highest places that it has been
-// since each section's last inspection.
-data Track { position: Int, charge: F64, flown: List<(Int, Int)> }
+// A drone on a clear radio is heard at least this often.
+const beacon_seconds = 10
+
+// What the watcher knows of one drone.
+data Track {
+  position: Int,
+  charge: F64,
+  flown: List<(Int, Int)>,  // Its lowest and highest places since it last inspected each section.
+  is_lost: Bool = false,
+  is_on_air: Bool = true,
+  seconds_near: List<Int>,  // How long it has been in earshot of each other drone.
+  seconds_owing_news: Int = 0,
+  // What it has seen for itself, or was allowed to hear.
+  inspected: List<Int?>,
+  deeds: List<Deed>,
+}
 
 data Watcher {
   station: Station,
   posts: List<Int>,
+  ids: List<Int>,
   tracks: List<Track>,
   inspection_times: List<List<Int>>,
+  homestead: Logbook,
 }
 
-fn Watcher.new(station: Station) -> Watcher {
+fn Watcher.new(station: Station, world: World) -> Watcher {
   sections = station.sections
+  ids = List.filled_by(station.drones.size, id => Int(id))
+  expect world.homestead.last_inspected.all(time => time is none)
   Watcher {
     station,
     posts: List.filled_by(sections.size + 1, n => sections[..n].sum(section => section.km.units)),
-    tracks: station.drones.map(drone => {
-      base = drone.base_km.units
+    ids,
+    tracks: ids.map(id => {
+      base = station.drones[id].base_km.units
       Track {
         position: base,
-        charge: F64(drone.range_km.units),
+        charge: F64(station.drones[id].range_km.units),
         flown: List.filled(sections.size, (base, base)),
+        seconds_near: List.filled(ids.size, 0),
+        inspected: List.filled(sections.size, none),
+        deeds: world.fleet.drones[id].ledger.deeds,
       }
     }),
     inspection_times: List.filled(sections.size, []),
+    homestead: world.homestead,
   }
 }
 
-fn Watcher.check_flight(edit self, id: Int, position: Int) {
+fn Watcher.check_mishaps(edit self, world: World, id: Int, now: Int) {
+  drone = @station.drones[id]
+  edit track = @tracks[id]
+  track.is_lost = drone.lost_at_hour is some(hour) and now >= in_seconds(hour)
+  track.is_on_air = not track.is_lost and drone.radio_outages.all(outage => {
+    now < in_seconds(outage.from_hour) or now >= in_seconds(outage.to_hour)
+  })
+
+  expect world.is_lost(id) == track.is_lost
+}
+
+fn Watcher.check_flight(edit self, id: Int, position: Int, now: Int) {
   drone = @station.drones[id]
   edit track = @tracks[id]
   moved = (position - track.position).abs()
@@ -51,40 +86,106 @@ fn Watcher.check_flight(edit self, id: Int, position: Int) {
   if moved == 0 { return }
   track.charge -= F64(moved)
   track.position = position
-  for edit extent in track.flown { extent = (min(extent.0, position), max(extent.1, position)) }
 
   // The millimetre allows for rounding in the watcher's own sums.
   expect @station.chargers_km.any(
     charger => F64((charger.units - position).abs()) <= track.charge + 0.001
   )
+
+  @note_inspections(id, now)
 }
 
-fn Watcher.check_inspections(edit self, world: World, now: Int) {
-  for section, coverage in world.coverage {
-    while @inspection_times[section].size < coverage.inspections {
-      from = @posts[section]
-      to = @posts[section + 1]
-      inspector = @tracks.find_where(track => {
-        track.flown[section].0 <= from
-          and to <= track.flown[section].1
-          and (track.position == from or track.position == to)
-      })
-
-      id = inspector else panic("section {section} was counted at {now} without being flown")
-      @tracks[id].flown[section] = (@tracks[id].position, @tracks[id].position)
+fn Watcher.note_inspections(edit self, id: Int, now: Int) {
+  edit track = @tracks[id]
+  for section in 0..track.flown.size {
+    edit extent = track.flown[section]
+    extent = (min(extent.0, track.position), max(extent.1, track.position))
+    if extent.0 <= @posts[section] and @posts[section + 1] <= extent.1 {
+      extent = (track.position, track.position)
+      track.inspected[section] = now
       @inspection_times[section].push(now)
     }
   }
 }
 
-fn Watcher.check_radio(self, world: World, now: Int) {
-  for id, drone in world.fleet.drones {
-    for peer, contact in drone.patrol.contacts {
-      if contact.last_heard != now { continue }
-      expect (@tracks[id].position - @tracks[peer].position).abs() <= @station.radio.range_km.units
-      expect not world.is_lost(id) and not world.is_lost(peer)
+fn Watcher.is_heard_at(self, id: Int, position: Int) -> Bool {
+  @tracks[id].is_on_air and (@tracks[id].position - position).abs() <= @station.radio.range_km.units
+}
+
+fn Watcher.are_in_earshot(self, a: Int, b: Int) -> Bool {
+  a != b and @tracks[b].is_on_air and @is_heard_at(a, @tracks[b].position)
+}
+
+fn Watcher.check_radio(edit self, world: World, id: Int, now: Int) {
+  for peer, contact in world.fleet.drones[id].patrol.contacts {
+    if not @are_in_earshot(id, peer) {
+      expect contact.last_heard != now
+      @tracks[id].seconds_near[peer] = 0
+      continue
+    }
+
+    @tracks[id].seconds_near[peer] += 1
+    if @station.radio.loss_percent == 0 and @tracks[id].seconds_near[peer] >= beacon_seconds {
+      expect contact.last_heard is some(time) and now - time < beacon_seconds
     }
   }
+}
+
+// Whatever a drone learns that it didn't see or decide for itself, a drone in earshot has to know.
+// A message may be late, so its sender may know of something newer by now.
+fn Watcher.check_hearsay(edit self, world: World, id: Int) {
+  drones = world.fleet.drones
+  logbook = drones[id].logbook
+  deeds = drones[id].ledger.deeds
+  if logbook.last_inspected == @tracks[id].inspected and deeds == @tracks[id].deeds { return }
+
+  peers = @ids.filter(peer => @are_in_earshot(id, peer))
+  for section, last in logbook.last_inspected {
+    known = @tracks[id].inspected[section]
+    if last == known { continue }
+    time = last else panic("drone {id} has no record of section {section}'s inspection")
+    expect @inspection_times[section].has(time) and time > (known else -1)
+    expect peers.any(peer => (drones[peer].logbook.last_inspected[section] else -1) >= time)
+  }
+
+  for section, deed in deeds {
+    if deed == @tracks[id].deeds[section] { continue }
+    expect @can_reach(deed.holder, section)
+    expect deed.holder == id
+      or peers.any(peer => drones[peer].ledger.deeds[section].edition >= deed.edition)
+  }
+
+  @tracks[id].inspected = logbook.last_inspected
+  @tracks[id].deeds = deeds
+}
+
+// The homestead learns only what a drone in earshot knows, and forgets nothing.
+fn Watcher.check_homestead(edit self, world: World) {
+  if world.homestead == @homestead { return }
+  expect @station.radio.loss_percent < 100
+  callers = @ids.filter(id => @is_heard_at(id, @station.homestead_km.units))
+  logbooks = callers.map(id => copy world.fleet.drones[id].logbook)
+  for section, last in world.homestead.last_inspected {
+    known = @homestead.last_inspected[section]
+    if last == known { continue }
+    expect (last else -1) > (known else -1)
+    expect logbooks.any(logbook => logbook.last_inspected[section] == last)
+  }
+
+  @homestead = world.homestead
+}
+
+// On a clear radio, a drone can't stay near the homestead for long without passing on its news.
+fn Watcher.check_news_gets_home(edit self, id: Int) {
+  track = @tracks[id]
+  is_owed = @station.radio.loss_percent == 0
+    and @is_heard_at(id, @station.homestead_km.units)
+    and any section, time in track.inspected {
+      (time else -1) > (@homestead.last_inspected[section] else -1)
+    }
+
+  @tracks[id].seconds_owing_news = if is_owed { track.seconds_owing_news + 1 } else { 0 }
+  expect @tracks[id].seconds_owing_news < beacon_seconds
 }
 
 fn Watcher.is_patrolled_by(self, world: World, id: Int, section: Int) -> Bool {
@@ -107,7 +208,7 @@ fn Watcher.can_reach(self, id: Int, section: Int) -> Bool {
 }
 
 fn Watcher.check_ending(self, world: World, end: Int) {
-  survivors = List.filled_by(@tracks.size, id => id).filter(id => not world.is_lost(id))
+  survivors = @ids.filter(id => not world.is_lost(id))
   for section, times in @inspection_times {
     marks = [0] + times + [end]
     waits = List.filled_by(marks.size - 1, n => marks[n + 1] - marks[n])
@@ -120,21 +221,32 @@ fn Watcher.check_ending(self, world: World, end: Int) {
   }
 }
 
+fn Watcher.check_second(edit self, world: World, now: Int) {
+  for id in 0..@tracks.size {
+    @check_mishaps(world, id, now)
+    if not @tracks[id].is_lost { @check_flight(id, world.position(id, now), now) }
+  }
+
+  @check_homestead(world)
+  for id in 0..@tracks.size {
+    @check_radio(world, id, now)
+    @check_hearsay(world, id)
+    @check_news_gets_home(id)
+  }
+
+  for section, times in @inspection_times {
+    expect world.coverage[section].inspections == times.size
+    expect @ids.any(id => @is_patrolled_by(world, id, section))
+  }
+}
+
 pub fn watch(station: Station, seed: Int) {
   end = in_seconds(station.hours)
-  var world = World(station, seed), watcher = Watcher(station)
-  ids = List.filled_by(station.drones.size, id => id)
+  var world = World(station, seed)
+  var watcher = Watcher(station, world)
   for now in 0..=end {
     world.tick(now)
-    for id in ids {
-      if not world.is_lost(id) { watcher.check_flight(id, world.position(id, now)) }
-    }
-
-    watcher.check_inspections(world, now)
-    watcher.check_radio(world, now)
-    for section in 0..station.sections.size {
-      expect ids.any(id => watcher.is_patrolled_by(world, id, section))
-    }
+    watcher.check_second(world, now)
   }
 
   watcher.check_ending(world, end)
