@@ -38,7 +38,15 @@ pub type Drone {
 }
   claim @patrol.covers(@ledger, @briefing.fence.posts)
 
+pub spec fn Drone.is_at_launch(self, briefing: Briefing, id: Int) -> Bool {
+  profile = briefing.drones.get(id) else return false
+  @patrol.aircraft.fence == briefing.fence
+    and @patrol.aircraft.model == profile.model
+    and @patrol.aircraft.position == briefing.fence.nearest_charger(profile.base)
+}
+
 pub fn Drone.new(briefing: Frozen<Briefing>, id: Int) -> Drone {
+  claim result.is_at_launch(briefing, id)
   claim result.ledger.is_opening(id, briefing.opening_holders)
 
   ledger = Ledger(id, briefing.opening_holders)
@@ -53,6 +61,7 @@ pub fn Drone.new(briefing: Frozen<Briefing>, id: Int) -> Drone {
 pub fn Drone.act(edit self, now: Int, edit misses: List<Miss>) -> Action {
   claim @ledger.follows(old @ledger, [])
   claim if result.leg is some(leg) { (old @patrol.aircraft).can_afford(leg) }
+  claim result.accounts_for(old @patrol.aircraft, @patrol.aircraft, now)
 
   loop {
     match @patrol.decide(now) {
@@ -92,6 +101,7 @@ fn abandoned_sections(briefing: Briefing, ledger: Ledger, roll: Roll) -> List<In
 // Tells the drone that it has come to the end of a leg, and what its camera saw on the way. Returns
 // the section that it has inspected.
 pub fn Drone.land(edit self, leg: Leg, seen: [Finding], now: Int) -> Int? {
+  claim identical(@patrol.aircraft, old @patrol.aircraft)
   claim @ledger == old @ledger
 
   for finding in seen { @logbook.add_finding(finding) }
@@ -101,6 +111,7 @@ pub fn Drone.land(edit self, leg: Leg, seen: [Finding], now: Int) -> Int? {
 }
 
 pub fn Drone.hear_beacon(edit self, peer: Int, now: Int) -> Message? {
+  claim identical(@patrol.aircraft, old @patrol.aircraft)
   claim @ledger == old @ledger
   claim if result is some(answer) { answer.deeds == @ledger.deeds }
 
@@ -112,6 +123,7 @@ pub fn Drone.hear_beacon(edit self, peer: Int, now: Int) -> Message? {
 
 // Returns the answer to send back, if there is one.
 pub fn Drone.hear(edit self, message: Message, now: Int) -> Message? {
+  claim identical(@patrol.aircraft, old @patrol.aircraft)
   claim @ledger.follows(old @ledger, message.deeds)
   claim if result is some(answer) { answer.deeds == @ledger.deeds }
 

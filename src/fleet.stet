@@ -55,12 +55,15 @@ spec fn best_informed(fleet: Fleet, section: Int, count: Int) -> Int {
 
 pub fn Fleet.new(briefing: Frozen<Briefing>) -> Fleet {
   claim result.section_count == briefing.fence.section_count()
+  claim result.drones.size == briefing.drones.size
+  claim every id, drone in result.drones { drone.is_at_launch(briefing, id) }
 
   var drones = List<Drone>()
   for id in 0..briefing.drones.size {
     invariant drones.size == id
     invariant every earlier, drone in drones {
       drone.ledger.is_opening(earlier, briefing.opening_holders)
+        and drone.is_at_launch(briefing, earlier)
     }
 
     drones.push(Drone(briefing, id))
@@ -69,7 +72,17 @@ pub fn Fleet.new(briefing: Frozen<Briefing>) -> Fleet {
   Fleet { drones, section_count: briefing.fence.section_count() }
 }
 
+pub spec fn Fleet.differs_only_in(self, id: Int, before: Fleet) -> Bool {
+  @drones.size == before.drones.size
+    and @section_count == before.section_count
+    and every other, drone in @drones { other == id or identical(drone, before.drones[other]) }
+}
+
 pub fn Fleet.act(edit self, id: Int, now: Int, edit misses: List<Miss>) -> Action {
+  require 0 <= id < @drones.size
+  claim @differs_only_in(id, old self)
+  claim result.accounts_for(old @drones[id].patrol.aircraft, @drones[id].patrol.aircraft, now)
+
   @drones[id].act(now, edit misses)
 }
 

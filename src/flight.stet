@@ -11,10 +11,20 @@ pub fn Model.seconds_to_charge(self, metres: Int) -> Int {
   (metres * @recharge_seconds).ceil_div(@range)
 }
 
+pub spec fn Model.can_fly(self, metres: Int, seconds: Int) -> Bool {
+  seconds >= 0 and metres * 3600 <= seconds * @speed_kmh * 1000
+}
+
+pub spec fn Model.can_charge(self, metres: Int, seconds: Int) -> Bool {
+  metres * @recharge_seconds <= seconds * @range
+}
+
 // One straight flight, which passes no post and no charger.
 pub data Leg { from: Int, to: Int }
 
 pub fn Leg.span(self) -> Span { Span { from: min(@from, @to), to: max(@from, @to) } }
+
+pub spec fn Leg.length(self) -> Int { (@to - @from).abs() }
 
 pub type Step = fly(Leg) | charge(Int)
 

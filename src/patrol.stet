@@ -15,6 +15,21 @@ const linger_seconds = 30
 // A drone is on the ground until the action's end, unless it has a leg to fly.
 pub data Action { leg: Leg?, until: Int }
 
+// Whether an action that begins now is within the aircraft's means, and leaves it as `after`.
+pub spec fn Action.accounts_for(self, before: Aircraft, after: Aircraft, now: Int) -> Bool {
+  after.fence == before.fence and after.model == before.model and now <= @until and match @leg {
+    some(leg) => before.can_afford(leg)
+      and before.model.can_fly(leg.length(), @until - now)
+      and after.position == leg.to
+      and after.charge == before.charge - leg.length()
+    none => after.position == before.position
+      and if after.charge != before.charge {
+        before.fence.chargers.has(before.position)
+          and before.model.can_charge(after.charge - before.charge, @until - now)
+      }
+  }
+}
+
 pub type Decision = act(Action) | report_missing(peers: List<Int>)
 
 // The holder of the section just past one end of the stretch, unless it's thought to be lost.
@@ -138,6 +153,7 @@ pub fn Patrol.note_bargaining(edit self, now: Int) { @bargaining_until = now + l
 // After a report of missing drones, call this again for the action.
 pub fn Patrol.decide(edit self, now: Int) -> Decision {
   claim @stretch == old @stretch
+  claim if result is :act(action) { action.accounts_for(old @aircraft, @aircraft, now) }
   claim match result {
     :act(action) => if action.leg is some(leg) { (old @aircraft).can_afford(leg) } else { true }
     :report_missing(_) => identical(@aircraft, old @aircraft)

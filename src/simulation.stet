@@ -1,10 +1,9 @@
 // The world that the drones fly in, which moves on a second at a time.
+import ./body { Body }
 import ./briefing { Briefing }
 import ./coverage { Coverage }
 import ./drone { Miss }
-import ./fence { distance }
 import ./fleet { Fleet }
-import ./flight { Leg }
 import ./logbook { Finding, Logbook }
 import ./radio { Radio }
 import ./station { Station, metres, seconds }
@@ -12,33 +11,26 @@ import ./timeline { Territory, Timeline }
 
 const beacon_seconds = 10
 
-// What a drone is physically doing. On the ground, its leg starts and ends at the same place.
-data Body { leg: Leg, since: Int, until: Int, is_lost: Bool = false }
-
-fn Body.position(self, now: Int) -> Int {
-  if now >= @until { return @leg.to }
-  @leg.from + (@leg.to - @leg.from) * (now - @since) / (@until - @since)
-}
-
-// Returns when a drone in flight is over a position, if its leg goes there.
-fn Body.time_over(self, position: Int) -> Int? {
-  span = @leg.span()
-  if not (span.from <= position <= span.to) { return none }
-  @since + (@until - @since) * distance(@leg.from, position) / (span.to - span.from)
-}
-
 pub type World {
   pub readonly briefing: Frozen<Briefing>,
   pub readonly fleet: Fleet,
+  pub readonly bodies: List<Body>,
   pub readonly coverage: List<Coverage>,
   pub readonly timeline: Timeline,
   pub readonly sightings: Logbook,  // All the damage that was seen, even if no word of it got home.
   pub readonly homestead: Logbook,
   pub readonly reported_at: Map<Int, Int> = Map(),  // When the homestead heard of each damage.
   station: Station,
-  bodies: List<Body>,
   radio: Radio,
 }
+  claim @bodies.size == @fleet.drones.size == @briefing.drones.size
+
+  // No drone is wrong about where it is, or believes that it has more charge than it does.
+  claim every id, body in @bodies {
+    body.chargers == @briefing.fence.chargers
+      and body.model == @briefing.drones[id].model
+      and body.bears_out(@fleet.drones[id].patrol.aircraft)
+  }
 
 pub fn World.new(station: Station, seed: Int) -> World {
   briefing = Frozen.of(station.briefing())
@@ -50,7 +42,7 @@ pub fn World.new(station: Station, seed: Int) -> World {
     sightings: Logbook(station.sections.size),
     homestead: Logbook(station.sections.size),
     station,
-    bodies: briefing.drones.map(drone => Body { leg: on_ground(drone.base), since: 0, until: 0 }),
+    bodies: briefing.drones.map(drone => Body(briefing.fence, drone.model, drone.base)),
     radio: Radio(station.radio, seed),
   }
 }
@@ -67,8 +59,6 @@ pub fn run(station: Station, seed: Int) -> World {
   world
 }
 
-fn on_ground(position: Int) -> Leg { Leg { from: position, to: position } }
-
 pub fn World.position(self, id: Int, now: Int) -> Int { @bodies[id].position(now) }
 
 pub fn World.is_lost(self, id: Int) -> Bool { @bodies[id].is_lost }
@@ -78,7 +68,7 @@ pub fn World.tick(edit self, now: Int) {
   for id in 0..@bodies.size {
     if @bodies[id].is_lost { continue }
     if @station.drones[id].lost_at_hour is some(hour) and seconds(hour) <= now {
-      @bodies[id].is_lost = true
+      @bodies[id].lose()
       @timeline.note(id, :lost(@position(id, now)))
     } else {
       // An action may take no time, if the drone's battery is swapped and not charged.
@@ -99,13 +89,15 @@ fn World.observe(edit self, now: Int) {
 }
 
 fn World.start_next_action(edit self, id: Int, now: Int) {
+  proved require 0 <= id < @bodies.size and not @bodies[id].is_lost and @bodies[id].until <= now
+
   leg = @bodies[id].leg
   if leg.from != leg.to { @finish_leg(id, now) }
 
   var misses = List<Miss>()
   action = @fleet.act(id, now, edit misses)
   for miss in misses { @timeline.note(id, :noticed(miss)) }
-  @bodies[id] = Body { leg: action.leg else on_ground(leg.to), since: now, until: action.until }
+  @bodies[id].begin(action, now)
 }
 
 fn World.finish_leg(edit self, id: Int, now: Int) {
