@@ -1,6 +1,6 @@
 // What a drone is physically doing, whatever it believes.
 import ./fence { Fence, distance }
-import ./flight { Aircraft, Leg, Model }
+import ./flight { Aircraft, Landing, Leg, Model }
 import ./patrol { Action }
 
 // On the ground, a body's leg starts and ends at the same place.
@@ -12,6 +12,7 @@ pub type Body {
   pub readonly chargers: ProofOnly<List<Int>>,
   pub readonly model: ProofOnly<Model>,
   pub readonly charge: ProofOnly<Int>,  // What was really in the battery at `since`.
+  pub readonly landings: ProofOnly<List<Landing>> = proof_only([]),
 }
   // Every leg that's played out begins with the charge to fly it, and then to reach a charger.
   claim any charger in @chargers { @leg.length() + (charger - @leg.to).abs() <= @charge }
@@ -20,7 +21,7 @@ pub type Body {
 
 // Flying drains the battery, and only time on the ground at a charger fills it.
 pub spec fn Body.charge_at_end(self) -> Int {
-  if @leg.from != @leg.to or not @chargers.has(@leg.to) { return @charge - @leg.length() }
+  if @is_flying() or not @chargers.has(@leg.to) { return @charge - @leg.length() }
   if @model.recharge_seconds == 0 { return @model.range }
   min(@model.range, @charge + (@until - @since) * @model.range / @model.recharge_seconds)
 }
@@ -47,7 +48,7 @@ fn on_ground(position: Int) -> Leg { Leg { from: position, to: position } }
 
 // An action begins where the last one ended, and doesn't cut it short.
 pub fn Body.begin(edit self, action: Action, now: Int) {
-  proved require not @is_lost and @until <= now <= action.until
+  proved require not @is_lost and not @is_flying() and @until <= now <= action.until
   proved require if action.leg is some(leg) {
     leg.from == @leg.to
       and @model.can_fly(leg.length(), action.until - now)
@@ -55,6 +56,7 @@ pub fn Body.begin(edit self, action: Action, now: Int) {
   }
 
   claim @chargers == old @chargers and @model == old @model and not @is_lost
+  claim @landings == old @landings
   claim @charge == (old self).charge_at_end() and @since == now and @until == action.until
   claim every before: Aircraft, after: Aircraft {
     if (old self).bears_out(before) and action.accounts_for(before, after, now) {
@@ -68,7 +70,27 @@ pub fn Body.begin(edit self, action: Action, now: Int) {
   @until = action.until
 }
 
+// Returns the leg, which a drone that's lost or still on its way can't do.
+pub fn Body.land(edit self, now: Int) -> Landing {
+  proved require not @is_lost and @is_flying() and @until <= now
+
+  claim result.leg == old @leg and result.time == now and @landings == old @landings + [result]
+  claim @chargers == old @chargers and @model == old @model and not @is_lost
+  claim @leg.from == @leg.to == old @leg.to and @until == now
+  claim @charge_at_end() >= (old self).charge_at_end()
+
+  landing = Landing { leg: @leg, time: now }
+  @landings = proof_only(@landings + [landing])
+  @charge = proof_only(@charge - @leg.length())
+  @leg = on_ground(@leg.to)
+  @since = now
+  @until = now
+  landing
+}
+
 pub fn Body.lose(edit self) { @is_lost = true }
+
+pub fn Body.is_flying(self) -> Bool { @leg.from != @leg.to }
 
 pub fn Body.position(self, now: Int) -> Int {
   if now >= @until { return @leg.to }

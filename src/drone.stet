@@ -8,7 +8,7 @@
 import ./boundary
 import ./briefing { Briefing }
 import ./deeds { Deed, Ledger }
-import ./flight { Leg }
+import ./flight { Landing }
 import ./inspection { Pass }
 import ./logbook { Finding, Logbook }
 import ./patrol { Action, Patrol }
@@ -26,14 +26,20 @@ pub data Message {
   free_at: Int?,  // The earliest time that it could book a new meeting for.
 }
 
+pub spec fn Message.is_from(self, sender: Drone) -> Bool {
+  @from == sender.ledger.owner
+    and @deeds == sender.ledger.deeds
+    and identical(@logbook, sender.logbook)
+}
+
 pub data Miss { peer: Int, count: Int, gave_up: Bool }
 
 pub type Drone {
   pub readonly ledger: Ledger,
   pub readonly patrol: Patrol,
   pub readonly logbook: Logbook,
+  pub readonly pass: Pass,
   briefing: Frozen<Briefing>,
-  pass: Pass,
   roll: Roll,
 }
   claim @patrol.covers(@ledger, @briefing.fence.posts)
@@ -43,6 +49,10 @@ pub spec fn Drone.is_at_launch(self, briefing: Briefing, id: Int) -> Bool {
   @patrol.aircraft.fence == briefing.fence
     and @patrol.aircraft.model == profile.model
     and @patrol.aircraft.position == briefing.fence.nearest_charger(profile.base)
+    and @pass.fence == briefing.fence
+    and @pass.landings.is_empty()
+    and @pass.inspections.is_empty()
+    and every time in @logbook.last_inspected { time is none }
 }
 
 pub fn Drone.new(briefing: Frozen<Briefing>, id: Int) -> Drone {
@@ -59,6 +69,7 @@ pub fn Drone.new(briefing: Frozen<Briefing>, id: Int) -> Drone {
 
 // Decides what to do now that the last action is over, and adds any missed meetings to `misses`.
 pub fn Drone.act(edit self, now: Int, edit misses: List<Miss>) -> Action {
+  claim identical(@pass, old @pass) and identical(@logbook, old @logbook)
   claim @ledger.follows(old @ledger, [])
   claim if result.leg is some(leg) { (old @patrol.aircraft).can_afford(leg) }
   claim result.accounts_for(old @patrol.aircraft, @patrol.aircraft, now)
@@ -72,6 +83,7 @@ pub fn Drone.act(edit self, now: Int, edit misses: List<Miss>) -> Action {
 }
 
 fn Drone.note_miss(edit self, peer: Int, now: Int) -> Miss {
+  claim identical(@pass, old @pass) and identical(@logbook, old @logbook)
   claim @ledger.follows(old @ledger, [])
   claim identical(@patrol.aircraft, old @patrol.aircraft)
 
@@ -100,20 +112,26 @@ fn abandoned_sections(briefing: Briefing, ledger: Ledger, roll: Roll) -> List<In
 
 // Tells the drone that it has come to the end of a leg, and what its camera saw on the way. Returns
 // the section that it has inspected.
-pub fn Drone.land(edit self, leg: Leg, seen: [Finding], now: Int) -> Int? {
+pub fn Drone.land(edit self, landing: Landing, seen: [Finding]) -> Int? {
   claim identical(@patrol.aircraft, old @patrol.aircraft)
   claim @ledger == old @ledger
+  claim @pass.follows(old @pass, landing, result)
+  claim @logbook.last_inspected.size == old @logbook.last_inspected.size
+  claim every section, time in @logbook.last_inspected {
+    time == (old @logbook.last_inspected)[section] or (result == section and time == landing.time)
+  }
 
   for finding in seen { @logbook.add_finding(finding) }
-  section = try @pass.add(leg)
-  @logbook.add_inspection(section, now)
+  section = try @pass.add(landing)
+  @logbook.add_inspection(section, landing.time)
   section
 }
 
 pub fn Drone.hear_beacon(edit self, peer: Int, now: Int) -> Message? {
+  claim identical(@pass, old @pass) and identical(@logbook, old @logbook)
   claim identical(@patrol.aircraft, old @patrol.aircraft)
   claim @ledger == old @ledger
-  claim if result is some(answer) { answer.deeds == @ledger.deeds }
+  claim if result is some(answer) { answer.is_from(self) }
 
   @patrol.contacts[peer].hear(now)
   contact = @patrol.contacts[peer]
@@ -123,9 +141,10 @@ pub fn Drone.hear_beacon(edit self, peer: Int, now: Int) -> Message? {
 
 // Returns the answer to send back, if there is one.
 pub fn Drone.hear(edit self, message: Message, now: Int) -> Message? {
+  claim identical(@pass, old @pass) and @logbook.follows(old @logbook, message.logbook)
   claim identical(@patrol.aircraft, old @patrol.aircraft)
   claim @ledger.follows(old @ledger, message.deeds)
-  claim if result is some(answer) { answer.deeds == @ledger.deeds }
+  claim if result is some(answer) { answer.is_from(self) }
 
   peer = message.from
   is_bargaining = not @patrol.contacts[peer].expects(message.meeting, now)

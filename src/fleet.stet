@@ -3,8 +3,8 @@
 import ./briefing { Briefing }
 import ./deeds { Deed }
 import ./drone { Drone, Message, Miss }
-import ./flight { Leg }
-import ./logbook { Finding }
+import ./flight { Landing }
+import ./logbook { Finding, Logbook }
 import ./patrol { Action }
 
 pub data Packet { to: Int, arrives: Int, message: Message }
@@ -20,6 +20,23 @@ pub type Fleet {
   }
   claim every drone in @drones { are_backed(drone.ledger.deeds, @drones) }
   claim every packet in @in_air { are_backed(packet.message.deeds, @drones) }
+  claim every drone in @drones { is_truthful(drone.logbook, @drones) }
+  claim every packet in @in_air { is_truthful(packet.message.logbook, @drones) }
+
+// Whether one drone finished flying the section's whole length at this time.
+pub spec fn was_inspected(drones: [Drone], section: Int, time: Int) -> Bool {
+  any drone in drones {
+    any inspection in drone.pass.inspections {
+      inspection.section == section and inspection.time == time
+    }
+  }
+}
+
+pub spec fn is_truthful(logbook: Logbook, drones: [Drone]) -> Bool {
+  every section, last in logbook.last_inspected {
+    if last is some(time) { was_inspected(drones, section, time) }
+  }
+}
 
 // Whether each deed's holder has seen that deed, or a higher one.
 spec fn are_backed(deeds: [Deed], drones: [Drone]) -> Bool {
@@ -81,13 +98,19 @@ pub spec fn Fleet.differs_only_in(self, id: Int, before: Fleet) -> Bool {
 pub fn Fleet.act(edit self, id: Int, now: Int, edit misses: List<Miss>) -> Action {
   require 0 <= id < @drones.size
   claim @differs_only_in(id, old self)
+  claim identical(@drones[id].pass, old @drones[id].pass)
   claim result.accounts_for(old @drones[id].patrol.aircraft, @drones[id].patrol.aircraft, now)
 
   @drones[id].act(now, edit misses)
 }
 
-pub fn Fleet.land(edit self, id: Int, leg: Leg, seen: [Finding], now: Int) -> Int? {
-  @drones[id].land(leg, seen, now)
+pub fn Fleet.land(edit self, id: Int, landing: Landing, seen: [Finding]) -> Int? {
+  require 0 <= id < @drones.size
+  claim @differs_only_in(id, old self)
+  claim identical(@drones[id].patrol.aircraft, old @drones[id].patrol.aircraft)
+  claim @drones[id].pass.follows(old @drones[id].pass, landing, result)
+
+  @drones[id].land(landing, seen)
 }
 
 // Any answer arrives at each of the times in `answer_arrivals`, so an empty list loses it.
@@ -105,7 +128,7 @@ pub fn Fleet.deliver(edit self, index: Int, now: Int, answer_arrivals: [Int]) {
 pub fn Fleet.lose(edit self, index: Int) { _ = @in_air.swap_remove(index) }
 
 fn Fleet.send(edit self, message: Message, to: Int, arrivals: [Int]) {
-  proved require are_backed(message.deeds, @drones)
+  proved require are_backed(message.deeds, @drones) and is_truthful(message.logbook, @drones)
 
   for arrives in arrivals { @in_air.push(Packet { to, arrives, message }) }
 }

@@ -26,6 +26,9 @@ pub fn Leg.span(self) -> Span { Span { from: min(@from, @to), to: max(@from, @to
 
 pub spec fn Leg.length(self) -> Int { (@to - @from).abs() }
 
+// A leg that was flown to its end, and when.
+pub data Landing { leg: Leg, time: Int }
+
 pub type Step = fly(Leg) | charge(Int)
 
 pub fn Model.seconds_for(self, step: Step) -> Int {

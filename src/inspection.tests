@@ -2,7 +2,8 @@
 fn sections_inspected(stops: [Int]) -> List<Int> {
   var pass = Pass(Frozen.of(Fence([10, 10], [5])), stops[0]), sections = List<Int>()
   for stop in stops[1..] {
-    if pass.add(Leg { from: pass.position, to: stop }) is some(section) { sections.push(section) }
+    leg = Leg { from: pass.position, to: stop }
+    if pass.add(Landing { leg, time: 0 }) is some(section) { sections.push(section) }
   }
 
   sections

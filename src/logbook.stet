@@ -22,13 +22,17 @@ pub fn Logbook.add_finding(edit self, finding: Finding) {
   @findings[finding.damage] = finding
 }
 
+// Swapping records never makes up an inspection.
+pub spec fn Logbook.follows(self, before: Logbook, heard: Logbook) -> Bool {
+  @last_inspected.size == before.last_inspected.size == heard.last_inspected.size
+    and every section, time in @last_inspected {
+      time == before.last_inspected[section] or time == heard.last_inspected[section]
+    }
+}
+
 pub fn Logbook.merge(edit self, heard: Logbook) {
   require heard.last_inspected.size == @last_inspected.size
-
-  // Swapping records never makes up an inspection.
-  claim every section, time in @last_inspected {
-    time == (old @last_inspected)[section] or time == heard.last_inspected[section]
-  }
+  claim @follows(old self, heard)
 
   for section, last in heard.last_inspected {
     if last is some(time) { @add_inspection(section, time) }

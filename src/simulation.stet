@@ -3,7 +3,7 @@ import ./body { Body }
 import ./briefing { Briefing }
 import ./coverage { Coverage }
 import ./drone { Miss }
-import ./fleet { Fleet }
+import ./fleet { Fleet, is_truthful }
 import ./logbook { Finding, Logbook }
 import ./radio { Radio }
 import ./station { Station, metres, seconds }
@@ -31,6 +31,14 @@ pub type World {
       and body.model == @briefing.drones[id].model
       and body.bears_out(@fleet.drones[id].patrol.aircraft)
   }
+
+  // Inspections are made from just the legs that were flown to their end.
+  claim every id, drone in @fleet.drones {
+    drone.pass.fence == @briefing.fence and drone.pass.landings == @bodies[id].landings
+  }
+
+  // The homestead is never told of an inspection that wasn't flown.
+  claim is_truthful(@homestead, @fleet.drones)
 
 pub fn World.new(station: Station, seed: Int) -> World {
   briefing = Frozen.of(station.briefing())
@@ -88,11 +96,14 @@ fn World.observe(edit self, now: Int) {
   @timeline.observe(now, territories)
 }
 
-fn World.start_next_action(edit self, id: Int, now: Int) {
-  proved require 0 <= id < @bodies.size and not @bodies[id].is_lost and @bodies[id].until <= now
+spec fn World.is_due(self, id: Int, now: Int) -> Bool {
+  0 <= id < @bodies.size and not @bodies[id].is_lost and @bodies[id].until <= now
+}
 
-  leg = @bodies[id].leg
-  if leg.from != leg.to { @finish_leg(id, now) }
+fn World.start_next_action(edit self, id: Int, now: Int) {
+  proved require @is_due(id, now)
+
+  if @bodies[id].is_flying() { @finish_leg(id, now) }
 
   var misses = List<Miss>()
   action = @fleet.act(id, now, edit misses)
@@ -101,6 +112,9 @@ fn World.start_next_action(edit self, id: Int, now: Int) {
 }
 
 fn World.finish_leg(edit self, id: Int, now: Int) {
+  proved require @is_due(id, now) and @bodies[id].is_flying()
+  claim @is_due(id, now) and not @bodies[id].is_flying()
+
   body = @bodies[id]
   var seen = List<Finding>()
   for index, damage in @station.damage {
@@ -110,9 +124,8 @@ fn World.finish_leg(edit self, id: Int, now: Int) {
   }
 
   for finding in seen { @sightings.add_finding(finding) }
-  if @fleet.land(id, body.leg, seen, now) is some(section) {
-    @coverage[section].add_inspection(now)
-  }
+  landing = @bodies[id].land(now)
+  if @fleet.land(id, landing, seen) is some(section) { @coverage[section].add_inspection(now) }
 }
 
 fn World.is_on_air(self, id: Int, now: Int) -> Bool {
