@@ -32,6 +32,10 @@ pub spec fn was_inspected(drones: [Drone], section: Int, time: Int) -> Bool {
   }
 }
 
+pub spec fn inspection_count(drones: [Drone], section: Int) -> Int {
+  drones.sum(drone => drone.pass.inspections.count(inspection => inspection.section == section))
+}
+
 pub spec fn is_truthful(logbook: Logbook, drones: [Drone]) -> Bool {
   every section, last in logbook.last_inspected {
     if last is some(time) { was_inspected(drones, section, time) }

@@ -111,7 +111,7 @@ fn sections(station: Station, world: World) -> Text {
       station.sections[section].name,
       span_text(world.briefing.fence.section(section)),
       "{coverage.inspections}",
-      duration_text(coverage.longest_unchecked(seconds(station.hours))),
+      duration_text(world.longest_unchecked(section)),
       optional_time_text(world.homestead.last_inspected[section]),
     ])
   }
@@ -129,9 +129,18 @@ fn time_text(time: Int) -> Text {
 fn optional_time_text(time: Int?) -> Text { time.map(known => time_text(known)) else "not yet" }
 
 // Rounds up, so that a wait never looks shorter than it was.
-fn duration_text(duration: Int) -> Text {
+fn hours_and_minutes(duration: Int) -> (Int, Int) {
+  claim if duration >= 0 {
+    duration <= result.0 * 3600 + result.1 * 60 < duration + 60 and 0 <= result.1 < 60
+  }
+
   minutes = duration.ceil_div(60)
-  "{minutes / 60}h {(minutes % 60).zero_pad(2)}m"
+  (minutes / 60, minutes % 60)
+}
+
+fn duration_text(duration: Int) -> Text {
+  (hours, minutes) = hours_and_minutes(duration)
+  "{hours}h {minutes.zero_pad(2)}m"
 }
 
 expect duration_text(3541) == "1h 00m"

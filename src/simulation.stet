@@ -3,7 +3,7 @@ import ./body { Body }
 import ./briefing { Briefing }
 import ./coverage { Coverage }
 import ./drone { Miss }
-import ./fleet { Fleet, is_truthful }
+import ./fleet { Fleet, inspection_count, is_truthful, was_inspected }
 import ./logbook { Finding, Logbook }
 import ./radio { Radio }
 import ./station { Station, metres, seconds }
@@ -40,6 +40,16 @@ pub type World {
   // The homestead is never told of an inspection that wasn't flown.
   claim is_truthful(@homestead, @fleet.drones)
 
+  // The tally has every inspection that was flown, and no others.
+  claim every section, coverage in @coverage {
+    coverage.inspections == inspection_count(@fleet.drones, section)
+  }
+  claim every section, coverage in @coverage {
+    every time: Int {
+      coverage.times.has(time) == was_inspected(@fleet.drones, section, time)
+    }
+  }
+
 pub fn World.new(station: Station, seed: Int) -> World {
   briefing = Frozen.of(station.briefing())
   World {
@@ -70,6 +80,24 @@ pub fn run(station: Station, seed: Int) -> World {
 pub fn World.position(self, id: Int, now: Int) -> Int { @bodies[id].position(now) }
 
 pub fn World.is_lost(self, id: Int) -> Bool { @bodies[id].is_lost }
+
+spec fn World.went_unchecked(self, section: Int, from: Int, to: Int) -> Bool {
+  0 <= from <= to <= @station.hours.units * 3600 / 1000
+    and every time in from + 1..to { not was_inspected(@fleet.drones, section, time) }
+}
+
+// Call this once the run is over.
+pub fn World.longest_unchecked(self, section: Int) -> Int {
+  require 0 <= section < @coverage.size
+    and @coverage[section].last_checked <= seconds(@station.hours)
+  claim every from: Int, to: Int {
+    if @went_unchecked(section, from, to) { to - from <= result }
+  }
+
+  claim any from: Int { @went_unchecked(section, from, from + result) }
+
+  @coverage[section].longest_unchecked(seconds(@station.hours))
+}
 
 // Call this once for each second, in order.
 pub fn World.tick(edit self, now: Int) {

@@ -212,7 +212,7 @@ fn Watcher.check_ending(self, world: World, end: Int) {
   for section, times in @inspection_times {
     marks = [0] + times + [end]
     waits = List.filled_by(marks.size - 1, n => marks[n + 1] - marks[n])
-    expect waits.max() == world.coverage[section].longest_unchecked(end)
+    expect waits.max() == world.longest_unchecked(section)
 
     if survivors.any(id => @can_reach(id, section)) {
       expect survivors.any(id => @is_patrolled_by(world, id, section))
