@@ -92,7 +92,16 @@ pub fn Body.lose(edit self) { @is_lost = true }
 
 pub fn Body.is_flying(self) -> Bool { @leg.from != @leg.to }
 
+// A drone moves along its leg at a steady speed.
+pub spec fn Body.place(self, now: Int) -> Int {
+  duration = @until - @since
+  if duration <= 0 or now >= @until { return @leg.to }
+  @leg.from + (@leg.to - @leg.from) * (now - @since) / duration
+}
+
 pub fn Body.position(self, now: Int) -> Int {
+  claim result == @place(now)
+
   if now >= @until { return @leg.to }
   @leg.from + (@leg.to - @leg.from) * (now - @since) / (@until - @since)
 }

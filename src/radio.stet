@@ -4,7 +4,7 @@ import random
 import ./fence { distance }
 import ./station { RadioEntry, metres }
 
-pub type Radio { settings: RadioEntry, rng: random.Rng }
+pub type Radio { pub readonly settings: RadioEntry, rng: random.Rng }
 
 pub fn Radio.new(settings: RadioEntry, seed: Int) -> Radio {
   Radio { settings, rng: random.new(seed) }

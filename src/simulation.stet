@@ -2,7 +2,7 @@
 import ./body { Body }
 import ./briefing { Briefing }
 import ./coverage { Coverage }
-import ./drone { Miss }
+import ./drone { Drone, Miss }
 import ./fleet { Fleet, inspection_count, is_truthful, was_inspected }
 import ./logbook { Finding, Logbook }
 import ./radio { Radio }
@@ -24,6 +24,7 @@ pub type World {
   radio: Radio,
 }
   claim @bodies.size == @fleet.drones.size == @briefing.drones.size
+  claim @radio.settings == @station.radio
 
   // No drone is wrong about where it is, or believes that it has more charge than it does.
   claim every id, body in @bodies {
@@ -66,6 +67,10 @@ pub fn World.new(station: Station, seed: Int) -> World {
 }
 
 pub fn run(station: Station, seed: Int) -> World {
+  claim never uses Drone.hear except [World.talk]
+  claim never uses Drone.hear_beacon except [World.talk]
+  claim never uses World.tell_homestead except [World.talk]
+
   var world = World(station, seed)
   end = seconds(station.hours)
   world.observe(0)
@@ -101,6 +106,9 @@ pub fn World.longest_unchecked(self, section: Int) -> Int {
 
 // Call this once for each second, in order.
 pub fn World.tick(edit self, now: Int) {
+  // With no drone in earshot, the homestead learns nothing.
+  claim @has_caller(now) or @has_no_news_since(old self)
+
   for id in 0..@bodies.size {
     if @bodies[id].is_lost { continue }
     if @station.drones[id].lost_at_hour is some(hour) and seconds(hour) <= now {
@@ -112,8 +120,7 @@ pub fn World.tick(edit self, now: Int) {
     }
   }
 
-  @deliver_messages(now)
-  for id in now % beacon_seconds..@bodies.size by beacon_seconds { @send_beacon(id, now) }
+  @talk(now)
 }
 
 fn World.observe(edit self, now: Int) {
@@ -156,6 +163,52 @@ fn World.finish_leg(edit self, id: Int, now: Int) {
   if @fleet.land(id, landing, seen) is some(section) { @coverage[section].add_inspection(now) }
 }
 
+spec fn World.has_working_radio(self, id: Int, now: Int) -> Bool {
+  body = @bodies.get(id) else return false
+  entry = @station.drones.get(id) else return false
+  not body.is_lost and every outage in entry.radio_outages {
+    now < outage.from_hour.units * 3600 / 1000 or outage.to_hour.units * 3600 / 1000 <= now
+  }
+}
+
+spec fn World.is_heard_at(self, id: Int, place: Int, now: Int) -> Bool {
+  @has_working_radio(id, now)
+    and (@bodies[id].place(now) - place).abs() <= @station.radio.range_km.units
+}
+
+spec fn World.are_in_earshot(self, a: Int, b: Int, now: Int) -> Bool {
+  @has_working_radio(b, now) and @is_heard_at(a, @bodies[b].place(now), now)
+}
+
+spec fn World.is_heard_at_home(self, id: Int, now: Int) -> Bool {
+  @is_heard_at(id, @station.homestead_km.units, now)
+}
+
+spec fn World.has_caller(self, now: Int) -> Bool {
+  any id in 0..@bodies.size { @is_heard_at_home(id, now) }
+}
+
+spec fn World.has_no_news_since(self, before: World) -> Bool {
+  identical(@homestead, before.homestead) and identical(@reported_at, before.reported_at)
+}
+
+// Carries one second of radio traffic.
+fn World.talk(edit self, now: Int) {
+  claim before Drone.hear(drone, message, _) {
+    (old self).are_in_earshot(message.from, drone.ledger.owner, now)
+  }
+
+  claim before Drone.hear_beacon(drone, peer, _) {
+    (old self).are_in_earshot(peer, drone.ledger.owner, now)
+  }
+
+  claim before World.tell_homestead(_, id, _) { (old self).is_heard_at_home(id, now) }
+  claim @has_caller(now) or @has_no_news_since(old self)
+
+  @deliver_messages(now)
+  for id in now % beacon_seconds..@bodies.size by beacon_seconds { @send_beacon(id, now) }
+}
+
 fn World.is_on_air(self, id: Int, now: Int) -> Bool {
   outages = @station.drones[id].radio_outages
   not @bodies[id].is_lost
@@ -169,12 +222,17 @@ fn World.can_talk(self, a: Int, b: Int, now: Int) -> Bool {
 // The homestead only listens. It takes a copy of the records of any drone whose beacon it hears.
 fn World.call_homestead(edit self, id: Int, now: Int) {
   is_close = @radio.spans(@position(id, now), metres(@station.homestead_km))
-  if not (is_close and @radio.gets_through()) { return }
+  if is_close and @radio.gets_through() { @tell_homestead(id, now) }
+}
+
+fn World.tell_homestead(edit self, id: Int, now: Int) {
   @homestead.merge(@fleet.drones[id].logbook)
   for damage, _ in @homestead.findings { _ = @reported_at.get_or_insert(damage, now) }
 }
 
 fn World.send_beacon(edit self, from: Int, now: Int) {
+  claim @is_heard_at_home(from, now) or @has_no_news_since(old self)
+
   if not @is_on_air(from, now) { return }
   @call_homestead(from, now)
   for to in 0..@bodies.size {
