@@ -1,18 +1,27 @@
 // Whole runs, each watched for any breach of the rules in NOTES.md.
+import ./expected { check_report }
+import ./report
+import ./simulation
 import ./sketch { DroneSketch, Sketch, drawn }
+import ./station { Station }
 import ./watcher { watch }
 
 // Every loss and outage is over in the first 12 hours, which leaves the survivors time to recover.
 const hours = 48
 
+fn check_run(station: Station, seed: Int) {
+  watcher = watch(station, seed)
+  check_report(report.text(station, simulation.run(station, seed)), watcher)
+}
+
 test "no rule is broken, whichever drones and messages are lost" (sketch: Sketch, seed: u32) {
   set_time_limit(120s)
-  watch(sketch.station(hours), seed)
+  check_run(sketch.station(hours), seed)
 }
 
 test "no rule is broken on a station of any shape" (seed: u32) {
   set_time_limit(120s)
-  watch(drawn(seed).station(hours), seed)
+  check_run(drawn(seed).station(hours), seed)
 }
 
 test "a drone with a tight timetable still gives up on its lost neighbor" {
@@ -30,5 +39,5 @@ test "a drone with a tight timetable still gives up on its lost neighbor" {
     miss_limit: 3,
   }
 
-  watch(sketch.station(hours), 0)
+  check_run(sketch.station(hours), 0)
 }

@@ -2,7 +2,7 @@
 // where the drones physically are, and keeps its own batteries and records. It calls none of the
 // drones' rules.
 import ./deeds { Deed }
-import ./logbook { Logbook }
+import ./logbook { Finding, Logbook }
 import ./simulation { World }
 import ./station { Hours, Station }
 
@@ -15,6 +15,8 @@ const beacon_seconds = 10
 data Track {
   position: Int,
   charge: F64,
+  last_stop: Int,  // The post or charger at which its leg began.
+  set_off_at: Int = 0,
   flown: List<(Int, Int)>,  // Its lowest and highest places since it last inspected each section.
   is_lost: Bool = false,
   is_on_air: Bool = true,
@@ -22,22 +24,26 @@ data Track {
   seconds_owing_news: Int = 0,
   // What it has seen for itself, or was allowed to hear.
   inspected: List<Int?>,
+  findings: Map<Int, Finding> = Map(),
   deeds: List<Deed>,
 }
 
-data Watcher {
+pub data Watcher {
   station: Station,
   posts: List<Int>,
   ids: List<Int>,
   tracks: List<Track>,
   inspection_times: List<List<Int>>,
+  sightings: List<List<Finding>>,  // For each piece of damage.
   homestead: Logbook,
+  told_at: List<Int?>,
 }
 
 fn Watcher.new(station: Station, world: World) -> Watcher {
   sections = station.sections
   ids = List.filled_by(station.drones.size, id => Int(id))
   expect world.homestead.last_inspected.all(time => time is none)
+  expect world.homestead.findings.is_empty()
   Watcher {
     station,
     posts: List.filled_by(sections.size + 1, n => sections[..n].sum(section => section.km.units)),
@@ -46,6 +52,7 @@ fn Watcher.new(station: Station, world: World) -> Watcher {
       base = station.drones[id].base_km.units
       Track {
         position: base,
+        last_stop: base,
         charge: F64(station.drones[id].range_km.units),
         flown: List.filled(sections.size, (base, base)),
         seconds_near: List.filled(ids.size, 0),
@@ -54,7 +61,9 @@ fn Watcher.new(station: Station, world: World) -> Watcher {
       }
     }),
     inspection_times: List.filled(sections.size, []),
+    sightings: List.filled(station.damage.size, []),
     homestead: world.homestead,
+    told_at: List.filled(station.damage.size, none),
   }
 }
 
@@ -71,12 +80,12 @@ fn Watcher.check_mishaps(edit self, world: World, id: Int, now: Int) {
 
 fn Watcher.check_flight(edit self, id: Int, position: Int, now: Int) {
   drone = @station.drones[id]
+  was_at_charger = @is_charger(@tracks[id].position)
   edit track = @tracks[id]
   moved = (position - track.position).abs()
   expect moved <= drone.speed_kmh * 1000 / 3600 + 1
 
   range = F64(drone.range_km.units)
-  was_at_charger = @station.chargers_km.any(charger => charger.units == track.position)
   if was_at_charger and drone.recharge_minutes == 0 {
     track.charge = range
   } else if was_at_charger and moved == 0 {
@@ -93,6 +102,29 @@ fn Watcher.check_flight(edit self, id: Int, position: Int, now: Int) {
   )
 
   @note_inspections(id, now)
+  if @posts.has(position) or @is_charger(position) { @note_sightings(id, now) }
+}
+
+fn Watcher.is_charger(self, position: Int) -> Bool {
+  @station.chargers_km.any(charger => charger.units == position)
+}
+
+// Notes the damage that was there to be seen on the leg that has just ended.
+fn Watcher.note_sightings(edit self, id: Int, now: Int) {
+  edit track = @tracks[id]
+  length = (track.position - track.last_stop).abs()
+  for index, damage in @station.damage {
+    along = (damage.km.units - track.last_stop).abs()
+    if along + (track.position - damage.km.units).abs() > length { continue }
+    time = track.set_off_at + along * (now - track.set_off_at) / length
+    if time < in_seconds(damage.hour) { continue }
+
+    finding = Finding { damage: index, time, drone: id }
+    @sightings[index].push(finding)
+    if time < (track.findings.get(index)?.time else (now + 1)) { track.findings[index] = finding }
+  }
+
+  track.last_stop = track.position
 }
 
 fn Watcher.note_inspections(edit self, id: Int, now: Int) {
@@ -137,7 +169,10 @@ fn Watcher.check_hearsay(edit self, world: World, id: Int) {
   drones = world.fleet.drones
   logbook = drones[id].logbook
   deeds = drones[id].ledger.deeds
-  if logbook.last_inspected == @tracks[id].inspected and deeds == @tracks[id].deeds { return }
+  is_unchanged = logbook.last_inspected == @tracks[id].inspected
+    and logbook.findings == @tracks[id].findings
+    and deeds == @tracks[id].deeds
+  if is_unchanged { return }
 
   peers = @ids.filter(peer => @are_in_earshot(id, peer))
   for section, last in logbook.last_inspected {
@@ -148,6 +183,15 @@ fn Watcher.check_hearsay(edit self, world: World, id: Int) {
     expect peers.any(peer => (drones[peer].logbook.last_inspected[section] else -1) >= time)
   }
 
+  check_findings(
+    @tracks[id].findings,
+    logbook.findings,
+    finding => @sightings[finding.damage].has(finding) and peers.any(peer => {
+      drones[peer].logbook.findings.get(finding.damage) is some(theirs)
+        and theirs.time <= finding.time
+    }),
+  )
+
   for section, deed in deeds {
     if deed == @tracks[id].deeds[section] { continue }
     expect @can_reach(deed.holder, section)
@@ -156,11 +200,29 @@ fn Watcher.check_hearsay(edit self, world: World, id: Int) {
   }
 
   @tracks[id].inspected = logbook.last_inspected
+  @tracks[id].findings = logbook.findings
   @tracks[id].deeds = deeds
 }
 
+// No finding is dropped, and one is only replaced by an earlier one.
+fn check_findings(
+  before: Map<Int, Finding>,
+  after: Map<Int, Finding>,
+  has_source: fn(Finding) -> Bool,
+) {
+  expect before.all((damage, _) => after.has(damage))
+  for damage, finding in after {
+    if before.get(damage) is some(known) {
+      if known == finding { continue }
+      expect finding.time < known.time
+    }
+
+    expect finding.damage == damage and has_source(finding)
+  }
+}
+
 // The homestead learns only what a drone in earshot knows, and forgets nothing.
-fn Watcher.check_homestead(edit self, world: World) {
+fn Watcher.check_homestead(edit self, world: World, now: Int) {
   if world.homestead == @homestead { return }
   expect @station.radio.loss_percent < 100
   callers = @ids.filter(id => @is_heard_at(id, @station.homestead_km.units))
@@ -172,20 +234,28 @@ fn Watcher.check_homestead(edit self, world: World) {
     expect logbooks.any(logbook => logbook.last_inspected[section] == last)
   }
 
+  check_findings(@homestead.findings, world.homestead.findings, finding => {
+    logbooks.any(logbook => logbook.findings.get(finding.damage) == finding)
+  })
+
+  for damage, _ in world.homestead.findings { @told_at[damage] = @told_at[damage] else now }
   @homestead = world.homestead
 }
 
 // On a clear radio, a drone can't stay near the homestead for long without passing on its news.
 fn Watcher.check_news_gets_home(edit self, id: Int) {
   track = @tracks[id]
-  is_owed = @station.radio.loss_percent == 0
-    and @is_heard_at(id, @station.homestead_km.units)
-    and any section, time in track.inspected {
-      (time else -1) > (@homestead.last_inspected[section] else -1)
-    }
-
+  is_heard = @station.radio.loss_percent == 0 and @is_heard_at(id, @station.homestead_km.units)
+  is_owed = is_heard and track.has_news_for(@homestead)
   @tracks[id].seconds_owing_news = if is_owed { track.seconds_owing_news + 1 } else { 0 }
   expect @tracks[id].seconds_owing_news < beacon_seconds
+}
+
+fn Track.has_news_for(self, logbook: Logbook) -> Bool {
+  @findings.any((damage, _) => not logbook.findings.has(damage))
+    or any section, time in @inspected {
+      (time else -1) > (logbook.last_inspected[section] else -1)
+    }
 }
 
 fn Watcher.is_patrolled_by(self, world: World, id: Int, section: Int) -> Bool {
@@ -207,13 +277,16 @@ fn Watcher.can_reach(self, id: Int, section: Int) -> Bool {
   )
 }
 
+pub fn Watcher.longest_wait(self, section: Int) -> Int {
+  marks = [0] + @inspection_times[section] + [in_seconds(@station.hours)]
+  List.filled_by(marks.size - 1, n => marks[n + 1] - marks[n]).max()
+    else panic("a run has two ends")
+}
+
 fn Watcher.check_ending(self, world: World, end: Int) {
   survivors = @ids.filter(id => not world.is_lost(id))
   for section, times in @inspection_times {
-    marks = [0] + times + [end]
-    waits = List.filled_by(marks.size - 1, n => marks[n + 1] - marks[n])
-    expect waits.max() == world.longest_unchecked(section)
-
+    expect world.longest_unchecked(section) == @longest_wait(section)
     if survivors.any(id => @can_reach(id, section)) {
       expect survivors.any(id => @is_patrolled_by(world, id, section))
       expect times.any(time => time > end * 3 / 4)
@@ -225,9 +298,10 @@ fn Watcher.check_second(edit self, world: World, now: Int) {
   for id in 0..@tracks.size {
     @check_mishaps(world, id, now)
     if not @tracks[id].is_lost { @check_flight(id, world.position(id, now), now) }
+    @tracks[id].set_off_at = world.bodies[id].since
   }
 
-  @check_homestead(world)
+  @check_homestead(world, now)
   for id in 0..@tracks.size {
     @check_radio(world, id, now)
     @check_hearsay(world, id)
@@ -240,7 +314,7 @@ fn Watcher.check_second(edit self, world: World, now: Int) {
   }
 }
 
-pub fn watch(station: Station, seed: Int) {
+pub fn watch(station: Station, seed: Int) -> Watcher {
   end = in_seconds(station.hours)
   var world = World(station, seed)
   var watcher = Watcher(station, world)
@@ -250,4 +324,5 @@ pub fn watch(station: Station, seed: Int) {
   }
 
   watcher.check_ending(world, end)
+  watcher
 }
