@@ -83,6 +83,17 @@ pub fn Drone.act(edit self, now: Int, edit misses: List<Miss>) -> Action {
 }
 
 fn Drone.note_miss(edit self, peer: Int, now: Int) -> Miss {
+  require 0 <= peer < @patrol.contacts.size
+
+  // Giving up on a drone takes over all of its sections that are within reach.
+  claim result.gave_up == (old @patrol.contacts[peer].misses >= @briefing.miss_limit)
+  claim every section, deed in old @ledger.deeds {
+    if result.gave_up and deed.holder == peer and @briefing.can_reach(@ledger.owner, section) {
+      @ledger.holds(section)
+    }
+  }
+
+  claim result.gave_up or @ledger == old @ledger
   claim identical(@pass, old @pass) and identical(@logbook, old @logbook)
   claim @ledger.follows(old @ledger, [])
   claim identical(@patrol.aircraft, old @patrol.aircraft)
@@ -90,7 +101,7 @@ fn Drone.note_miss(edit self, peer: Int, now: Int) -> Miss {
   count = @patrol.contacts[peer].misses
   gave_up = count >= @briefing.miss_limit
   if gave_up {
-    @roll.note(peer, Word { time: now, is_lost: true })
+    @roll.give_up_on(peer, now)
     @ledger.take_over(abandoned_sections(@briefing, @ledger, @roll))
     @patrol.follow(@briefing, @ledger, @roll)
   }
@@ -100,6 +111,10 @@ fn Drone.note_miss(edit self, peer: Int, now: Int) -> Miss {
 
 // Returns the sections within reach of the ledger's owner whose holders are thought to be lost.
 fn abandoned_sections(briefing: Briefing, ledger: Ledger, roll: Roll) -> List<Int> {
+  claim every section, deed in ledger.deeds {
+    result.has(section) == (roll.is_lost(deed.holder) and briefing.can_reach(ledger.owner, section))
+  }
+
   var sections = List<Int>()
   for section, deed in ledger.deeds {
     if roll.is_lost(deed.holder) and briefing.can_reach(ledger.owner, section) {
@@ -141,6 +156,13 @@ pub fn Drone.hear_beacon(edit self, peer: Int, now: Int) -> Message? {
 
 // Returns the answer to send back, if there is one.
 pub fn Drone.hear(edit self, message: Message, now: Int) -> Message? {
+  // Word of a loss is acted on at once.
+  claim every section, deed in @ledger.deeds {
+    if @roll.is_lost(deed.holder) and @briefing.can_reach(@ledger.owner, section) {
+      @ledger.holds(section)
+    }
+  }
+
   claim identical(@pass, old @pass) and @logbook.follows(old @logbook, message.logbook)
   claim identical(@patrol.aircraft, old @patrol.aircraft)
   claim @ledger.follows(old @ledger, message.deeds)

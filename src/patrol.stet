@@ -194,7 +194,8 @@ fn Patrol.reason_to_stay(edit self, now: Int) -> Decision? {
 
   if stop.has_waited or @goal != @stretch.end(@heading) { return none }
 
-  var expected = copy @enclosed
+  // A drone that launches at the end of its stretch hasn't flown over anyone yet.
+  var expected: List<Int> = if now > @set_off_at { copy @enclosed } else { [] }
   match @choose_at_end(now, stop.arrived_at) {
     :wait(until) => return @start(Action { leg: none, until })
     :move_on => {}

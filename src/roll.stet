@@ -19,6 +19,11 @@ pub fn Roll.note(edit self, drone: Int, word: Word) {
   }
 }
 
+// A drone's own verdict stands even against word from the same second.
+pub fn Roll.give_up_on(edit self, drone: Int, now: Int) {
+  @words[drone] = Word { time: now, is_lost: true }
+}
+
 pub fn Roll.merge(edit self, heard: Roll) {
   for drone, word in heard.words { @note(drone, word) }
 }

@@ -2,26 +2,32 @@
 import ./expected { check_report }
 import ./report
 import ./simulation
-import ./sketch { DroneSketch, Sketch, drawn }
+import ./sketch { DroneSketch, Sketch, drawn, thousandths }
 import ./station { Station }
-import ./watcher { watch }
+import ./watcher { Watcher, watch }
 
 // Every loss and outage is over in the first 12 hours, which leaves the survivors time to recover.
 const hours = 48
 
-fn check_run(station: Station, seed: Int) {
+fn check_run(station: Station, seed: Int) -> Watcher {
   watcher = watch(station, seed)
   check_report(report.text(station, simulation.run(station, seed)), watcher)
+  watcher
 }
 
 test "no rule is broken, whichever drones and messages are lost" (sketch: Sketch, seed: u32) {
   set_time_limit(120s)
-  check_run(sketch.station(hours), seed)
+  check_run(sketch.station(hours), seed).check_recovery()
 }
 
 test "no rule is broken on a station of any shape" (seed: u32) {
   set_time_limit(120s)
-  check_run(drawn(seed).station(hours), seed)
+  check_run(drawn(seed).station(hours), seed).check_recovery()
+}
+
+// Runs this short are cheap, so this tries many more launches, and runs that end at any second.
+test "no rule is broken in a run that ends early" (seed: u32) {
+  _ = check_run(drawn(seed).station(thousandths(Int(seed) % 500)), seed)
 }
 
 test "a drone with a tight timetable still gives up on its lost neighbor" {
@@ -39,5 +45,10 @@ test "a drone with a tight timetable still gives up on its lost neighbor" {
     miss_limit: 3,
   }
 
-  check_run(sketch.station(hours), 0)
+  check_run(sketch.station(hours), 0).check_recovery()
+}
+
+test "no drone gives up at launch and then takes nothing over" {
+  seed = each(2_645_184_230, 3_024_017_748)
+  _ = check_run(drawn(seed).station(1), seed)
 }

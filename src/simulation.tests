@@ -141,6 +141,14 @@ test "a drone on standby raises no alarm about a neighbor that idles between lap
   expect world.section_counts() == [1, 0, 1] and world.misses_seen_by(1) == []
 }
 
+test "a drone that launches at the end of its stretch doesn't miss one inside it at once" {
+  var station = station_with([drone_at(60), DroneEntry { ..drone_at(30), range_km: 10 }])
+  station.chargers_km = [0, 30, 60]
+  station.missed_meetings = 1
+  world = run(station, 1)
+  expect world.section_counts() == [10, 2] and world.misses_seen_by(0) == []
+}
+
 test "word of damage is passed from drone to drone until it gets home" {
   var station = station_with([drone_at(0), drone_at(30), drone_at(60)])
   station.damage = [Damage { what: "washout", km: 58 }]

@@ -11,7 +11,7 @@ pub data Territory { spans: List<Span>, is_lost: Bool }
 
 pub data Entry { time: Int, territories: List<Territory>, events: List<Event> }
 
-pub type Timeline { pub readonly entries: List<Entry> = [], pending: List<Event> = [] }
+pub type Timeline { pub readonly entries: List<Entry> = [], pub readonly pending: List<Event> = [] }
 
 pub fn Timeline.new() -> Timeline { Timeline {} }
 

@@ -2,6 +2,7 @@
 // where the drones physically are, and keeps its own batteries and records. It calls none of the
 // drones' rules.
 import ./deeds { Deed }
+import ./drone { Miss }
 import ./logbook { Finding, Logbook }
 import ./simulation { World }
 import ./station { Hours, Station }
@@ -22,6 +23,7 @@ data Track {
   is_on_air: Bool = true,
   seconds_near: List<Int>,  // How long it has been in earshot of each other drone.
   seconds_owing_news: Int = 0,
+  misses: List<Int>,  // How many meetings each other drone has missed since it was last heard.
   // What it has seen for itself, or was allowed to hear.
   inspected: List<Int?>,
   findings: Map<Int, Finding> = Map(),
@@ -37,6 +39,7 @@ pub data Watcher {
   sightings: List<List<Finding>>,  // For each piece of damage.
   homestead: Logbook,
   told_at: List<Int?>,
+  events_seen: Int = 0,
 }
 
 fn Watcher.new(station: Station, world: World) -> Watcher {
@@ -56,6 +59,7 @@ fn Watcher.new(station: Station, world: World) -> Watcher {
         charge: F64(station.drones[id].range_km.units),
         flown: List.filled(sections.size, (base, base)),
         seconds_near: List.filled(ids.size, 0),
+        misses: List.filled(ids.size, 0),
         inspected: List.filled(sections.size, none),
         deeds: world.fleet.drones[id].ledger.deeds,
       }
@@ -140,6 +144,29 @@ fn Watcher.note_inspections(edit self, id: Int, now: Int) {
   }
 }
 
+// A drone gives up after just enough misses, and then takes all of the other's that it can reach.
+fn Watcher.check_miss(edit self, world: World, id: Int, miss: Miss) {
+  @tracks[id].misses[miss.peer] += 1
+  expect miss.count == @tracks[id].misses[miss.peer] and miss.peer != id
+  expect miss.gave_up == (miss.count >= @station.missed_meetings)
+  if not miss.gave_up { return }
+
+  for section, deed in @tracks[id].deeds {
+    if deed.holder == miss.peer and @can_reach(id, section) {
+      expect world.fleet.drones[id].ledger.deeds[section].edition > deed.edition
+    }
+  }
+}
+
+// Only `simulation.run` charts the events, so here they all stay pending.
+fn Watcher.check_events(edit self, world: World) {
+  for event in world.timeline.pending[@events_seen..] {
+    if event.happening is :noticed(miss) { @check_miss(world, event.drone, miss) }
+  }
+
+  @events_seen = world.timeline.pending.size
+}
+
 fn Watcher.is_heard_at(self, id: Int, position: Int) -> Bool {
   @tracks[id].is_on_air and (@tracks[id].position - position).abs() <= @station.radio.range_km.units
 }
@@ -150,6 +177,9 @@ fn Watcher.are_in_earshot(self, a: Int, b: Int) -> Bool {
 
 fn Watcher.check_radio(edit self, world: World, id: Int, now: Int) {
   for peer, contact in world.fleet.drones[id].patrol.contacts {
+    if contact.last_heard == now { @tracks[id].misses[peer] = 0 }
+    expect contact.misses == @tracks[id].misses[peer]
+
     if not @are_in_earshot(id, peer) {
       expect contact.last_heard != now
       @tracks[id].seconds_near[peer] = 0
@@ -258,6 +288,8 @@ fn Track.has_news_for(self, logbook: Logbook) -> Bool {
     }
 }
 
+fn Watcher.holds(self, id: Int, section: Int) -> Bool { @tracks[id].deeds[section].holder == id }
+
 fn Watcher.is_patrolled_by(self, world: World, id: Int, section: Int) -> Bool {
   world.fleet.drones[id].patrol.territory.any(span => {
     span.from <= @posts[section] and @posts[section + 1] <= span.to
@@ -283,13 +315,13 @@ pub fn Watcher.longest_wait(self, section: Int) -> Int {
     else panic("a run has two ends")
 }
 
-fn Watcher.check_ending(self, world: World, end: Int) {
-  survivors = @ids.filter(id => not world.is_lost(id))
+// By the end of a long run, the survivors hold all that they can reach, and are inspecting it.
+pub fn Watcher.check_recovery(self) {
+  survivors = @ids.filter(id => not @tracks[id].is_lost)
   for section, times in @inspection_times {
-    expect world.longest_unchecked(section) == @longest_wait(section)
     if survivors.any(id => @can_reach(id, section)) {
-      expect survivors.any(id => @is_patrolled_by(world, id, section))
-      expect times.any(time => time > end * 3 / 4)
+      expect survivors.any(id => @holds(id, section))
+      expect times.any(time => time > in_seconds(@station.hours) * 3 / 4)
     }
   }
 }
@@ -301,6 +333,7 @@ fn Watcher.check_second(edit self, world: World, now: Int) {
     @tracks[id].set_off_at = world.bodies[id].since
   }
 
+  @check_events(world)
   @check_homestead(world, now)
   for id in 0..@tracks.size {
     @check_radio(world, id, now)
@@ -314,6 +347,13 @@ fn Watcher.check_second(edit self, world: World, now: Int) {
   }
 }
 
+fn Watcher.check_ending(self, world: World) {
+  for section in 0..@inspection_times.size {
+    expect world.longest_unchecked(section) == @longest_wait(section)
+    expect @ids.all(id => @is_patrolled_by(world, id, section) == @holds(id, section))
+  }
+}
+
 pub fn watch(station: Station, seed: Int) -> Watcher {
   end = in_seconds(station.hours)
   var world = World(station, seed)
@@ -323,6 +363,6 @@ pub fn watch(station: Station, seed: Int) -> Watcher {
     watcher.check_second(world, now)
   }
 
-  watcher.check_ending(world, end)
+  watcher.check_ending(world)
   watcher
 }
