@@ -1,6 +1,7 @@
 // The report that a run should print, going by what the watcher saw. It shares no code with the
 // real one. Lines are compared word by word, and src/main.tests checks how the columns line up.
-import ./watcher { Watcher, in_seconds }
+import ./timeline { Event }
+import ./watcher { Sample, Watcher, in_seconds }
 
 fn km(metres: Int) -> Text {
   var text = "{metres / 1000}.{(metres % 1000).zero_pad(3)}"
@@ -12,6 +13,69 @@ fn clock(time: Int?) -> Text {
   second = time else return "not yet"
   hour = second % 86_400 / 3600
   "day {second / 86_400 + 1} {hour.zero_pad(2)}:{(second % 3600 / 60).zero_pad(2)}"
+}
+
+const letters = "ABCDEFGHIJKLMNOPQRSTUVWXYZ"
+
+fn letter(id: Int) -> Text { copy letters[id % 26..id % 26 + 1] }
+
+fn picture(posts: [Int], sample: Sample) -> Text {
+  cells = List.filled_by(48, column => {
+    middle = posts[posts.size - 1] * (2 * column + 1) / 96
+    section = posts.count(post => post <= middle) - 1
+    match sample.survivors.filter(id => sample.holds[id][section]) {
+      [] => "."
+      [id] => letter(id)
+      else => "*"
+    }
+  })
+
+  cells.join("")
+}
+
+fn holding(posts: [Int], holds: [Bool]) -> Text {
+  var spans = List<Text>(), from = 0
+  for section, is_held in holds {
+    if not is_held { continue }
+    if holds.get(section - 1) != true { from = posts[section] }
+    if holds.get(section + 1) != true { spans.push("{km(from)}-{km(posts[section + 1])}") }
+  }
+
+  if spans.is_empty() { "stands by" } else { "has km {spans.join(", ")}" }
+}
+
+fn event_note(watcher: Watcher, event: Event) -> Text {
+  drones = watcher.station.drones
+  limit = watcher.station.missed_meetings
+  what = match event.happening {
+    :lost(position) => "is lost at km {km(position)}"
+    :noticed(miss) if miss.count >= limit => "gives up on {drones[miss.peer].name}"
+    :noticed(miss) =>
+      "doesn't hear {drones[miss.peer].name} (missed meeting {miss.count} of {limit})"
+  }
+
+  "{drones[event.drone].name} {what}"
+}
+
+fn chart_lines(watcher: Watcher) -> List<Text> {
+  posts = watcher.posts
+  var lines: List<Text> = ["Territories", "km 0 {km(posts[posts.size - 1])}"]
+  for index, sample in watcher.samples {
+    var notes = sample.events.map(event => event_note(watcher, event))
+    for id, holds in sample.holds {
+      if index == 0 or holds != watcher.samples[index - 1].holds[id] {
+        notes.push("{watcher.station.drones[id].name} {holding(posts, holds)}")
+      }
+    }
+
+    if notes.is_empty() { continue }
+    notes[0] = "{clock(sample.time)} {picture(posts, sample)} {notes[0]}"
+    lines.append(notes)
+  }
+
+  lines.push("")
+  for id, drone in watcher.station.drones { lines.push("{letter(id)} {drone.name}") }
+  lines + ["* more than one drone", ". a lost drone's, and not taken over"]
 }
 
 fn damage_lines(watcher: Watcher) -> List<Text> {
@@ -48,7 +112,8 @@ fn section_lines(watcher: Watcher) -> List<Text> {
 }
 
 pub fn check_report(printed: Str, watcher: Watcher) {
-  expected = damage_lines(watcher) + [""] + section_lines(watcher)
-  lines = printed.lines().map(line => line.words().list().join(" ")).last_items(expected.size)
+  expected = chart_lines(watcher) + [""] + damage_lines(watcher) + [""] + section_lines(watcher)
+  lines = printed.lines().map(line => line.words().list().join(" "))
   for index, line in expected { expect lines.get(index) == line }
+  expect lines.size == expected.size
 }

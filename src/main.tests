@@ -1,5 +1,9 @@
 // These tests run the real main on a simulated machine.
+import json
 import server/scenarios { CommandResult, run_command, write_file }
+import ./expected { check_report }
+import ./sketch { drawn }
+import ./watcher { watch }
 
 const paddock = """
   \{
@@ -77,6 +81,17 @@ test "missed meetings, a takeover and the overlap are charted" with scenarios {
     expect output.contains("Kite doesn't hear Owl (missed meeting 1 of 2)\n")
     expect output.contains("{kites}{"*".repeat(16)}  Kite gives up on Owl\n")
     expect output.contains("Kite has km 0-15\n")
+  })
+}
+
+test "a generated station's file and seed give the report that the watcher expects" (seed: u32)
+    with scenarios {
+  plan = drawn(seed).station(6)
+  watcher = watch(plan, seed)
+  with_tool(() => {
+    outcome = run_on(json.encode(plan), "--seed {seed}")
+    expect outcome.exit_code == 0 and outcome.stderr == ""
+    check_report(outcome.stdout, watcher)
   })
 }
 

@@ -6,6 +6,7 @@ import ./drone { Miss }
 import ./logbook { Finding, Logbook }
 import ./simulation { World }
 import ./station { Hours, Station }
+import ./timeline { Event }
 
 pub fn in_seconds(hours: Hours) -> Int { hours.units * 36 / 10 }
 
@@ -30,6 +31,9 @@ data Track {
   deeds: List<Deed>,
 }
 
+// How things stood at a time that the chart may show. `holds` is by drone, and then by section.
+pub data Sample { time: Int, holds: List<List<Bool>>, survivors: List<Int>, events: List<Event> }
+
 pub data Watcher {
   station: Station,
   posts: List<Int>,
@@ -40,6 +44,8 @@ pub data Watcher {
   homestead: Logbook,
   told_at: List<Int?>,
   events_seen: Int = 0,
+  unsampled_events: List<Event> = [],
+  samples: List<Sample> = [],
 }
 
 fn Watcher.new(station: Station, world: World) -> Watcher {
@@ -74,12 +80,23 @@ fn Watcher.new(station: Station, world: World) -> Watcher {
 fn Watcher.check_mishaps(edit self, world: World, id: Int, now: Int) {
   drone = @station.drones[id]
   edit track = @tracks[id]
+  was_lost = track.is_lost
   track.is_lost = drone.lost_at_hour is some(hour) and now >= in_seconds(hour)
   track.is_on_air = not track.is_lost and drone.radio_outages.all(outage => {
     now < in_seconds(outage.from_hour) or now >= in_seconds(outage.to_hour)
   })
 
   expect world.is_lost(id) == track.is_lost
+
+  losses = world.timeline.pending[@events_seen..].filter_map(event => {
+    if event.drone == id and event.happening is :lost(position) { position } else { none }
+  })
+
+  expect if track.is_lost == was_lost {
+    losses.is_empty()
+  } else {
+    losses == [world.position(id, now)]
+  }
 }
 
 fn Watcher.check_flight(edit self, id: Int, position: Int, now: Int) {
@@ -162,6 +179,7 @@ fn Watcher.check_miss(edit self, world: World, id: Int, miss: Miss) {
 fn Watcher.check_events(edit self, world: World) {
   for event in world.timeline.pending[@events_seen..] {
     if event.happening is :noticed(miss) { @check_miss(world, event.drone, miss) }
+    @unsampled_events.push(event)
   }
 
   @events_seen = world.timeline.pending.size
@@ -315,14 +333,25 @@ pub fn Watcher.longest_wait(self, section: Int) -> Int {
     else panic("a run has two ends")
 }
 
+fn Watcher.survivors(self) -> List<Int> { @ids.filter(id => not @tracks[id].is_lost) }
+
 // By the end of a long run, the survivors hold all that they can reach, and are inspecting it.
 pub fn Watcher.check_recovery(self) {
-  survivors = @ids.filter(id => not @tracks[id].is_lost)
+  survivors = @survivors()
   for section, times in @inspection_times {
     if survivors.any(id => @can_reach(id, section)) {
       expect survivors.any(id => @holds(id, section))
       expect times.any(time => time > in_seconds(@station.hours) * 3 / 4)
     }
+  }
+}
+
+fn Watcher.check_opening(self) {
+  for section in 0..@inspection_times.size {
+    middle = (@posts[section] + @posts[section + 1]) / 2
+    able = @ids.filter(id => @can_reach(id, section))
+    nearest = able.min_by(id => ((@tracks[id].position - middle).abs(), id))
+    expect @tracks.all(track => track.deeds[section].holder == nearest)
   }
 }
 
@@ -347,6 +376,12 @@ fn Watcher.check_second(edit self, world: World, now: Int) {
   }
 }
 
+fn Watcher.take_sample(edit self, time: Int) {
+  holds = @ids.map(id => @tracks[id].deeds.map(deed => deed.holder == id))
+  events = replace(edit @unsampled_events, [])
+  @samples.push(Sample { time, holds, survivors: @survivors(), events })
+}
+
 fn Watcher.check_ending(self, world: World) {
   for section in 0..@inspection_times.size {
     expect world.longest_unchecked(section) == @longest_wait(section)
@@ -358,9 +393,12 @@ pub fn watch(station: Station, seed: Int) -> Watcher {
   end = in_seconds(station.hours)
   var world = World(station, seed)
   var watcher = Watcher(station, world)
+  watcher.check_opening()
+  watcher.take_sample(0)
   for now in 0..=end {
     world.tick(now)
     watcher.check_second(world, now)
+    if now == end or (now >= 60 and now % 60 == 0) { watcher.take_sample(now) }
   }
 
   watcher.check_ending(world)
