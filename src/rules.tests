@@ -2,7 +2,7 @@
 import ./expected { check_report }
 import ./report
 import ./simulation
-import ./sketch { DroneSketch, Sketch, drawn, thousandths }
+import ./sketch { DroneSketch, Sketch, drawn, odd_station, thousandths }
 import ./station { Station }
 import ./watcher { Watcher, watch }
 
@@ -28,6 +28,11 @@ test "no rule is broken on a station of any shape" (seed: u32) {
 // Runs this short are cheap, so this tries many more launches, and runs that end at any second.
 test "no rule is broken in a run that ends early" (seed: u32) {
   _ = check_run(drawn(seed).station(thousandths(Int(seed) % 500)), seed)
+}
+
+test "no rule is broken by the smallest and largest numbers, or by a crowd of drones" (seed: u32) {
+  set_time_limit(120s)
+  _ = check_run(odd_station(seed), seed)
 }
 
 test "a drone with a tight timetable still gives up on its lost neighbor" {

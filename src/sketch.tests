@@ -110,7 +110,7 @@ fn Sketch.drone(self, id: Int) -> DroneEntry {
 }
 
 pub fn Sketch.station(self, hours: Hours) -> Station {
-  var station = Station {
+  station = Station {
     hours,
     sections: List.filled_by(@lengths.size, n => {
       Section { name: "s{n}", km: thousandths(@lengths[n]) }
@@ -130,7 +130,67 @@ pub fn Sketch.station(self, hours: Hours) -> Station {
     }),
   }
 
-  // A station with a section that nobody can reach is refused, so give one drone the range for it.
-  _ = station.briefing() catch _ { station.drones[0].range_km = thousandths(2 * @length()) }
+  within_reach(station)
+}
+
+// A station with a section that nobody can reach is refused, so this gives one drone the range.
+fn within_reach(take station: Station) -> Station {
+  _ = station.briefing() catch _ {
+    station.drones[0].range_km = thousandths(2 * station.sections.sum(section => section.km.units))
+  }
+
   station
 }
+
+// A station whose numbers are mostly at the ends of what the file allows, with up to 30 drones.
+pub fn odd_station(seed: Int) -> Station {
+  var rng = random.new(seed)
+  lengths = List.filled_by(rng.between(1, 5), _ => one_of(edit rng, [1, 2, 3, 500, 100_000_000]))
+  length = lengths.sum()
+  posts = List.filled_by(lengths.size + 1, n => lengths[..n].sum())
+  places = posts.flat_map(post => [max(post - 1, 0), post, min(post + 1, length)])
+  chargers = List.filled_by(rng.between(1, 4), _ => one_of(edit rng, places))
+  times = [0, 1, 17, 50, 99, 100]
+
+  drones = List.filled_by(one_of(edit rng, [1, 2, 3, 11, 30]), id => {
+    from = one_of(edit rng, times)
+    to = from + one_of(edit rng, times)
+    DroneEntry {
+      name: "d{id}",
+      speed_kmh: one_of(edit rng, [1, 4, 36, 1_000_000]),
+      range_km: thousandths(one_of(edit rng, [1, 2, 3, 1000, 1_000_000_000])),
+      recharge_minutes: one_of(edit rng, [0, 1, 1_000_000]),
+      base_km: thousandths(one_of(edit rng, chargers)),
+      lost_at_hour: if rng.below(3) == 0 {
+        Hours(thousandths(one_of(edit rng, times)))
+      } else {
+        none
+      },
+      radio_outages: [Outage { from_hour: thousandths(from), to_hour: thousandths(to) }],
+    }
+  })
+
+  within_reach(Station {
+    hours: thousandths(one_of(edit rng, [0, 1, 100, 100, 333, 333])),
+    sections: List.filled_by(lengths.size, n => Section {
+      name: "s{n}",
+      km: thousandths(lengths[n]),
+    }),
+    chargers_km: chargers.map(place => thousandths(place)),
+    drones,
+    radio: RadioEntry {
+      range_km: thousandths(one_of(edit rng, [0, 1, 100, 1_000_000_000])),
+      loss_percent: one_of(edit rng, [0, 0, 50, 100]),
+      repeat_percent: one_of(edit rng, [0, 100]),
+      max_delay_seconds: one_of(edit rng, [1, 600]),
+    },
+    missed_meetings: one_of(edit rng, [1, 2, 1_000_000]),
+    homestead_km: thousandths(one_of(edit rng, places)),
+    damage: List.filled_by(rng.between(0, 4), n => {
+      km = thousandths(one_of(edit rng, places))
+      Damage { what: "hole {n % 2}", km, hour: thousandths(one_of(edit rng, times)) }
+    }),
+  })
+}
+
+fn one_of(edit rng: Rng, choices: [Int]) -> Int { choices[rng.below(choices.size)] }
