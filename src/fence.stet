@@ -56,8 +56,19 @@ pub fn Fence.stretch(self, sections: [Int]) -> Span? {
 
 // Returns a span for each unbroken run of these sections, which have to be in order.
 pub fn Fence.runs(self, sections: [Int]) -> List<Span> {
+  claim every section in sections {
+    any span in result {
+      span.from <= @posts[section] and @posts[section + 1] <= span.to
+    }
+  }
+
   var spans = List<Span>()
-  for section in sections {
+  for index, section in sections {
+    invariant every run in spans { run.from <= run.to }
+    invariant every done in sections[..index] {
+      any run in spans { run.from <= @posts[done] and @posts[done + 1] <= run.to }
+    }
+
     span = @section(section)
     if spans.last()?.to == span.from {
       spans[spans.size - 1].to = span.to

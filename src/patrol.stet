@@ -82,13 +82,17 @@ pub fn Patrol.new(briefing: Frozen<Briefing>, ledger: Ledger, roll: Roll) -> Pat
 
 fn standby_for(profile: Profile) -> Span { Span { from: profile.standby, to: profile.standby } }
 
-// Whether the drone's stretch takes in every section that it holds.
+// Whether the drone's stretch, and the territory that's charted for it, take in every section
+// that it holds.
 pub spec fn Patrol.covers(self, ledger: Ledger, posts: [Int]) -> Bool {
   every section, deed in ledger.deeds {
     if deed.holder == ledger.owner {
       section + 1 < posts.size
         and @stretch.from <= posts[section]
         and posts[section + 1] <= @stretch.to
+        and any span in @territory {
+          span.from <= posts[section] and posts[section + 1] <= span.to
+        }
     }
   }
 }
