@@ -1,3 +1,4 @@
+import ./drone { Stage }
 import ./station {
   Damage, DroneEntry, Hours, Km, Outage, Positive, RadioEntry, Section, Thousandths,
 }
@@ -46,6 +47,29 @@ test "drones don't hear each other until they're close" {
   expect run(station, 1).section_counts() == [1, 11]
   station.radio.range_km = 10
   expect run(station, 1).section_counts() == [6, 6]
+}
+
+test "each stage of an exchange is repeated and delayed, and stays in the air until it's due" {
+  var station = station_with([drone_at(0), drone_at(60)])
+  station.radio = RadioEntry { range_km: 60, repeat_percent: 100, max_delay_seconds: 30 }
+  var world = World(station, 1), late_stages = Set<Stage>()
+  for now in 0..300 {
+    not_due = world.fleet.in_air.filter(packet => packet.arrives > now)
+    world.tick(now)
+
+    var sent = copy world.fleet.in_air
+    for packet in not_due {
+      _ = sent.remove(sent.find(packet) else panic("a message arrived early, at {now}"))
+    }
+
+    expect Stage.all.all(stage => sent.count(packet => packet.message.stage == stage) % 2 == 0)
+    for packet in sent {
+      expect now < packet.arrives <= now + 30
+      if packet.arrives > now + 15 { late_stages.add(packet.message.stage) }
+    }
+  }
+
+  expect late_stages.size == 3
 }
 
 fn World.longest_waits(self) -> List<Int> {
@@ -103,6 +127,13 @@ test "a drone further off takes what the lost drone's neighbor can't reach" {
   expect drones[2].ledger.holds(0) and drones[1].ledger.holder(0) == 2
 }
 
+test "a drone takes over from one that was lost inside its stretch" {
+  short = DroneEntry { ..drone_at(30), range_km: 10 }
+  var station = station_with([drone_at(60), short.lost_at(1)])
+  station.chargers_km = [0, 30, 60]
+  expect run(station, 1).section_counts() == [12, 2]
+}
+
 test "a drone on standby takes over from the one that was doing the work" {
   var station = station_with([drone_at(0).lost_at(2), drone_at(0, 1)])
   station.sections = [Section { name: "only", km: 5 }]
@@ -147,6 +178,17 @@ test "a drone that launches at the end of its stretch doesn't miss one inside it
   station.missed_meetings = 1
   world = run(station, 1)
   expect world.section_counts() == [10, 2] and world.misses_seen_by(0) == []
+}
+
+test "damage is found by a drone that's over it in the second that it happens, and no earlier" {
+  // The drone is over km 3 after three minutes.
+  var station = station_with([drone_at(0)])
+  station.hours = 1
+  station.damage = [
+    Damage { what: "on time", km: 3, hour: 0.05 },
+    Damage { what: "late", km: 3, hour: 0.051 },
+  ]
+  expect run(station, 1).sightings.findings.values() == [Finding { damage: 0, time: 180, drone: 0 }]
 }
 
 test "word of damage is passed from drone to drone until it gets home" {
