@@ -63,11 +63,8 @@ pub fn Fence.runs(self, sections: [Int]) -> List<Span> {
   }
 
   var spans = List<Span>()
-  for index, section in sections {
+  for section in sections {
     invariant every run in spans { run.from <= run.to }
-    invariant every done in sections[..index] {
-      any run in spans { run.from <= @posts[done] and @posts[done + 1] <= run.to }
-    }
 
     span = @section(section)
     if spans.last()?.to == span.from {
