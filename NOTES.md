@@ -14,7 +14,8 @@
 1. Every section is some drone's job, however a boundary exchange is interrupted. Overlap is allowed.
 2. No drone sets off on a leg without the charge to reach a charger afterward.
 3. A section counts as inspected only when one drone has flown its whole length.
-4. Drones learn from each other only while they're within radio range.
+4. Drones learn from each other, and the homestead from them, only while they're within radio range,
+   and never during an outage.
 5. When a drone never comes back, the survivors take over all of its stretch that they can reach.
 6. The report never shortens the wait between a section's inspections, and lists all damage, found or
    not.
@@ -27,6 +28,8 @@
 - A drone with no sections stands by near its base, and takes over if the drone that works there goes
   missing.
 - A drone may hold sections on both sides of others', if they can't reach those. It flies over theirs.
+  A trip to an end of its stretch without hearing one of them is a missed meeting, but launching
+  there isn't.
 - A charger serves any number of drones at once, at a steady rate.
 - A meeting lasts three minutes. A drone that has time for a whole extra lap before one flies it.
 - Any signal from a neighbor clears its missed meetings. A live drone can still be given up on, as
@@ -35,7 +38,9 @@
   and even if the drone is lost before passing on the record.
 - A section is unchecked from the end of one inspection to the end of the next. The start and end of
   the run count too, and the time is rounded up to a minute.
-- Damage is found when a drone flies over it and finishes that leg. It's never repaired.
+- Damage is found when a drone flies over it and finishes that leg. It's never repaired. The report
+  names the drone that was over it first, or in a tie, the first to finish its leg.
+- A late message arrives if the two drones are in earshot when it's due, even if they parted meanwhile.
 - The homestead only listens, and relays nothing.
 - The chart is sampled each minute, so it may not show a shorter overlap. Its letters repeat after 26
   drones.

@@ -67,6 +67,7 @@ pub fn World.new(station: Station, seed: Int) -> World {
 }
 
 pub fn run(station: Station, seed: Int) -> World {
+  // Nothing gets around the claims on `talk`, which say who may hear whom.
   claim never uses Drone.hear except [World.talk]
   claim never uses Drone.hear_beacon except [World.talk]
   claim never uses World.tell_homestead except [World.talk]
