@@ -180,6 +180,14 @@ test "a drone that launches at the end of its stretch doesn't miss one inside it
   expect world.section_counts() == [10, 2] and world.misses_seen_by(0) == []
 }
 
+test "a drone that launches away from one inside its stretch doesn't miss it at the first turn" {
+  var station = station_with([drone_at(50), DroneEntry { ..drone_at(30), range_km: 10 }])
+  station.chargers_km = [0, 30, 50]
+  station.missed_meetings = 1
+  world = run(station, 1)
+  expect world.misses_seen_by(0) == [] and world.section_counts() == [10, 2]
+}
+
 test "damage is found by a drone that's over it in the second that it happens, and no earlier" {
   // The drone is over km 3 after three minutes.
   var station = station_with([drone_at(0)])
