@@ -25,6 +25,7 @@ data Track {
   seconds_near: List<Int>,  // How long it has been in earshot of each other drone.
   seconds_owing_news: Int = 0,
   misses: List<Int>,  // How many meetings each other drone has missed since it was last heard.
+  searched: List<(Int, Int)>,  // Its lowest and highest places since it last missed each one.
   // What it has seen for itself, or was allowed to hear.
   inspected: List<Int?>,
   findings: Map<Int, Finding> = Map(),
@@ -66,6 +67,7 @@ fn Watcher.new(station: Station, world: World) -> Watcher {
         flown: List.filled(sections.size, (base, base)),
         seconds_near: List.filled(ids.size, 0),
         misses: List.filled(ids.size, 0),
+        searched: List.filled(ids.size, (base, base)),
         inspected: List.filled(sections.size, none),
         deeds: world.fleet.drones[id].ledger.deeds,
       }
@@ -116,6 +118,7 @@ fn Watcher.check_flight(edit self, id: Int, position: Int, now: Int) {
   if moved == 0 { return }
   track.charge -= F64(moved)
   track.position = position
+  for edit extent in track.searched { extent = (min(extent.0, position), max(extent.1, position)) }
 
   // The millimetre allows for rounding in the watcher's own sums.
   expect @station.chargers_km.any(
@@ -161,8 +164,25 @@ fn Watcher.note_inspections(edit self, id: Int, now: Int) {
   }
 }
 
+// A drone can only miss another where it might have been heard. Either it's at one of the
+// other's sections, or it has flown over all of them that lie between its own.
+fn Watcher.has_looked_for(self, id: Int, peer: Int) -> Bool {
+  track = @tracks[id]
+  sections = List.filled_by(track.deeds.size, section => Int(section))
+  theirs = sections.filter(section => track.deeds[section].holder == peer)
+  if theirs.any(section => @posts[section] <= track.position <= @posts[section + 1]) { return true }
+
+  own = sections.filter(section => @holds(id, section))
+  between = theirs.filter(section => own.any(s => s < section) and own.any(s => s > section))
+  (from, to) = track.searched[peer]
+  not between.is_empty()
+    and between.all(section => from <= @posts[section] and @posts[section + 1] <= to)
+}
+
 // A drone gives up after just enough misses, and then takes all of the other's that it can reach.
 fn Watcher.check_miss(edit self, world: World, id: Int, miss: Miss) {
+  expect @has_looked_for(id, miss.peer)
+  @tracks[id].searched[miss.peer] = (@tracks[id].position, @tracks[id].position)
   @tracks[id].misses[miss.peer] += 1
   expect miss.count == @tracks[id].misses[miss.peer] and miss.peer != id
   expect miss.gave_up == (miss.count >= @station.missed_meetings)
