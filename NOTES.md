@@ -28,8 +28,7 @@
 - A drone with no sections stands by near its base, and takes over if the drone that works there goes
   missing.
 - A drone may hold sections on both sides of others', if they can't reach those. It flies over theirs.
-  A trip to an end of its stretch without hearing one of them is a missed meeting, but launching
-  there isn't.
+  A trip over all of those without hearing their holder is a missed meeting.
 - A charger serves any number of drones at once, at a steady rate.
 - A meeting lasts three minutes. A drone that has time for a whole extra lap before one flies it.
 - Any signal from a neighbor clears its missed meetings. A live drone can still be given up on, as

@@ -51,11 +51,12 @@ pub type Patrol {
   pub contacts: List<Contact>,
   left: Neighbor? = none,
   right: Neighbor? = none,
-  enclosed: List<Int> = [],  // Other drones whose sections lie between this one's.
+  enclosed: Map<Int, Span> = Map(),  // Where other drones' sections lie between this one's.
   miss_limit: Int,
   heading: Side,
   goal: Int = 0,  // Where the stretch ended when the drone set off, unless it has shrunk since.
   set_off_at: Int = 0,
+  set_off_from: Int,
   stop: Stop? = none,
   bargaining_until: Int = 0,
   busy_until: Int = 0,
@@ -73,6 +74,7 @@ pub fn Patrol.new(briefing: Frozen<Briefing>, ledger: Ledger, roll: Roll) -> Pat
     contacts: List.filled(briefing.drones.size, Contact {}),
     miss_limit: briefing.miss_limit,
     heading: if drones_to_left % 2 == 0 { :right } else { :left },
+    set_off_from: profile.base,
   }
 
   patrol.follow(briefing, ledger, roll)
@@ -108,14 +110,17 @@ pub fn Patrol.follow(edit self, briefing: Briefing, ledger: Ledger, roll: Roll) 
   @left = @find_neighbor(briefing, ledger, roll, :left)
   @right = @find_neighbor(briefing, ledger, roll, :right)
 
-  var holders = Set<Int>()
+  var holders = Map<Int, Span>()
   for section, deed in ledger.deeds {
-    if @stretch.covers(briefing.fence.section(section)) { holders.add(deed.holder) }
+    span = briefing.fence.section(section)
+    if @stretch.covers(span) { holders.get_or_insert(deed.holder, span).to = span.to }
   }
 
-  @enclosed = holders.keys().filter(id => {
+  holders.retain((id, _) => {
     id != ledger.owner and id != @left?.id and id != @right?.id and not roll.is_lost(id)
   })
+
+  @enclosed = holders
 }
 
 fn Patrol.find_neighbor(
@@ -198,8 +203,7 @@ fn Patrol.reason_to_stay(edit self, now: Int) -> Decision? {
 
   if stop.has_waited or @goal != @stretch.end(@heading) { return none }
 
-  // A drone that launches at the end of its stretch hasn't flown over anyone yet.
-  var expected: List<Int> = if now > @set_off_at { copy @enclosed } else { [] }
+  var expected = @flown_over()
   match @choose_at_end(now, stop.arrived_at) {
     :wait(until) => return @start(Action { leg: none, until })
     :move_on => {}
@@ -210,6 +214,13 @@ fn Patrol.reason_to_stay(edit self, now: Int) -> Decision? {
   @stop = Stop { ..stop, has_waited: true }
   missing = @call_roll(expected)
   if missing.is_empty() { none } else { :report_missing(missing) }
+}
+
+// Returns the enclosed drones that this trip has passed. A trip that began partway along the
+// stretch, as at launch, may have gone nowhere near them.
+fn Patrol.flown_over(self) -> List<Int> {
+  trip = Span { from: min(@set_off_from, @goal), to: max(@set_off_from, @goal) }
+  @enclosed.filter_map((id, span) => if trip.covers(span) { id } else { none })
 }
 
 fn Patrol.start(edit self, action: Action) -> Decision {
@@ -231,6 +242,7 @@ fn Patrol.turn_around(edit self, now: Int) {
   @heading = @heading.other()
   @goal = @stretch.end(@heading)
   @set_off_at = now
+  @set_off_from = @aircraft.position
   @stop = none
 }
 
