@@ -163,6 +163,16 @@ test "a drone that gains sections stays to hear when the next meeting is" {
   expect misses_on_clear_radio([106, 106], [0, 45]) == []
 }
 
+test "a drone whose stretch grows toward it is on time for the meeting that it books" {
+  // The second drone has just launched for the last 5 km when it gains the 20 km before that.
+  var station = station_with([DroneEntry { ..drone_at(0), range_km: 30 }, drone_at(0, 40)])
+  for edit drone in station.drones { drone.recharge_minutes = 0 }
+  station.chargers_km = [0, 20, 40]
+  station.missed_meetings = 1
+  world = run(station, 1)
+  expect world.misses_seen_by(0) + world.misses_seen_by(1) == []
+}
+
 test "a drone on standby raises no alarm about a neighbor that idles between laps" {
   var station = station_with([drone_at(0), drone_at(0, 1), drone_at(60, 35)])
   station.sections = [Section { name: "near", km: 30 }, Section { name: "far", km: 30 }]
