@@ -169,8 +169,10 @@ pub fn Patrol.decide(edit self, now: Int) -> Decision {
   }
 
   loop {
+    // A drone never doubles back to where its stretch used to end.
     end = @stretch.end(@heading)
-    @goal = if @heading is :left { max(@goal, end) } else { min(@goal, end) }
+    here = @aircraft.position
+    @goal = if @heading is :left { max(min(@goal, here), end) } else { min(max(@goal, here), end) }
     if @aircraft.step_toward(@goal) is some(step) {
       @stop = none
       leg = if step is :fly(flown) { flown } else { none }
