@@ -71,3 +71,13 @@ test "a drone keeps a meeting that it books, wherever it is when the boundary mo
     expect patrol.keeps_meeting(peer, now, rng.below(2) * rng.between(0, 20_000))
   }
 }
+
+test "a drone that's early for a meeting isn't held up by a second wait at its other end" {
+  // Its lap takes two minutes, so it has time for more after it breaks off a wait for drone 0.
+  fence = Fence(List.filled(section_count, 1000), [0])
+  model = Model { speed_kmh: 60, range: 1_000_000, recharge_seconds: 0 }
+  briefing = Frozen.of(Briefing(fence, List.filled(3, Profile(fence, "", model, 0)), 1_000_000))
+  var patrol = Patrol(briefing, ledger_with(5, 5), Roll(3))
+  patrol.run_until(1)
+  expect patrol.keeps_meeting(2, 1, delay: each(0..20) * 60)
+}
