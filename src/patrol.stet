@@ -284,6 +284,12 @@ fn Patrol.patience(self, neighbor: Neighbor) -> Int {
 // for a whole extra lap.
 fn Patrol.can_leave_before(self, meeting: Int, now: Int) -> Bool {
   if @meeting(@heading.other()) is some(other) and other < meeting { return true }
+
+  // It would have to sit out the whole of its next wait at the other end.
+  if @neighbor(@heading.other()) is some(other) and @contacts[other.id].was_wait_broken_off {
+    return false
+  }
+
   back = @forecast(now).after_flying_to(@stretch.end(@heading.other())).after_flying_to(@goal)
   back.time <= meeting
     and @can_keep_other_meeting(back.after_waiting_until(meeting + meeting_seconds))
