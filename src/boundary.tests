@@ -58,3 +58,9 @@ test "a section that nobody can reach is refused" {
     section: 3,
   }
 }
+
+test "a drone isn't given a stretch whose lap takes it past the end to charge" {
+  // Drone 0 can't get back from km 6, so it would fly on to km 10: a lap of 20 km, and not 12.
+  briefing = briefing_for([Model { ..ordinary, range: 10_000 }, ordinary], [0, 10_000])
+  expect after_meeting(briefing, "001111111111") == "000001111111"
+}
