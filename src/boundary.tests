@@ -1,6 +1,6 @@
 import ./briefing { OutOfReach, Profile }
 import ./fence { Fence }
-import ./flight { Model }
+import ./flight { Aircraft, Forecast, Model }
 
 const ordinary = Model { speed_kmh: 60, range: 60_000, recharge_seconds: 0 }
 
@@ -63,4 +63,49 @@ test "a drone isn't given a stretch whose lap takes it past the end to charge" {
   // Drone 0 can't get back from km 6, so it would fly on to km 10: a lap of 20 km, and not 12.
   briefing = briefing_for([Model { ..ordinary, range: 10_000 }, ordinary], [0, 10_000])
   expect after_meeting(briefing, "001111111111") == "000001111111"
+}
+
+type Km = Int where 0 <= it <= 12
+type Chargers = List<Km> where 1 <= it.size <= 4
+type InnerPost = Int where 1 <= it <= 11
+type Pace = Int where 1 <= it <= 4
+
+// These are round numbers, so that every leg and every charge takes whole seconds.
+data Build { minutes_per_km: Pace, spare_range_km: Km, charging_seconds_per_km: u8 }
+
+// Returns a model that has the range to reach the whole fence.
+fn Build.model(self, chargers: [Int]) -> Model {
+  gaps = List.filled_by(chargers.size - 1, n => chargers[n + 1] - chargers[n])
+  ends = [2 * chargers[0], 2 * (12_000 - chargers[chargers.size - 1])]
+  range = ((gaps + ends).max() else 0) + @spare_range_km * 1000
+  recharge_seconds = range / 1000 * Int(@charging_seconds_per_km)
+  Model { speed_kmh: 60 / @minutes_per_km, range, recharge_seconds }
+}
+
+// Times an aircraft as it flies from the nearest charger to each end, and back to fill up.
+fn flown_lap(briefing: Briefing, drone: Int, from: Int, to: Int) -> Int {
+  if from == to { return 0 }
+  home = briefing.fence.chargers.min_by(charger => max(from - charger, charger - to))
+    else panic("a fence has a charger")
+  start = Forecast {
+    aircraft: Aircraft(briefing.fence, briefing.drones[drone].model, home),
+    time: 0,
+  }
+
+  start.after_flying_to(from).after_flying_to(to).after_flying_to(home).time
+}
+
+test "no other boundary would shorten the longer of the two laps that are really flown" (
+  chargers_km: Chargers,
+  builds: [Build; 2],
+  before: InnerPost,
+) {
+  chargers = chargers_km.map(km => km * 1000).sorted()
+  briefing = briefing_for(builds.map(build => build.model(chargers)), chargers)
+  longer_laps = List.filled_by(13, km => {
+    max(flown_lap(briefing, 0, 0, km * 1000), flown_lap(briefing, 1, km * 1000, 12_000))
+  })
+
+  after = after_meeting(briefing, "0".repeat(before) + "1".repeat(12 - before))
+  expect after.bytes.is_sorted() and longer_laps[after.count("0")] == longer_laps.min()
 }
