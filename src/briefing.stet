@@ -44,18 +44,27 @@ pub fn Briefing.can_reach(self, drone: Int, section: Int) -> Bool {
   @drones[drone].reach.covers(@fence.section(section))
 }
 
-// Estimates how long a drone takes to fly out and back over a stretch. That includes replacing the
-// charge that it uses, and the trip to a charger if the stretch has none.
+// Returns how long a drone takes to fly out and back over a stretch, from a full battery to a full
+// battery. That includes any trips past the stretch's ends to charge.
 pub fn Briefing.lap_seconds(self, drone: Int, stretch: Span?) -> Int {
-  Span { from, to } = stretch else return 0
-  has_charger = first_on_way(@fence.chargers, from, to) != to
-  detour = if has_charger {
-    0
-  } else {
-    min(@fence.distance_to_charger(from), @fence.distance_to_charger(to))
-  }
-
+  Span { from, to } = with_charger(@fence, stretch else return 0)
   model = @drones[drone].model
-  metres = 2 * (to - from + detour)
+  detours = detour(@fence, model, from, to) + detour(@fence, model, to, from)
+  metres = 2 * (to - from + detours)
   model.seconds_to_fly(metres) + model.seconds_to_charge(metres)
+}
+
+// Extends a stretch that has no charger as far as the nearest one.
+fn with_charger(fence: Fence, stretch: Span) -> Span {
+  Span { from, to } = stretch
+  if first_on_way(fence.chargers, from, to) != to { return stretch }
+  end = if fence.distance_to_charger(from) <= fence.distance_to_charger(to) { from } else { to }
+  charger = fence.nearest_charger(end)
+  Span { from: min(from, charger), to: max(to, charger) }
+}
+
+// A drone that can't get back from `end` to the last charger that it passed flies on to the next.
+fn detour(fence: Fence, model: Model, end: Int, other_end: Int) -> Int {
+  last_charger = first_on_way(fence.chargers, end, other_end)
+  if 2 * distance(last_charger, end) <= model.range { 0 } else { fence.distance_to_charger(end) }
 }
