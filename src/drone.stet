@@ -156,7 +156,13 @@ pub fn Drone.hear_beacon(edit self, peer: Int, now: Int) -> Message? {
 
 // Returns the answer to send back, if there is one.
 pub fn Drone.hear(edit self, message: Message, now: Int) -> Message? {
-  // Word of a loss is acted on at once.
+  // Word of a third drone's loss is believed, and acted on at once.
+  claim every id: Int {
+    if id != @ledger.owner and id != message.from and message.roll.has_news_of_loss(id, old @roll) {
+      @roll.is_lost(id)
+    }
+  }
+
   claim every section, deed in @ledger.deeds {
     if @roll.is_lost(deed.holder) and @briefing.can_reach(@ledger.owner, section) {
       @ledger.holds(section)

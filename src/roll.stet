@@ -24,7 +24,18 @@ pub fn Roll.give_up_on(edit self, drone: Int, now: Int) {
   @words[drone] = Word { time: now, is_lost: true }
 }
 
+// Whether this roll has word of a drone's loss that's later than anything in the other.
+pub spec fn Roll.has_news_of_loss(self, drone: Int, other: Roll) -> Bool {
+  word = @words.get(drone) else return false
+  known = other.words.get(drone) else return false
+  word.is_lost and word.time > known.time
+}
+
 pub fn Roll.merge(edit self, heard: Roll) {
+  claim every drone: Int {
+    if heard.has_news_of_loss(drone, old self) { @is_lost(drone) }
+  }
+
   for drone, word in heard.words { @note(drone, word) }
 }
 
