@@ -57,3 +57,8 @@ test "no drone gives up at launch and then takes nothing over" {
   seed = each(2_645_184_230, 3_024_017_748)
   _ = check_run(drawn(seed).station(1), seed)
 }
+
+test "one flight over a drone's sections isn't two missed meetings, if the stretch then grows" {
+  seed = 50_656_503
+  _ = check_run(drawn(seed).station(6), seed)
+}
