@@ -56,7 +56,7 @@ pub type Patrol {
   heading: Side,
   goal: Int = 0,  // Where the stretch ended when the drone set off, unless it has shrunk since.
   set_off_at: Int = 0,
-  set_off_from: Int,
+  listening_from: Int,  // Where the drone set off, or has since called the roll.
   stop: Stop? = none,
   bargaining_until: Int = 0,
   busy_until: Int = 0,
@@ -74,7 +74,7 @@ pub fn Patrol.new(briefing: Frozen<Briefing>, ledger: Ledger, roll: Roll) -> Pat
     contacts: List.filled(briefing.drones.size, Contact {}),
     miss_limit: briefing.miss_limit,
     heading: if drones_to_left % 2 == 0 { :right } else { :left },
-    set_off_from: profile.base,
+    listening_from: profile.base,
   }
 
   patrol.follow(briefing, ledger, roll)
@@ -214,14 +214,15 @@ fn Patrol.reason_to_stay(edit self, now: Int) -> Decision? {
   }
 
   @stop = Stop { ..stop, has_waited: true }
+  @listening_from = @goal
   missing = @call_roll(expected)
   if missing.is_empty() { none } else { :report_missing(missing) }
 }
 
-// Returns the enclosed drones that this trip has passed. A trip that began partway along the
-// stretch, as at launch, may have gone nowhere near them.
+// Returns the enclosed drones that this trip has passed, and not yet called for. A trip that began
+// partway along the stretch, as at launch, may have gone nowhere near them.
 fn Patrol.flown_over(self) -> List<Int> {
-  trip = Span { from: min(@set_off_from, @goal), to: max(@set_off_from, @goal) }
+  trip = Span { from: min(@listening_from, @goal), to: max(@listening_from, @goal) }
   @enclosed.filter_map((id, span) => if trip.covers(span) { id } else { none })
 }
 
@@ -244,7 +245,7 @@ fn Patrol.turn_around(edit self, now: Int) {
   @heading = @heading.other()
   @goal = @stretch.end(@heading)
   @set_off_at = now
-  @set_off_from = @aircraft.position
+  @listening_from = @aircraft.position
   @stop = none
 }
 
