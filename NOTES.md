@@ -8,7 +8,21 @@
 - **Does waiting use charge?** No: a drone lands to wait, and its radio's draw is ignored.
 - **Is bargaining in pairs good enough?** It stops when no two neighbors can shorten their longer
   lap. Sections aren't split, so that can fall short of the best division for the whole fleet: three
-  equal drones may keep 5, 4 and 3 of twelve equal sections.
+  equal drones may keep 5, 4 and 3 of twelve equal sections, and ten from one base may keep from 20 to
+  45 km of 300. The shorter lap doesn't count, so a drone that was wrongly given up on inside
+  another's stretch may stand by for good.
+- **Are false alarms acceptable?** A drone waits by what it last knew of its neighbor's lap. With 2 to
+  7 healthy drones on a clear radio, about one station in five reports a missed meeting and one in
+  thirty gives up on a drone, nearly always while boundaries are still moving. Longer waits would
+  make that rarer, and real losses slower to cover.
+- **Should a very poor radio be refused?** Under about 200 m of range, drones can fly past each other
+  between beacons, and count a miss. Beacons are never late, so with long delays too, a drone can keep
+  hearing a neighbor whose messages don't arrive. With 50 m and 600 s, word of a loss has taken two
+  weeks to reach the only drone that could cover for it.
+- **Is "longest unchecked" for a section, or for each place in it?** For a section. A drone that
+  shuttles along one section in 30 minutes is reported at 30, though each end waits an hour.
+- **Does damage count as found before the leg is over?** No. So it's "not found" if the drone is lost,
+  or the run ends, later in that leg. So is damage that's dated after the run.
 
 ## Rules that must always hold
 1. Every section is some drone's job, however a boundary exchange is interrupted. Overlap is allowed.
@@ -28,7 +42,10 @@
 - A drone with no sections stands by near its base, and takes over if the drone that works there goes
   missing.
 - A drone may hold sections on both sides of others', if they can't reach those. It flies over theirs.
-  A trip over all of those without hearing their holder is a missed meeting.
+  Each trip over all of those without hearing their holder is one missed meeting.
+- A lap is timed from a full battery to a full battery. For a stretch with no charger, that's from
+  the nearest one, even if the drone could fly several laps on a charge.
+- A drone sends a beacon every ten seconds, and is only noticed if one is heard.
 - A charger serves any number of drones at once, at a steady rate.
 - A meeting lasts three minutes. A drone that has time for a whole extra lap before one flies it.
 - Any signal from a neighbor clears its missed meetings. A live drone can still be given up on, as
