@@ -40,7 +40,7 @@ data Neighbor {
 }
 
 // A drone's stay at the end of a trip along its stretch.
-data Stop { arrived_at: Int, has_lingered: Bool = false, has_waited: Bool = false }
+data Stay { arrived_at: Int, has_lingered: Bool = false, has_waited: Bool = false }
 
 type Choice = wait(until: Int) | move_on | break_off(peer: Int) | stop_waiting_for(peer: Int)
 
@@ -57,7 +57,7 @@ pub type Patrol {
   goal: Int = 0,  // Where the stretch ended when the drone set off, unless it has shrunk since.
   set_off_at: Int = 0,
   listening_from: Int,  // Where the drone set off, or has since called the roll.
-  stop: Stop? = none,
+  stay: Stay? = none,
   bargaining_until: Int = 0,
   busy_until: Int = 0,
 }
@@ -174,7 +174,7 @@ pub fn Patrol.decide(edit self, now: Int) -> Decision {
     here = @aircraft.position
     @goal = if @heading is :left { max(min(@goal, here), end) } else { min(max(@goal, here), end) }
     if @aircraft.step_toward(@goal) is some(step) {
-      @stop = none
+      @stay = none
       leg = if step is :fly(flown) { flown } else { none }
       return @start(Action { leg, until: now + @aircraft.model.seconds_for(step) })
     }
@@ -196,24 +196,24 @@ pub fn Patrol.decide(edit self, now: Int) -> Decision {
 
 // Returns what a drone that has reached its goal has to do before it leaves.
 fn Patrol.reason_to_stay(edit self, now: Int) -> Decision? {
-  stop = @stop else Stop { arrived_at: now }
-  @stop = stop
-  if now < @bargaining_until and not stop.has_lingered {
-    @stop = Stop { ..stop, has_lingered: true }
+  stay = @stay else Stay { arrived_at: now }
+  @stay = stay
+  if now < @bargaining_until and not stay.has_lingered {
+    @stay = Stay { ..stay, has_lingered: true }
     return @start(Action { leg: none, until: @bargaining_until })
   }
 
-  if stop.has_waited or @goal != @stretch.end(@heading) { return none }
+  if stay.has_waited or @goal != @stretch.end(@heading) { return none }
 
   var expected = @flown_over()
-  match @choose_at_end(now, stop.arrived_at) {
+  match @choose_at_end(now, stay.arrived_at) {
     :wait(until) => return @start(Action { leg: none, until })
     :move_on => {}
     :break_off(peer) => @contacts[peer].was_wait_broken_off = true
     :stop_waiting_for(peer) => expected.push(peer)
   }
 
-  @stop = Stop { ..stop, has_waited: true }
+  @stay = Stay { ..stay, has_waited: true }
   @listening_from = @goal
   missing = @call_roll(expected)
   if missing.is_empty() { none } else { :report_missing(missing) }
@@ -246,7 +246,7 @@ fn Patrol.turn_around(edit self, now: Int) {
   @goal = @stretch.end(@heading)
   @set_off_at = now
   @listening_from = @aircraft.position
-  @stop = none
+  @stay = none
 }
 
 fn Patrol.choose_at_end(self, now: Int, arrived_at: Int) -> Choice {
@@ -311,7 +311,7 @@ pub fn Patrol.next_free_time(self, peer: Int, now: Int) -> Int? {
   if @heading == side {
     // A drone that's still on its way may yet sit through the meeting that this one replaces.
     trip = trip.after_flying_to(@stretch.end(side))
-    if @stop is none { trip.time += meeting_seconds }
+    if @stay is none { trip.time += meeting_seconds }
   }
 
   trip = trip.after_flying_to(@stretch.end(side.other()))

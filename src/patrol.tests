@@ -48,7 +48,7 @@ fn Patrol.keeps_meeting(edit self, peer: Int, now: Int, delay: Int) -> Bool {
   @note_bargaining(now)
   @contacts[peer].settle([meeting], now)
   @run_until(meeting + meeting_seconds)
-  @aircraft.position == @stretch.end(side) and @stop is not none
+  @aircraft.position == @stretch.end(side) and @stay is not none
 }
 
 test "a drone keeps a meeting that it books, wherever it is when the boundary moves" (seed: u32) {
