@@ -1,0 +1,109 @@
+// When drones may fly. Flying time is daylight outside every grounding, and the rest is a stop.
+
+pub const day_seconds = 86_400
+
+// The seconds from `from` up to, but not including, `to`.
+pub data Period { from: Int, to: Int }
+
+pub const all_day = Period { from: 0, to: day_seconds }
+
+pub type Schedule {
+  daylight: Period,  // This counts from each midnight.
+  groundings: List<Period>,
+  daylight_lost: List<Int>,  // How much the first n groundings take, for each n.
+} where 0 <= daylight.from < daylight.to <= day_seconds
+
+pub fn Schedule.new(daylight: Period = all_day, groundings: [Period] = []) -> Schedule {
+  apart = merged(groundings)
+  var daylight_lost: List<Int> = [0], total = 0
+  for grounding in apart {
+    total += daylight_before(daylight, grounding.to) - daylight_before(daylight, grounding.from)
+    daylight_lost.push(total)
+  }
+
+  Schedule { daylight, groundings: apart, daylight_lost }
+}
+
+// Returns the same seconds, as periods that are in order and don't touch.
+fn merged(periods: [Period]) -> List<Period> {
+  var apart = List<Period>()
+  for period in periods.sorted_by(each => each.from) {
+    if period.from >= period.to { continue }
+    if apart.last() is some(last) and period.from <= last.to {
+      apart[apart.size - 1].to = max(last.to, period.to)
+    } else {
+      apart.push(period)
+    }
+  }
+
+  apart
+}
+
+fn daylight_before(daylight: Period, time: Int) -> Int {
+  today = (time % day_seconds).clamp(daylight.from, daylight.to) - daylight.from
+  time / day_seconds * (daylight.to - daylight.from) + today
+}
+
+// Returns the length of a day's daylight, or none if there's no night.
+pub fn Schedule.longest_trip(self) -> Int? {
+  if @daylight == all_day { none } else { @daylight.to - @daylight.from }
+}
+
+// Returns the first grounding that isn't over.
+fn Schedule.next_grounding(self, now: Int) -> Period? {
+  @groundings.get(@groundings.partition_point(grounding => grounding.to <= now))
+}
+
+fn Schedule.next_dark(self, now: Int) -> Int? {
+  if @daylight == all_day { return none }
+  time_of_day = now.floor_mod(day_seconds)
+  if @daylight.from <= time_of_day < @daylight.to { now - time_of_day + @daylight.to } else { now }
+}
+
+// Returns the first second from now on that's in a stop, if any is.
+pub fn Schedule.next_stop(self, now: Int) -> Int? {
+  dark = @next_dark(now)
+  grounding = @next_grounding(now) else return dark
+  grounded = max(grounding.from, now)
+  min(dark else grounded, grounded)
+}
+
+// Whether something that starts now and takes this long is over by the time that a stop begins.
+pub fn Schedule.has_room(self, now: Int, seconds: Int) -> Bool {
+  stop = @next_stop(now) else return true
+  now + seconds <= stop
+}
+
+// Returns the first second from now on that has room for a trip this long.
+pub fn Schedule.first_room(self, now: Int, seconds: Int) -> Int {
+  require seconds <= (@longest_trip() else seconds)
+
+  var time = now
+  while @next_stop(time) is some(stop) and stop < time + seconds {
+    time = if @next_grounding(stop) is some(grounding) and grounding.from <= stop {
+      grounding.to
+    } else {
+      stop + (@daylight.from - stop).floor_mod(day_seconds)
+    }
+  }
+
+  time
+}
+
+// Returns how much flying time there has been since the run began.
+pub fn Schedule.flying_time(self, now: Int) -> Int {
+  over = @groundings.partition_point(grounding => grounding.to <= now)
+  until = min(@groundings.get(over)?.from else now, now)
+  daylight_before(@daylight, until) - @daylight_lost[over]
+}
+
+// Returns when this much more flying time will have passed.
+pub fn Schedule.after_flying_time(self, now: Int, seconds: Int) -> Int {
+  require seconds > 0
+
+  last_second = @flying_time(now) + seconds - 1
+  over = @groundings.partition_point(grounding => @flying_time(grounding.from) <= last_second)
+  lit = last_second + @daylight_lost[over]
+  each_day = @daylight.to - @daylight.from
+  lit / each_day * day_seconds + @daylight.from + lit % each_day + 1
+}
