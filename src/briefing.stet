@@ -1,6 +1,7 @@
 // What every drone is told before it launches. A drone's id is its index in `drones`.
 import ./fence { Fence, Span, distance, first_on_way }
 import ./flight { Model }
+import ./schedule { Schedule }
 
 // A drone that has no sections waits at `standby`, where it can notice if another goes missing.
 pub data Profile { name: Text, model: Model, base: Int, reach: Span, standby: Int }
@@ -14,6 +15,7 @@ pub fn Profile.new(fence: Fence, name: Str, model: Model, base: Int) -> Profile 
 
 pub type Briefing {
   pub readonly fence: Frozen<Fence>,
+  pub readonly schedule: Frozen<Schedule>,
   pub readonly drones: List<Profile>,
   pub readonly opening_holders: List<Int>,
   // Drones give up on a neighbor that misses this many meetings in a row.
@@ -25,7 +27,12 @@ pub type Briefing {
 pub data OutOfReach { section: Int }
 
 // Each section starts with the drone whose base is nearest, among those that can reach it.
-pub fn Briefing.new(take fence: Fence, take drones: List<Profile>, miss_limit: Int) -> Briefing {
+pub fn Briefing.new(
+  take fence: Fence,
+  take drones: List<Profile>,
+  miss_limit: Int,
+  take schedule: Schedule = Schedule(),
+) -> Briefing {
   var opening_holders = List<Int>()
   for section in 0..fence.section_count() {
     span = fence.section(section)
@@ -37,7 +44,13 @@ pub fn Briefing.new(take fence: Fence, take drones: List<Profile>, miss_limit: I
     opening_holders.push(holder)
   }
 
-  Briefing { fence: Frozen.of(fence), drones, opening_holders, miss_limit }
+  Briefing {
+    fence: Frozen.of(fence),
+    schedule: Frozen.of(schedule),
+    drones,
+    opening_holders,
+    miss_limit,
+  }
 }
 
 pub fn Briefing.can_reach(self, drone: Int, section: Int) -> Bool {

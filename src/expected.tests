@@ -95,15 +95,23 @@ fn damage_lines(watcher: Watcher) -> List<Text> {
   lines
 }
 
+fn duration(seconds: Int) -> Text {
+  minutes = (seconds + 59) / 60
+  "{minutes / 60}h {(minutes % 60).zero_pad(2)}m"
+}
+
 fn section_lines(watcher: Watcher) -> List<Text> {
+  has_fields = watcher.station.groundings.size > 0 or watcher.station.daylight is not none
+  extra = if has_fields { " in flying time" } else { "" }
   var lines: List<Text> = [
     "Sections",
-    "section km inspections longest unchecked homestead's latest",
+    "section km inspections longest unchecked{extra} homestead's latest",
   ]
   for n, section in watcher.station.sections {
     span = "{km(watcher.posts[n])}-{km(watcher.posts[n + 1])}"
-    minutes = (watcher.longest_wait(n) + 59) / 60
-    wait = "{minutes / 60}h {(minutes % 60).zero_pad(2)}m"
+    var wait = duration(watcher.longest_wait(n))
+    most_flying = watcher.flying_waits[n].max() else panic("a section has a wait")
+    if has_fields { wait.add(" {duration(most_flying)}") }
     latest = clock(watcher.homestead.last_inspected[n])
     lines.push("{section.name} {span} {watcher.inspection_times[n].size} {wait} {latest}")
   }

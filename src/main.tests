@@ -110,6 +110,23 @@ test "a station that makes no sense is refused, with the reason" with scenarios 
   })
 }
 
+// Returns why the paddock is refused with one more field.
+fn refusal_of(field: Str) -> Text { refusal(`"hours"`, "{field}, \"hours\"") }
+
+test "daylight that isn't part of a day is refused, and so is a backward grounding" with scenarios {
+  with_tool(() => {
+    for (from, to) in [("18", "6"), ("6", "6"), ("6", "24.001")] {
+      expect refusal_of("\"daylight\": \{\"from_hour\": {from}, \"to_hour\": {to}}")
+        == `"daylight": has to end after it starts, and by hour 24`
+    }
+
+    expect refusal_of(`"daylight": {"from_hour": -1, "to_hour": 6}`).contains("daylight")
+    expect refusal_of(`"daylight": {"from_hour": 6}`).contains("daylight")
+    expect refusal_of(`"groundings": [{"from_hour": 2, "to_hour": 1.999}]`)
+      == `"groundings[0]": a grounding can't end before it starts`
+  })
+}
+
 test "a missing file is reported" with scenarios {
   with_tool(() => {
     expect run_command("x")

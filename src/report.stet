@@ -103,20 +103,32 @@ fn damage(station: Station, world: World) -> Text {
 }
 
 fn sections(station: Station, world: World) -> Text {
-  var rows: List<List<Text>> = [
-    ["section", "km", "inspections", "longest unchecked", "homestead's latest"],
-  ]
+  shows_flying_time = station.daylight is not none or not station.groundings.is_empty()
+  var headings: List<Text> = ["section", "km", "inspections", "longest unchecked"]
+  if shows_flying_time { headings.push("in flying time") }
+  var rows: List<List<Text>> = [headings + ["homestead's latest"]]
   for section, coverage in world.coverage {
-    rows.push([
+    var row: List<Text> = [
       station.sections[section].name,
       span_text(world.briefing.fence.section(section)),
       "{coverage.inspections}",
       duration_text(world.longest_unchecked(section)),
-      optional_time_text(world.homestead.last_inspected[section]),
-    ])
+    ]
+    if shows_flying_time {
+      row.push(duration_text(world.longest_in_flying_time(section)))
+    }
+
+    row.push(optional_time_text(world.homestead.last_inspected[section]))
+    rows.push(row)
   }
 
-  "Sections\n" + unicode.format_table(rows, [:left, :left, :right, :right])
+  "Sections\n" + unicode.format_table(rows, [
+    :left,
+    :left,
+    :right,
+    :right,
+    if shows_flying_time { :right } else { :left },
+  ])
 }
 
 fn span_text(span: Span) -> Text { "{km_text(span.from)}-{km_text(span.to)}" }

@@ -2,7 +2,7 @@
 import ./expected { check_report }
 import ./report
 import ./simulation
-import ./sketch { DroneSketch, Sketch, drawn, odd_station, thousandths }
+import ./sketch { DroneSketch, Sketch, drawn, odd_station, thousandths, with_stops }
 import ./station { Station }
 import ./watcher { Watcher, watch }
 
@@ -33,6 +33,16 @@ test "no rule is broken in a run that ends early" (seed: u32) {
 test "no rule is broken by the smallest and largest numbers, or by a crowd of drones" (seed: u32) {
   set_time_limit(120s)
   _ = check_run(odd_station(seed), seed)
+}
+
+test "no rule is broken by nights and groundings" (seed: u32) {
+  set_time_limit(120s)
+  _ = check_run(with_stops(drawn(seed).station(30), seed), seed)
+}
+
+test "no rule is broken by stops, with the smallest and largest numbers" (seed: u32) {
+  set_time_limit(120s)
+  _ = check_run(with_stops(odd_station(seed), seed), seed)
 }
 
 test "a drone with a tight timetable still gives up on its lost neighbor" {

@@ -20,6 +20,7 @@ pub type World {
   pub readonly sightings: Logbook,  // All the damage that was seen, even if no word of it got home.
   pub readonly homestead: Logbook,
   pub readonly reported_at: Map<Int, Int> = Map(),  // When the homestead heard of each damage.
+  flying_coverage: List<Coverage>,                  // Its clock stands still during stops.
   station: Station,
   radio: Radio,
 }
@@ -57,6 +58,7 @@ pub fn World.new(station: Station, seed: Int) -> World {
     briefing,
     fleet: Fleet(briefing),
     coverage: List.filled(station.sections.size, Coverage()),
+    flying_coverage: List.filled(station.sections.size, Coverage()),
     timeline: Timeline(),
     sightings: Logbook(station.sections.size),
     homestead: Logbook(station.sections.size),
@@ -103,6 +105,12 @@ pub fn World.longest_unchecked(self, section: Int) -> Int {
   claim any from: Int { @went_unchecked(section, from, from + result) }
 
   @coverage[section].longest_unchecked(seconds(@station.hours))
+}
+
+// Returns the most flying time within one of a section's waits, once the run is over.
+pub fn World.longest_in_flying_time(self, section: Int) -> Int {
+  end = @briefing.schedule.flying_time(seconds(@station.hours))
+  @flying_coverage[section].longest_unchecked(end)
 }
 
 // Call this once for each second, in order.
@@ -161,7 +169,10 @@ fn World.finish_leg(edit self, id: Int, now: Int) {
 
   for finding in seen { @sightings.add_finding(finding) }
   landing = @bodies[id].land(now)
-  if @fleet.land(id, landing, seen) is some(section) { @coverage[section].add_inspection(now) }
+  if @fleet.land(id, landing, seen) is some(section) {
+    @coverage[section].add_inspection(now)
+    @flying_coverage[section].add_inspection(@briefing.schedule.flying_time(now))
+  }
 }
 
 spec fn World.has_working_radio(self, id: Int, now: Int) -> Bool {

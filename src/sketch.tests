@@ -1,7 +1,8 @@
 // Generated stations. Every sketch makes a station that the program accepts.
 import random { Rng }
 import ./station {
-  Damage, Delay, DroneEntry, Hours, Outage, Percent, RadioEntry, Section, Station, Thousandths,
+  Damage, Daylight, Delay, DroneEntry, Grounding, Hours, Outage, Percent, RadioEntry, Section,
+  Station, Thousandths,
 }
 
 pub type Length = Int where 200 <= it <= 2000
@@ -135,11 +136,46 @@ pub fn Sketch.station(self, hours: Hours) -> Station {
 
 // A station with a section that nobody can reach is refused, so this gives one drone the range.
 fn within_reach(take station: Station) -> Station {
-  _ = station.briefing() catch _ {
+  if is_refused(station) {
     station.drones[0].range_km = thousandths(2 * station.sections.sum(section => section.km.units))
   }
 
   station
+}
+
+// Adds a night, groundings or both. Days are of any length, and groundings are over by hour 24.
+pub fn with_stops(take station: Station, seed: Int) -> Station {
+  var rng = random.new(seed + 1)
+  station.groundings = List.filled_by(one_of(edit rng, [0, 1, 3, 12]), _ => {
+    from = rng.between(0, one_of(edit rng, [300, 18_000]))
+    to = from + rng.between(0, one_of(edit rng, [1, 100, 1000, 6000]))
+    Grounding { from_hour: thousandths(from), to_hour: thousandths(to) }
+  })
+
+  if not station.groundings.is_empty() and rng.below(4) == 0 { return station }
+  dawn = rng.between(0, one_of(edit rng, [0, 100, 12_000]))
+  with_daylight(station, dawn, rng.between(1, one_of(edit rng, [1, 1000, 24_000])))
+}
+
+// Gives the station the shortest days, of at least `length`, in which it isn't refused. Both
+// numbers are thousandths of an hour.
+pub fn with_daylight(station: Station, dawn: Int, length: Int) -> Station {
+  lengths = List.filled_by(24_001 - length, n => length + n)
+  refused = lengths.partition_point(each => is_refused(lit_for(station, dawn, each)))
+  lit_for(station, dawn, lengths[refused])
+}
+
+fn lit_for(station: Station, dawn: Int, length: Int) -> Station {
+  to = min(dawn + length, 24_000)
+  Station {
+    ..station,
+    daylight: Daylight { from_hour: thousandths(to - length), to_hour: thousandths(to) },
+  }
+}
+
+fn is_refused(station: Station) -> Bool {
+  _ = station.briefing() catch _ { return true }
+  false
 }
 
 // A station whose numbers are mostly at the ends of what the file allows, with up to 30 drones.

@@ -3,6 +3,7 @@ import json { Json }
 import ./briefing { Briefing, OutOfReach, Profile }
 import ./fence { Fence }
 import ./flight { Model }
+import ./schedule { Period, Schedule, all_day }
 
 pub type Thousandths = Decimal(3)
 pub type Km = Thousandths where 0 <= it <= 1_000_000
@@ -37,6 +38,12 @@ pub data RadioEntry {
 
 pub data Damage { what: Name, km: Km, hour: Hours = 0 }
 
+pub data Daylight { from_hour: Hours, to_hour: Hours }
+  where from_hour < to_hour <= 24, "has to end after it starts, and by hour 24"
+
+pub data Grounding { from_hour: Hours, to_hour: Hours }
+  where from_hour <= to_hour, "a grounding can't end before it starts"
+
 pub data Station {
   hours: Hours,
   sections: List<Section>,
@@ -46,6 +53,8 @@ pub data Station {
   missed_meetings: Positive = 2,
   homestead_km: Km = 0,
   damage: List<Damage> = [],
+  daylight: Daylight? = none,
+  groundings: List<Grounding> = [],
 }
 
 pub Station is Json
@@ -80,11 +89,20 @@ pub fn Station.briefing(self) -> Briefing {
   check_on_fence(fence, "the homestead", @homestead_km)
 
   profiles = @drones.map(drone => drone.profile(fence))
-  Briefing(fence, profiles, @missed_meetings) catch OutOfReach { section } {
+  Briefing(fence, profiles, @missed_meetings, @schedule()) catch OutOfReach { section } {
     name = @sections[section].name
     fail Invalid { message: "no drone can fly all of {name} and get back to a charger" }
   }
 }
+
+fn Station.schedule(self) -> Schedule {
+  Schedule(
+    @daylight.map(daylight => period(daylight.from_hour, daylight.to_hour)) else all_day,
+    @groundings.map(grounding => period(grounding.from_hour, grounding.to_hour)),
+  )
+}
+
+fn period(from: Hours, to: Hours) -> Period { Period { from: seconds(from), to: seconds(to) } }
 
 fn DroneEntry.profile(self, fence: Fence) -> Profile {
   if not fence.chargers.has(metres(@base_km)) {

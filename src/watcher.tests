@@ -41,6 +41,7 @@ pub data Watcher {
   ids: List<Int>,
   tracks: List<Track>,
   inspection_times: List<List<Int>>,
+  flying_waits: List<List<Int>>,   // The flying time in each of each section's waits.
   sightings: List<List<Finding>>,  // For each piece of damage.
   homestead: Logbook,
   told_at: List<Int?>,
@@ -73,10 +74,20 @@ fn Watcher.new(station: Station, world: World) -> Watcher {
       }
     }),
     inspection_times: List.filled(sections.size, []),
+    flying_waits: List.filled(sections.size, [0]),
     sightings: List.filled(station.damage.size, []),
     homestead: world.homestead,
     told_at: List.filled(station.damage.size, none),
   }
+}
+
+// Whether the second that begins now is at night or in a grounding.
+fn Watcher.is_stop(self, now: Int) -> Bool {
+  is_night = @station.daylight is some(light)
+    and not (in_seconds(light.from_hour) <= now % 86_400 < in_seconds(light.to_hour))
+  is_night or @station.groundings.any(grounding => {
+    in_seconds(grounding.from_hour) <= now < in_seconds(grounding.to_hour)
+  })
 }
 
 fn Watcher.check_mishaps(edit self, world: World, id: Int, now: Int) {
@@ -160,6 +171,7 @@ fn Watcher.note_inspections(edit self, id: Int, now: Int) {
       extent = (track.position, track.position)
       track.inspected[section] = now
       @inspection_times[section].push(now)
+      @flying_waits[section].push(0)
     }
   }
 }
@@ -376,6 +388,10 @@ fn Watcher.check_opening(self) {
 }
 
 fn Watcher.check_second(edit self, world: World, now: Int) {
+  if now > 0 and not @is_stop(now - 1) {
+    for edit waits in @flying_waits { waits[waits.size - 1] += 1 }
+  }
+
   for id in 0..@tracks.size {
     @check_mishaps(world, id, now)
     if not @tracks[id].is_lost { @check_flight(id, world.position(id, now), now) }
