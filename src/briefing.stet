@@ -1,13 +1,25 @@
 // What every drone is told before it launches. A drone's id is its index in `drones`.
 import ./fence { Fence, Span, distance, first_on_way }
 import ./flight { Model }
+import ./pace { Pace }
 import ./schedule { Schedule }
 
 // A drone that has no sections waits at `standby`, where it can notice if another goes missing.
 pub data Profile { name: Text, model: Model, base: Int, reach: Span, standby: Int }
 
-pub fn Profile.new(fence: Fence, name: Str, model: Model, base: Int) -> Profile {
-  reach = fence.reach(base, model.range)
+pub fn Profile.new(
+  fence: Fence,
+  name: Str,
+  model: Model,
+  base: Int,
+  longest_trip: Int? = none,
+) -> Profile {
+  reach = if longest_trip is some(seconds) {
+    Pace(Frozen.of(fence), model).reach(base, seconds)
+  } else {
+    fence.reach(base, model.range)
+  }
+
   posts_in_reach = fence.posts.filter(post => reach.from <= post <= reach.to)
   standby = posts_in_reach.min_by(post => distance(post, base)) else base
   Profile { name, model, base, reach, standby }

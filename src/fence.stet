@@ -102,6 +102,8 @@ pub fn Fence.nearest_charger(self, position: Int) -> Int {
   if position - before <= after - position { before } else { after }
 }
 
+pub fn Fence.is_charger(self, position: Int) -> Bool { @nearest_charger(position) == position }
+
 pub fn Fence.distance_to_charger(self, position: Int) -> Int {
   distance(position, @nearest_charger(position))
 }

@@ -3,6 +3,7 @@ import json
 import server/scenarios { CommandResult, run_command, write_file }
 import ./expected { check_report }
 import ./sketch { drawn }
+import ./station { Daylight, DroneEntry, Hours, Km, RadioEntry, Section, Station }
 import ./watcher { watch }
 
 const paddock = """
@@ -131,5 +132,43 @@ test "a missing file is reported" with scenarios {
   with_tool(() => {
     expect run_command("x")
       == CommandResult { exit_code: 2, stderr: "fenceline: \"x\": no such file or folder\n" }
+  })
+}
+
+const kestrel = DroneEntry {
+  name: "Kestrel",
+  speed_kmh: 60,
+  range_km: 60,
+  recharge_minutes: 30,
+  base_km: 0,
+}
+
+const wren = DroneEntry { ..kestrel, name: "Wren", speed_kmh: 20, range_km: 100 }
+
+fn station_of(lengths: [Km], drones: [DroneEntry], hours: Hours) -> Station {
+  names = ["Gate", "Creek", "Ridge", "Bore", "Claypan", "Corner"]
+  Station {
+    hours,
+    sections: List.filled_by(lengths.size, n => Section { name: names[n], km: lengths[n] }),
+    chargers_km: [0],
+    drones: copy drones,
+    radio: RadioEntry { range_km: 1 },
+  }
+}
+
+fn check_output(plan: Station, expected: Str) {
+  with_tool(() => {
+    expect run_on(json.encode(plan)) == CommandResult { stdout: expected }
+  })
+}
+
+test "a section that no drone can fly in one day is refused" with scenarios {
+  var plan = station_of([10, 10, 10], [wren], 48)
+  plan.daylight = Daylight { from_hour: 9, to_hour: 11 }
+  with_tool(() => {
+    expect run_on(json.encode(plan)) == CommandResult {
+      exit_code: 1,
+      stderr: "fenceline: no drone can fly all of Ridge and get back to a charger before dark\n",
+    }
   })
 }

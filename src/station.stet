@@ -88,10 +88,12 @@ pub fn Station.briefing(self) -> Briefing {
   for damage in @damage { check_on_fence(fence, "damage", damage.km) }
   check_on_fence(fence, "the homestead", @homestead_km)
 
-  profiles = @drones.map(drone => drone.profile(fence))
-  Briefing(fence, profiles, @missed_meetings, @schedule()) catch OutOfReach { section } {
+  schedule = @schedule()
+  profiles = @drones.map(drone => drone.profile(fence, schedule))
+  Briefing(fence, profiles, @missed_meetings, schedule) catch OutOfReach { section } {
     name = @sections[section].name
-    fail Invalid { message: "no drone can fly all of {name} and get back to a charger" }
+    when = if schedule.longest_trip() is none { "" } else { " before dark" }
+    fail Invalid { message: "no drone can fly all of {name} and get back to a charger{when}" }
   }
 }
 
@@ -104,7 +106,7 @@ fn Station.schedule(self) -> Schedule {
 
 fn period(from: Hours, to: Hours) -> Period { Period { from: seconds(from), to: seconds(to) } }
 
-fn DroneEntry.profile(self, fence: Fence) -> Profile {
+fn DroneEntry.profile(self, fence: Fence, schedule: Schedule) -> Profile {
   if not fence.chargers.has(metres(@base_km)) {
     fail Invalid { message: "{@name}'s base has to be at a charger" }
   }
@@ -115,7 +117,7 @@ fn DroneEntry.profile(self, fence: Fence) -> Profile {
     recharge_seconds: @recharge_minutes * 60,
   }
 
-  Profile(fence, @name, model, metres(@base_km))
+  Profile(fence, @name, model, metres(@base_km), schedule.longest_trip())
 }
 
 fn check_names(kind: Str, names: [Name]) {

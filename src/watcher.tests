@@ -346,17 +346,30 @@ fn Watcher.is_patrolled_by(self, world: World, id: Int, section: Int) -> Bool {
   })
 }
 
+// Whether a drone can fly between two places this many times, on one battery and in one day.
+fn Watcher.can_make_trip(self, id: Int, a: Int, b: Int, times: Int) -> Bool {
+  drone = @station.drones[id]
+  if times * (a - b).abs() > drone.range_km.units { return false }
+  light = @station.daylight else return true
+  day = in_seconds(light.to_hour) - in_seconds(light.from_hour)
+
+  places = @posts + @station.chargers_km.map(charger => charger.units)
+  way = places.filter(place => min(a, b) <= place <= max(a, b)).sorted()
+  legs = List.filled_by(way.size - 1, n => way[n + 1] - way[n])
+  day == 86_400 or times * legs.sum(leg => (leg * 3600).ceil_div(drone.speed_kmh * 1000)) <= day
+}
+
 fn Watcher.can_reach(self, id: Int, section: Int) -> Bool {
-  range = @station.drones[id].range_km.units
   chargers = @station.chargers_km.map(charger => charger.units)
   var usable: List<Int> = [@station.drones[id].base_km.units]
   for _ in chargers {
-    usable = chargers.filter(charger => usable.any(other => (charger - other).abs() <= range))
+    usable = chargers.filter(charger => usable.any(other => @can_make_trip(id, other, charger, 1)))
   }
 
-  @posts[section..section + 2].all(
-    post => usable.any(charger => 2 * (post - charger).abs() <= range)
-  )
+  @posts[section..section + 2].all(post => usable.any(charger => {
+    @can_make_trip(id, charger, post, 2)
+      or usable.any(next => charger < post < next and @can_make_trip(id, charger, next, 1))
+  }))
 }
 
 pub fn Watcher.longest_wait(self, section: Int) -> Int {
