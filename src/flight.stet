@@ -1,6 +1,8 @@
-// How an aircraft gets along the fence without running flat. Charge is measured in the metres that
-// it will fly, and time in seconds.
+// How an aircraft gets along the fence without running flat, or being caught out by a stop. Charge
+// is measured in the metres that it will fly, and time in seconds.
 import ./fence { Fence, Span, distance, first_on_way }
+import ./pace { Pace }
+import ./schedule { Schedule }
 
 pub data Model { speed_kmh: Int, range: Int, recharge_seconds: Int }
   where speed_kmh > 0 and range > 0 and recharge_seconds >= 0
@@ -42,17 +44,26 @@ pub fn Model.seconds_for(self, step: Step) -> Int {
 pub type Aircraft {
   pub readonly fence: Frozen<Fence>,
   pub readonly model: Model,
+  pub readonly schedule: Frozen<Schedule>,
   pub readonly position: Int,
   pub readonly charge: Int,
+  refuge: Int,  // The charger that it makes for if it can't go on.
+  pace: Frozen<Pace>,
 }
   // An aircraft is never stranded.
-  claim any charger in @fence.chargers { (charger - @position).abs() <= @charge }
+  claim @fence.chargers.has(@refuge) and (@refuge - @position).abs() <= @charge
   claim @charge <= @model.range
 
 // Starts fully charged, at the charger that's nearest to `base`.
-pub fn Aircraft.new(take fence: Frozen<Fence>, model: Model, base: Int) -> Aircraft {
+pub fn Aircraft.new(
+  take fence: Frozen<Fence>,
+  model: Model,
+  base: Int,
+  take schedule: Frozen<Schedule> = Frozen.of(Schedule()),
+) -> Aircraft {
   position = fence.nearest_charger(base)
-  Aircraft { fence, model, position, charge: model.range }
+  pace = Frozen.of(Pace(fence, model))
+  Aircraft { fence, model, schedule, position, charge: model.range, refuge: position, pace }
 }
 
 // Whether the aircraft can fly this leg from where it is, and then go on to a charger.
@@ -64,8 +75,8 @@ pub spec fn Aircraft.can_afford(self, leg: Leg) -> Bool {
 
 // Takes the next step toward `goal`, which has to be within the aircraft's reach. Returns none once
 // it's there. It fills up at every charger, since a minute of charging buys the same distance
-// whenever it's spent.
-pub fn Aircraft.step_toward(edit self, goal: Int) -> Step? {
+// whenever it's spent. `now` has to be a time that `departure` allows.
+pub fn Aircraft.step_toward(edit self, goal: Int, now: Int) -> Step? {
   claim @fence == old @fence and @model == old @model
   claim match result {
     some(:fly(leg)) => (old self).can_afford(leg)
@@ -77,8 +88,7 @@ pub fn Aircraft.step_toward(edit self, goal: Int) -> Step? {
     none => @position == goal and identical(self, old self)
   }
 
-  refuge = @fence.nearest_charger(@position)
-  if refuge == @position and @charge < @model.range {
+  if @position == @refuge and @charge < @model.range {
     added = @model.range - @charge
     @charge = @model.range
     return :charge(added)
@@ -87,23 +97,103 @@ pub fn Aircraft.step_toward(edit self, goal: Int) -> Step? {
   if @position == goal { return none }
 
   ahead = first_on_way(@fence.chargers, @position, goal)
-  can_go_on = distance(@position, ahead) + @fence.distance_to_charger(ahead) <= @charge
-  target = if can_go_on { ahead } else { refuge }
-  if target == @position { panic("the goal is within the aircraft's reach") }
+  next = first_on_way(@fence.posts, @position, ahead)
+  time_left = @schedule.next_stop(now).map(stop => stop - now)
+  if @refuge_after(ahead, time_left) is not none
+      and @refuge_after(next, time_left) is some(refuge) {
+    leg = Leg { from: @position, to: next }
+    @charge -= distance(leg.from, leg.to)
+    @position = next
+    @refuge = refuge
+    return :fly(leg)
+  }
 
-  leg = Leg { from: @position, to: first_on_way(@fence.posts, @position, target) }
+  if @position == @refuge { panic("the goal is within reach, and it's time to leave") }
+  :fly(@retreat())
+}
+
+// Flies the next leg toward the refuge.
+pub fn Aircraft.retreat(edit self) -> Leg {
+  leg = Leg { from: @position, to: first_on_way(@fence.posts, @position, @refuge) }
   @charge -= distance(leg.from, leg.to)
   @position = leg.to
-  :fly(leg)
+  leg
+}
+
+// Returns a charger that the aircraft could go on to from `place`. Legs are rounded up, so the one
+// on the far side may be in time when the nearest isn't.
+fn Aircraft.refuge_after(self, place: Int, time_left: Int?) -> Int? {
+  nearest = @fence.nearest_charger(place)
+  if @can_fly_through([place, nearest], time_left) { return nearest }
+
+  other = first_on_way(@fence.chargers, place, if nearest < place { @fence.length() } else { 0 })
+  if @fence.is_charger(other) and @can_fly_through([place, other], time_left) {
+    other
+  } else {
+    none
+  }
+}
+
+fn Aircraft.can_fly_through(self, route: [Int], time_left: Int?) -> Bool {
+  var metres = 0, from = @position
+  for to in route {
+    metres += distance(from, to)
+    from = to
+  }
+
+  if metres > @charge { return false }
+  limit = time_left else return true
+  @seconds_through(route) <= limit
+}
+
+fn Aircraft.seconds_through(self, route: [Int]) -> Int {
+  var seconds = 0, from = @position
+  for to in route {
+    seconds += @pace.seconds(from, to)
+    from = to
+  }
+
+  seconds
+}
+
+// Returns the first second from now on at which the aircraft may take its next step toward `goal`,
+// where it means to turn for `onward`. That's only later if it's ready to leave a charger.
+pub fn Aircraft.departure(self, goal: Int, onward: Int, now: Int) -> Int {
+  is_leaving = @position == @refuge and @charge == @model.range and @position != goal
+  if not is_leaving or @schedule.next_stop(now) is none { return now }
+  @schedule.first_room(now, @seconds_through(@route_to_charger(goal, onward)))
+}
+
+// Returns the way that the aircraft would go to its next charger, if it had a whole day. If it
+// could fly several laps first, this has one.
+fn Aircraft.route_to_charger(self, goal: Int, onward: Int) -> List<Int> {
+  ahead = first_on_way(@fence.chargers, @position, goal)
+  if @fence.is_charger(ahead) { return [ahead] }
+
+  day = @schedule.longest_trip()
+  back = first_on_way(@fence.chargers, goal, onward)
+  lap: List<Int> = [goal, back, @fence.nearest_charger(back)]
+  if @can_fly_through(lap, day) { return lap }
+  [goal, @refuge_after(goal, day) else panic("the goal is within the aircraft's reach")]
+}
+
+// Returns `until`, or else when the aircraft has to leave for its refuge, if that's sooner.
+pub fn Aircraft.end_of_wait(self, until: Int, now: Int) -> Int {
+  if @position == @refuge { return until }
+  stop = @schedule.next_stop(now) else return until
+  min(until, stop - @pace.seconds(@position, @refuge))
 }
 
 // Where an aircraft would be, and when. It takes the same steps as the real one, so it's exact.
 pub data Forecast { aircraft: Aircraft, time: Int }
 
-pub fn Forecast.after_flying_to(take self, goal: Int) -> Forecast {
+pub fn Forecast.after_flying_to(take self, goal: Int, onward: Int? = none) -> Forecast {
   var aircraft = take @aircraft, time = @time
-  while aircraft.step_toward(goal) is some(step) { time += aircraft.model.seconds_for(step) }
-  Forecast { aircraft, time }
+  loop {
+    time = aircraft.departure(goal, onward else goal, time)
+    step = aircraft.step_toward(goal, time) else return Forecast { aircraft, time }
+    time += aircraft.model.seconds_for(step)
+  }
 }
 
 pub fn Forecast.after_waiting_until(take self, time: Int) -> Forecast {

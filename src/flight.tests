@@ -5,7 +5,7 @@ fn aircraft_on(lengths: [Int], chargers: [Int], range: Int) -> Aircraft {
 
 fn Aircraft.steps_to(edit self, goal: Int) -> List<Step> {
   var steps = List<Step>()
-  while @step_toward(goal) is some(step) {
+  while @step_toward(goal, 0) is some(step) {
     steps.push(step)
     expect steps.size < 1000
   }

@@ -3,7 +3,9 @@ import json
 import server/scenarios { CommandResult, run_command, write_file }
 import ./expected { check_report }
 import ./sketch { drawn }
-import ./station { Daylight, DroneEntry, Hours, Km, RadioEntry, Section, Station }
+import ./station {
+  Damage, Daylight, DroneEntry, Grounding, Hours, Km, RadioEntry, Section, Station,
+}
 import ./watcher { watch }
 
 const paddock = """
@@ -171,4 +173,180 @@ test "a section that no drone can fly in one day is refused" with scenarios {
       stderr: "fenceline: no drone can fly all of Ridge and get back to a charger before dark\n",
     }
   })
+}
+
+test "a slow drone starts with only what it can fly in one day" with scenarios {
+  wedgie = DroneEntry { ..kestrel, name: "Wedgie", speed_kmh: 90, range_km: 120, base_km: 60 }
+  var plan = station_of([10, 10, 10, 10, 10, 10], [DroneEntry { ..wren, speed_kmh: 10 }, wedgie], 5)
+  plan.chargers_km = [0, 60]
+  plan.daylight = Daylight { from_hour: 9, to_hour: 11 }
+  expected = """
+    Territories
+                 km 0                                          60
+    day 1 00:00  AAAAAAAABBBBBBBBBBBBBBBBBBBBBBBBBBBBBBBBBBBBBBBB  Wren has km 0-10
+                                                                   Wedgie has km 10-60
+
+    A  Wren
+    B  Wedgie
+    *  more than one drone
+    .  a lost drone's, and not taken over
+
+    Damage
+    none
+
+    Sections
+    section  km     inspections  longest unchecked  in flying time  homestead's latest
+    Gate     0-10             0             5h 00m          0h 00m  not yet
+    Creek    10-20            0             5h 00m          0h 00m  not yet
+    Ridge    20-30            0             5h 00m          0h 00m  not yet
+    Bore     30-40            0             5h 00m          0h 00m  not yet
+    Claypan  40-50            0             5h 00m          0h 00m  not yet
+    Corner   50-60            0             5h 00m          0h 00m  not yet
+
+    """
+  check_output(plan, expected)
+}
+
+test "damage that happens in the dark is found in the morning" with scenarios {
+  var plan = station_of([10, 10, 10], [kestrel], 48)
+  plan.daylight = Daylight { from_hour: 6, to_hour: 18 }
+  plan.damage = [Damage { what: "Top wire down", km: 25, hour: 20 }]
+  expected = """
+    Territories
+                 km 0                                          30
+    day 1 00:00  AAAAAAAAAAAAAAAAAAAAAAAAAAAAAAAAAAAAAAAAAAAAAAAA  Kestrel has km 0-30
+
+    A  Kestrel
+    *  more than one drone
+    .  a lost drone's, and not taken over
+
+    Damage
+    what           km  happened     found        by       homestead told
+    Top wire down  25  day 1 20:00  day 2 06:25  Kestrel  day 2 06:59
+
+    Sections
+    section  km     inspections  longest unchecked  in flying time  homestead's latest
+    Gate     0-10            32            12h 40m          0h 50m  day 2 17:30
+    Creek    10-20           32            13h 00m          1h 00m  day 2 17:20
+    Ridge    20-30           32            13h 20m          1h 20m  day 2 17:10
+
+    """
+  check_output(plan, expected)
+}
+
+test "a drone spends the night partway along a section, and then carries on" with scenarios {
+  var plan = station_of([10, 40, 10], [DroneEntry { ..kestrel, recharge_minutes: 60 }], 36)
+  plan.chargers_km = [0, 30, 60]
+  plan.homestead_km = 30
+  plan.daylight = Daylight { from_hour: 8, to_hour: 10.5 }
+  expected = """
+    Territories
+                 km 0                                          60
+    day 1 00:00  AAAAAAAAAAAAAAAAAAAAAAAAAAAAAAAAAAAAAAAAAAAAAAAA  Kestrel has km 0-60
+
+    A  Kestrel
+    *  more than one drone
+    .  a lost drone's, and not taken over
+
+    Damage
+    none
+
+    Sections
+    section  km     inspections  longest unchecked  in flying time  homestead's latest
+    Gate     0-10             3            24h 20m          2h 50m  day 2 09:10
+    Creek    10-50            3            23h 00m          2h 00m  day 2 08:20
+    Ridge    50-60            3            24h 20m          2h 50m  day 1 10:10
+
+    """
+  check_output(plan, expected)
+}
+
+test "groundings may overlap, and a gap that's too short for a trip isn't flown" with scenarios {
+  var plan = station_of([10, 10, 10], [kestrel], 12)
+  plan.damage = [Damage { what: "Dingo dig", km: 15, hour: 1 }]
+  plan.groundings = [
+    Grounding { from_hour: 5.75, to_hour: 8 },
+    Grounding { from_hour: 2, to_hour: 4 },
+    Grounding { from_hour: 3, to_hour: 5 },
+    Grounding { from_hour: 0.5, to_hour: 0.5 },
+  ]
+  expected = """
+    Territories
+                 km 0                                          30
+    day 1 00:00  AAAAAAAAAAAAAAAAAAAAAAAAAAAAAAAAAAAAAAAAAAAAAAAA  Kestrel has km 0-30
+
+    A  Kestrel
+    *  more than one drone
+    .  a lost drone's, and not taken over
+
+    Damage
+    what       km  happened     found        by       homestead told
+    Dingo dig  15  day 1 01:00  day 1 08:15  Kestrel  day 1 08:59
+
+    Sections
+    section  km     inspections  longest unchecked  in flying time  homestead's latest
+    Gate     0-10             8             7h 10m          1h 55m  day 1 12:00
+    Creek    10-20            8             7h 30m          2h 15m  day 1 11:50
+    Ridge    20-30            8             7h 50m          2h 35m  day 1 11:40
+
+    """
+  check_output(plan, expected)
+}
+
+test "with daylight from 0 to 24, a drone flies through midnight" with scenarios {
+  slow = DroneEntry { ..kestrel, speed_kmh: 20, range_km: 100, recharge_minutes: 120 }
+  var plan = station_of([25, 25], [slow], 26)
+  plan.daylight = Daylight { from_hour: 0, to_hour: 24 }
+  plan.damage = [Damage { what: "Dingo dig", km: 30, hour: 23 }]
+  expected = """
+    Territories
+                 km 0                                          50
+    day 1 00:00  AAAAAAAAAAAAAAAAAAAAAAAAAAAAAAAAAAAAAAAAAAAAAAAA  Kestrel has km 0-50
+
+    A  Kestrel
+    *  more than one drone
+    .  a lost drone's, and not taken over
+
+    Damage
+    what       km  happened     found        by       homestead told
+    Dingo dig  30  day 1 23:00  day 2 00:30  Kestrel  day 2 01:57
+
+    Sections
+    section  km     inspections  longest unchecked  in flying time  homestead's latest
+    Gate     0-25             8             3h 45m          3h 45m  day 2 02:00
+    Creek    25-50            8             5h 45m          5h 45m  day 2 00:45
+
+    """
+  check_output(plan, expected)
+}
+
+test "a drone that's lost during a stop isn't missed while the stop lasts" with scenarios {
+  galah = DroneEntry { ..kestrel, name: "Galah", base_km: 20, lost_at_hour: 10 }
+  var plan = station_of([10, 10], [kestrel, galah], 54)
+  plan.chargers_km = [0, 20]
+  plan.missed_meetings = 1
+  plan.daylight = Daylight { from_hour: 6, to_hour: 18 }
+  plan.groundings = [Grounding { from_hour: 0, to_hour: 50 }]
+  expected = """
+    Territories
+                 km 0                                          20
+    day 1 00:00  AAAAAAAAAAAAAAAAAAAAAAAABBBBBBBBBBBBBBBBBBBBBBBB  Kestrel has km 0-10
+                                                                   Galah has km 10-20
+    day 1 10:00  AAAAAAAAAAAAAAAAAAAAAAAA........................  Galah is lost at km 20
+
+    A  Kestrel
+    B  Galah
+    *  more than one drone
+    .  a lost drone's, and not taken over
+
+    Damage
+    none
+
+    Sections
+    section  km     inspections  longest unchecked  in flying time  homestead's latest
+    Gate     0-10             0            54h 00m          0h 00m  not yet
+    Creek    10-20            0            54h 00m          0h 00m  not yet
+
+    """
+  check_output(plan, expected)
 }

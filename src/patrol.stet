@@ -3,7 +3,7 @@ import ./briefing { Briefing, Profile }
 import ./contact { Contact }
 import ./deeds { Ledger }
 import ./fence { Side, Span, join }
-import ./flight { Aircraft, Forecast, Leg }
+import ./flight { Aircraft, Forecast, Leg, Step }
 import ./roll { Roll }
 
 // A drone stays this long at a meeting, which leaves time to repeat an interrupted exchange.
@@ -39,8 +39,9 @@ data Neighbor {
   end_without_it: Int,  // Where this drone's stretch would end after taking over from it.
 }
 
-// A drone's stay at the end of a trip along its stretch.
-data Stay { arrived_at: Int, has_lingered: Bool = false, has_waited: Bool = false }
+// A drone's stay at the end of a trip along its stretch. It lasts through any stops, which the
+// drone spends at a charger.
+data Stay { place: Int, arrived_at: Int, has_lingered: Bool = false, has_waited: Bool = false }
 
 type Choice = wait(until: Int) | move_on | break_off(peer: Int) | stop_waiting_for(peer: Int)
 
@@ -60,6 +61,7 @@ pub type Patrol {
   stay: Stay? = none,
   bargaining_until: Int = 0,
   busy_until: Int = 0,
+  leaving_at: Int = 0,  // When its route next fits between stops, unless that route changes.
 }
 
 pub fn Patrol.new(briefing: Frozen<Briefing>, ledger: Ledger, roll: Roll) -> Patrol {
@@ -69,7 +71,7 @@ pub fn Patrol.new(briefing: Frozen<Briefing>, ledger: Ledger, roll: Roll) -> Pat
   holders = briefing.opening_holders
   drones_to_left = Set.of(holders[..(holders.find(ledger.owner) else 0)]).size
   var patrol = Patrol {
-    aircraft: Aircraft(briefing.fence, profile.model, profile.base),
+    aircraft: Aircraft(briefing.fence, profile.model, profile.base, briefing.schedule),
     stretch: standby_for(profile),
     contacts: List.filled(briefing.drones.size, Contact {}),
     miss_limit: briefing.miss_limit,
@@ -121,6 +123,7 @@ pub fn Patrol.follow(edit self, briefing: Briefing, ledger: Ledger, roll: Roll) 
   })
 
   @enclosed = holders
+  @leaving_at = 0
 }
 
 fn Patrol.find_neighbor(
@@ -173,12 +176,15 @@ pub fn Patrol.decide(edit self, now: Int) -> Decision {
     end = @stretch.end(@heading)
     here = @aircraft.position
     @goal = if @heading is :left { max(min(@goal, here), end) } else { min(max(@goal, here), end) }
-    if @aircraft.step_toward(@goal) is some(step) {
-      @stay = none
-      leg = if step is :fly(flown) { flown } else { none }
-      return @start(Action { leg, until: now + @aircraft.model.seconds_for(step) })
+    if @stay?.place != @goal { @stay = none }
+
+    // A message may change the route, so in flying time it waits a second at a time.
+    if now >= @leaving_at { @leaving_at = @departure(now) }
+    if now < @leaving_at {
+      return @wait(@aircraft.schedule.next_flying_time(now + 1), now)
     }
 
+    if @aircraft.step_toward(@goal, now) is some(step) { return @start_step(step, now) }
     if @reason_to_stay(now) is some(decision) { return decision }
 
     // If the stretch has grown and there's no time for the new part, it waits for the next lap.
@@ -188,26 +194,37 @@ pub fn Patrol.decide(edit self, now: Int) -> Decision {
     }
 
     @turn_around(now)
-    if @is_standing_by() {
-      return @start(Action { leg: none, until: now + meeting_seconds })
-    }
+    if @is_standing_by() { return @wait(now + meeting_seconds, now) }
   }
+}
+
+// Returns when the drone may take its next step. If its stretch has grown, that depends on whether
+// it will turn at the old end or go on to the new one.
+fn Patrol.departure(self, now: Int) -> Int {
+  end = @stretch.end(@heading)
+  onward = @stretch.end(@heading.other())
+  to_turn = @aircraft.departure(@goal, onward, now)
+  if @goal == end or @goal == @aircraft.position { return to_turn }
+
+  to_go_on = @aircraft.departure(end, onward, now)
+  goes_on = to_go_on != to_turn and @can_keep_other_meeting(@forecast(now).after_flying_to(end))
+  if goes_on { to_go_on } else { to_turn }
 }
 
 // Returns what a drone that has reached its goal has to do before it leaves.
 fn Patrol.reason_to_stay(edit self, now: Int) -> Decision? {
-  stay = @stay else Stay { arrived_at: now }
+  stay = @stay else Stay { place: @goal, arrived_at: now }
   @stay = stay
-  if now < @bargaining_until and not stay.has_lingered {
+  if not stay.has_lingered and now < @aircraft.end_of_wait(@bargaining_until, now) {
     @stay = Stay { ..stay, has_lingered: true }
-    return @start(Action { leg: none, until: @bargaining_until })
+    return @wait(@bargaining_until, now)
   }
 
   if stay.has_waited or @goal != @stretch.end(@heading) { return none }
 
   var expected = @flown_over()
   match @choose_at_end(now, stay.arrived_at) {
-    :wait(until) => return @start(Action { leg: none, until })
+    :wait(until) => return @wait(until, now)
     :move_on => {}
     :break_off(peer) => @contacts[peer].was_wait_broken_off = true
     :stop_waiting_for(peer) => expected.push(peer)
@@ -224,6 +241,18 @@ fn Patrol.reason_to_stay(edit self, now: Int) -> Decision? {
 fn Patrol.flown_over(self) -> List<Int> {
   trip = Span { from: min(@listening_from, @goal), to: max(@listening_from, @goal) }
   @enclosed.filter_map((id, span) => if trip.covers(span) { id } else { none })
+}
+
+// A drone breaks off a wait in time to reach a charger before a stop.
+fn Patrol.wait(edit self, until: Int, now: Int) -> Decision {
+  end = @aircraft.end_of_wait(until, now)
+  if now < end { return @start(Action { leg: none, until: end }) }
+  @start_step(:fly(@aircraft.retreat()), now)
+}
+
+fn Patrol.start_step(edit self, step: Step, now: Int) -> Decision {
+  leg = if step is :fly(flown) { flown } else { none }
+  @start(Action { leg, until: now + @aircraft.model.seconds_for(step) })
 }
 
 fn Patrol.start(edit self, action: Action) -> Decision {

@@ -90,6 +90,9 @@ pub fn Schedule.first_room(self, now: Int, seconds: Int) -> Int {
   time
 }
 
+// Returns the first second from now on that's flying time.
+pub fn Schedule.next_flying_time(self, now: Int) -> Int { @first_room(now, 1) }
+
 // Returns how much flying time there has been since the run began.
 pub fn Schedule.flying_time(self, now: Int) -> Int {
   over = @groundings.partition_point(grounding => grounding.to <= now)

@@ -115,6 +115,9 @@ fn Watcher.check_mishaps(edit self, world: World, id: Int, now: Int) {
 fn Watcher.check_flight(edit self, id: Int, position: Int, now: Int) {
   drone = @station.drones[id]
   was_at_charger = @is_charger(@tracks[id].position)
+  if @is_stop(now) { expect @is_charger(position) }
+  if now > 0 and @is_stop(now - 1) { expect position == @tracks[id].position }
+
   edit track = @tracks[id]
   moved = (position - track.position).abs()
   expect moved <= drone.speed_kmh * 1000 / 3600 + 1
