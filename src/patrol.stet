@@ -215,6 +215,11 @@ fn Patrol.departure(self, now: Int) -> Int {
 fn Patrol.reason_to_stay(edit self, now: Int) -> Decision? {
   stay = @stay else Stay { place: @goal, arrived_at: now }
   @stay = stay
+
+  // Nobody is missed during a stop.
+  resumes = @aircraft.schedule.next_flying_time(now)
+  if now < resumes { return @wait(resumes, now) }
+
   if not stay.has_lingered and now < @aircraft.end_of_wait(@bargaining_until, now) {
     @stay = Stay { ..stay, has_lingered: true }
     return @wait(@bargaining_until, now)
@@ -285,11 +290,11 @@ fn Patrol.choose_at_end(self, now: Int, arrived_at: Int) -> Choice {
 
   if contact.meeting is some(meeting) {
     if now < meeting and @can_leave_before(meeting, now) { return :move_on }
-    deadline = max(meeting, arrived_at) + meeting_seconds
+    deadline = @end_of_meeting(max(meeting, arrived_at))
     return if now < deadline { :wait(deadline) } else { :stop_waiting_for(neighbor.id) }
   }
 
-  deadline = arrived_at + @patience(neighbor) + meeting_seconds
+  deadline = @end_of_meeting(@expected_by(neighbor, arrived_at))
   if now >= deadline { return :stop_waiting_for(neighbor.id) }
   until = min(now + meeting_seconds, deadline)
 
@@ -305,9 +310,18 @@ fn Patrol.choose_at_end(self, now: Int, arrived_at: Int) -> Choice {
 // With no meeting booked, the way to find a neighbor is to sit out one of its laps. It may also
 // idle for most of a lap, so a drone that never books meetings with it allows two. That drone is on
 // standby or inside the neighbor's stretch, so no section suffers while it sits.
-fn Patrol.patience(self, neighbor: Neighbor) -> Int {
-  if @meeting_side(neighbor.id) is not none { return neighbor.lap_seconds }
-  2 * (neighbor.lap_seconds + 2 * meeting_seconds)
+fn Patrol.expected_by(self, neighbor: Neighbor, since: Int) -> Int {
+  patience = if @meeting_side(neighbor.id) is none {
+    2 * (neighbor.lap_seconds + 2 * meeting_seconds)
+  } else {
+    neighbor.lap_seconds
+  }
+
+  @aircraft.schedule.after_flying_time(since, patience)
+}
+
+fn Patrol.end_of_meeting(self, begins: Int) -> Int {
+  @aircraft.schedule.after_flying_time(begins, meeting_seconds)
 }
 
 // A drone that's early for a meeting flies on if its other meeting comes first, or if it has time
@@ -345,8 +359,8 @@ pub fn Patrol.next_free_time(self, peer: Int, now: Int) -> Int? {
 
   trip = trip.after_flying_to(@stretch.end(side.other()))
   if @neighbor(side.other()) is some(neighbor) {
-    begins = @meeting(side.other()) else (trip.time + @patience(neighbor))
-    trip = trip.after_waiting_until(max(trip.time, begins) + meeting_seconds)
+    begins = @meeting(side.other()) else @expected_by(neighbor, trip.time)
+    trip = trip.after_waiting_until(@end_of_meeting(max(trip.time, begins)))
 
     // If that neighbor is on its last chance, leave time to go straight on and cover for it.
     if @contacts[neighbor.id].misses + 1 >= @miss_limit {

@@ -1,6 +1,7 @@
 import ./drone { Stage }
 import ./station {
-  Damage, DroneEntry, Hours, Km, Outage, Positive, RadioEntry, Section, Thousandths,
+  Damage, Daylight, DroneEntry, Grounding, Hours, Km, Outage, Positive, RadioEntry, Section,
+  Thousandths,
 }
 
 fn km(count: Int) -> Km { Thousandths.units(count * 1000) }
@@ -236,4 +237,33 @@ test "a drone that was given up for lost gets a stretch back once it's heard aga
 
   // It rejoins at the far end, and bargaining stops once no two neighbors can do better.
   expect world.section_counts() == [5, 3, 4]
+}
+
+// Returns the minutes at which the chart shows that a drone was missed.
+fn World.minutes_of_misses(self) -> List<Int> {
+  @timeline.entries
+    .filter(entry => entry.events.any(event => event.happening is :noticed(_)))
+    .map(entry => entry.time / 60)
+}
+
+test "a stop puts off each later miss by just its own length" {
+  // The boundary is at km 30, where the survivor waits from minute 45 at the latest.
+  var station = station_with([drone_at(0), drone_at(60).lost_at(0)])
+  if each(false, true) { station.chargers_km = [0, 20, 40, 60] }
+  without_stop = run(station, 1).minutes_of_misses()
+  expect without_stop.size == 2
+
+  station.groundings = [Grounding { from_hour: 1.5, to_hour: 11.5 }]
+  expect run(station, 1).minutes_of_misses() == without_stop.map(minute => minute + 600)
+}
+
+test "a drone takes over even if the day leaves it no time to wait at the boundary" {
+  // It takes the whole ten minutes to fly out to km 25 and back, or from one charger to the next.
+  var station = station_with([drone_at(0), drone_at(50).lost_at(0)])
+  for edit drone in station.drones { drone.recharge_minutes = 0 }
+  station.daylight = Daylight { from_hour: 12, to_hour: 12.167 }
+  station.hours = 720  // Each of its two waits takes a week, and the flying takes nearly two more.
+  world = run(station, 1)
+  expect world.section_counts() == [12, 7]
+  expect world.coverage.all(coverage => coverage.inspections > 0)
 }

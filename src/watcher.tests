@@ -195,8 +195,8 @@ fn Watcher.has_looked_for(self, id: Int, peer: Int) -> Bool {
 }
 
 // A drone gives up after just enough misses, and then takes all of the other's that it can reach.
-fn Watcher.check_miss(edit self, world: World, id: Int, miss: Miss) {
-  expect @has_looked_for(id, miss.peer)
+fn Watcher.check_miss(edit self, world: World, id: Int, miss: Miss, now: Int) {
+  expect not @is_stop(now) and @has_looked_for(id, miss.peer)
   @tracks[id].searched[miss.peer] = (@tracks[id].position, @tracks[id].position)
   @tracks[id].misses[miss.peer] += 1
   expect miss.count == @tracks[id].misses[miss.peer] and miss.peer != id
@@ -211,9 +211,9 @@ fn Watcher.check_miss(edit self, world: World, id: Int, miss: Miss) {
 }
 
 // Only `simulation.run` charts the events, so here they all stay pending.
-fn Watcher.check_events(edit self, world: World) {
+fn Watcher.check_events(edit self, world: World, now: Int) {
   for event in world.timeline.pending[@events_seen..] {
-    if event.happening is :noticed(miss) { @check_miss(world, event.drone, miss) }
+    if event.happening is :noticed(miss) { @check_miss(world, event.drone, miss, now) }
     @unsampled_events.push(event)
   }
 
@@ -414,7 +414,7 @@ fn Watcher.check_second(edit self, world: World, now: Int) {
     @tracks[id].set_off_at = world.bodies[id].since
   }
 
-  @check_events(world)
+  @check_events(world, now)
   @check_homestead(world, now)
   for id in 0..@tracks.size {
     @check_radio(world, id, now)
