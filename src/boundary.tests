@@ -1,5 +1,5 @@
 import ./briefing { OutOfReach, Profile }
-import ./fence { Fence }
+import ./fence { Fence, Span }
 import ./flight { Aircraft, Forecast, Model }
 
 const ordinary = Model { speed_kmh: 60, range: 60_000, recharge_seconds: 0 }
@@ -90,6 +90,7 @@ fn flown_lap(briefing: Briefing, drone: Int, from: Int, to: Int) -> Int {
   start = Forecast {
     aircraft: Aircraft(briefing.fence, briefing.drones[drone].model, home),
     time: 0,
+    stretch: Span { from, to },
   }
 
   start.after_flying_to(from).after_flying_to(to).after_flying_to(home).time

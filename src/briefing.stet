@@ -14,12 +14,7 @@ pub fn Profile.new(
   base: Int,
   longest_trip: Int? = none,
 ) -> Profile {
-  reach = if longest_trip is some(seconds) {
-    Pace(Frozen.of(fence), model).reach(base, seconds)
-  } else {
-    fence.reach(base, model.range)
-  }
-
+  reach = Pace(Frozen.of(fence), model).reach(base, longest_trip)
   posts_in_reach = fence.posts.filter(post => reach.from <= post <= reach.to)
   standby = posts_in_reach.min_by(post => distance(post, base)) else base
   Profile { name, model, base, reach, standby }

@@ -8,9 +8,10 @@
 import ./boundary
 import ./briefing { Briefing }
 import ./deeds { Deed, Ledger }
-import ./flight { Landing }
+import ./flight { Forecast, Landing }
 import ./inspection { Pass }
 import ./logbook { Finding, Logbook }
+import ./meeting { first_time_for }
 import ./patrol { Action, Patrol }
 import ./roll { Roll, Word }
 
@@ -22,8 +23,8 @@ pub data Message {
   deeds: List<Deed>,
   logbook: Logbook,
   roll: Roll,
-  meeting: Int?,  // When the sender expects to meet the receiver.
-  free_at: Int?,  // The earliest time that it could book a new meeting for.
+  meeting: Int?,           // When the sender expects to meet the receiver.
+  next_return: Forecast?,  // How soon it could be back for a new meeting.
 }
 
 pub spec fn Message.is_from(self, sender: Drone) -> Bool {
@@ -202,7 +203,8 @@ pub fn Drone.hear(edit self, message: Message, now: Int) -> Message? {
 // The drone that hears the reply picks the time, since by then both know their new stretches.
 fn Drone.proposed_meeting(self, message: Message, now: Int) -> Int? {
   if message.stage is not :reply { return none }
-  max(try message.free_at, try @patrol.next_free_time(message.from, now))
+  theirs = try message.next_return
+  first_time_for(try @patrol.next_return(message.from, now), theirs, now)
 }
 
 fn Drone.message(self, stage: Stage, peer: Int, now: Int) -> Message {
@@ -213,6 +215,6 @@ fn Drone.message(self, stage: Stage, peer: Int, now: Int) -> Message {
     logbook: @logbook,
     roll: @roll,
     meeting: @patrol.contacts[peer].meeting,
-    free_at: if stage is :reply { @patrol.next_free_time(peer, now) } else { none },
+    next_return: if stage is :reply { @patrol.next_return(peer, now) } else { none },
   }
 }

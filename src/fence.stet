@@ -104,6 +104,13 @@ pub fn Fence.nearest_charger(self, position: Int) -> Int {
 
 pub fn Fence.is_charger(self, position: Int) -> Bool { @nearest_charger(position) == position }
 
+// Returns the first charger on the other side of a position from the nearest.
+pub fn Fence.far_charger(self, position: Int) -> Int? {
+  end = if @nearest_charger(position) < position { @length() } else { 0 }
+  place = first_on_way(@chargers, position, end)
+  if @is_charger(place) { place } else { none }
+}
+
 pub fn Fence.distance_to_charger(self, position: Int) -> Int {
   distance(position, @nearest_charger(position))
 }

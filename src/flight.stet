@@ -2,7 +2,7 @@
 // is measured in the metres that it will fly, and time in seconds.
 import ./fence { Fence, Span, distance, first_on_way }
 import ./pace { Pace }
-import ./schedule { Schedule }
+import ./schedule { Schedule, day_seconds }
 
 pub data Model { speed_kmh: Int, range: Int, recharge_seconds: Int }
   where speed_kmh > 0 and range > 0 and recharge_seconds >= 0
@@ -45,10 +45,11 @@ pub type Aircraft {
   pub readonly fence: Frozen<Fence>,
   pub readonly model: Model,
   pub readonly schedule: Frozen<Schedule>,
+  pub readonly pace: Frozen<Pace>,
   pub readonly position: Int,
   pub readonly charge: Int,
   refuge: Int,  // The charger that it makes for if it can't go on.
-  pace: Frozen<Pace>,
+  reach: Span,
 }
   // An aircraft is never stranded.
   claim @fence.chargers.has(@refuge) and (@refuge - @position).abs() <= @charge
@@ -63,7 +64,19 @@ pub fn Aircraft.new(
 ) -> Aircraft {
   position = fence.nearest_charger(base)
   pace = Frozen.of(Pace(fence, model))
-  Aircraft { fence, model, schedule, position, charge: model.range, refuge: position, pace }
+  reach = pace.reach(position, schedule.longest_trip())
+  Aircraft { fence, model, schedule, position, charge: model.range, refuge: position, pace, reach }
+}
+
+// Returns the same aircraft with an empty battery, at the nearest charger to `place` that it can
+// use.
+pub fn Aircraft.drained_near(self, place: Int) -> Aircraft {
+  var charger = @fence.nearest_charger(place)
+  if not (@reach.from <= charger <= @reach.to) {
+    charger = @fence.far_charger(place) else panic("the place is within the aircraft's reach")
+  }
+
+  Aircraft { ..self, position: charger, refuge: charger, charge: 0 }
 }
 
 // Whether the aircraft can fly this leg from where it is, and then go on to a charger.
@@ -126,12 +139,8 @@ fn Aircraft.refuge_after(self, place: Int, time_left: Int?) -> Int? {
   nearest = @fence.nearest_charger(place)
   if @can_fly_through([place, nearest], time_left) { return nearest }
 
-  other = first_on_way(@fence.chargers, place, if nearest < place { @fence.length() } else { 0 })
-  if @fence.is_charger(other) and @can_fly_through([place, other], time_left) {
-    other
-  } else {
-    none
-  }
+  other = try @fence.far_charger(place)
+  if @can_fly_through([place, other], time_left) { other } else { none }
 }
 
 fn Aircraft.can_fly_through(self, route: [Int], time_left: Int?) -> Bool {
@@ -185,17 +194,36 @@ pub fn Aircraft.end_of_wait(self, until: Int, now: Int) -> Int {
 }
 
 // Where an aircraft would be, and when. It takes the same steps as the real one, so it's exact.
-pub data Forecast { aircraft: Aircraft, time: Int }
+pub data Forecast { aircraft: Aircraft, time: Int, stretch: Span }
 
-pub fn Forecast.after_flying_to(take self, goal: Int, onward: Int? = none) -> Forecast {
-  var aircraft = take @aircraft, time = @time
+pub fn Forecast.after_flying_to(take self, goal: Int) -> Forecast {
+  onward = if goal <= @stretch.from { @stretch.to } else { @stretch.from }
   loop {
-    time = aircraft.departure(goal, onward else goal, time)
-    step = aircraft.step_toward(goal, time) else return Forecast { aircraft, time }
-    time += aircraft.model.seconds_for(step)
+    @time = @aircraft.departure(goal, onward, @time)
+    step = @aircraft.step_toward(goal, @time) else return self
+    @time += @aircraft.model.seconds_for(step)
   }
 }
 
-pub fn Forecast.after_waiting_until(take self, time: Int) -> Forecast {
-  Forecast { ..self, time: max(@time, time) }
+// A wait can span millions of short days, so only this much of its end is worked through. The rest
+// makes no difference to an aircraft that fills up overnight.
+const longest_forecast_wait = 7 * day_seconds
+
+// The result is later than `until` if a stop has the aircraft away at a charger then.
+pub fn Forecast.after_waiting_until(take self, until: Int) -> Forecast {
+  place = @aircraft.position
+  while @time < until {
+    @time = @aircraft.end_of_wait(until, @time)
+    if @time == until { break }
+
+    while @aircraft.position != @aircraft.refuge {
+      leg = @aircraft.retreat()
+      @time += @aircraft.model.seconds_for(:fly(leg))
+    }
+
+    @time = max(@time, until - longest_forecast_wait)
+    self = @after_flying_to(place)
+  }
+
+  self
 }

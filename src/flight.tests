@@ -1,3 +1,5 @@
+import ./schedule { Period }
+
 fn aircraft_on(lengths: [Int], chargers: [Int], range: Int) -> Aircraft {
   model = Model { speed_kmh: 36, range, recharge_seconds: 600 }
   Aircraft(Frozen.of(Fence(lengths, chargers)), model, chargers[0])
@@ -53,4 +55,13 @@ test "an aircraft gets to any goal within its reach" (
     _ = aircraft.steps_to(goal)
     expect aircraft.position == goal
   }
+}
+
+test "an aircraft doesn't count on a charger that's near, but too many legs away for a day" {
+  fence = Frozen.of(Fence([20] + List.filled(10, 1), [0, 30]))
+  model = Model { speed_kmh: 36, range: 100, recharge_seconds: 0 }
+  var aircraft = Aircraft(fence, model, 0, Frozen.of(Schedule(Period { from: 0, to: 5 })))
+  expect aircraft.drained_near(20).position == 0
+  expect aircraft.steps_to(20) == [leg(0, 20)] and aircraft.end_of_wait(100, 2) == 3
+  expect aircraft.retreat() == Leg { from: 20, to: 0 }
 }

@@ -33,9 +33,10 @@ pub fn Pace.seconds(self, a: Int, b: Int) -> Int {
 }
 
 // Narrows the battery's reach from `base` to what needs no trip of over `longest_trip` seconds.
-pub fn Pace.reach(self, base: Int, longest_trip: Int) -> Span {
-  Span { from, to } = @fence.reach(base, @model.range)
-  Span { from: @farthest(base, from, longest_trip), to: @farthest(base, to, longest_trip) }
+pub fn Pace.reach(self, base: Int, longest_trip: Int?) -> Span {
+  span = @fence.reach(base, @model.range)
+  seconds = longest_trip else return span
+  Span { from: @farthest(base, span.from, seconds), to: @farthest(base, span.to, seconds) }
 }
 
 // Hops from charger to charger toward `limit`, and then goes out to the last post that it can come

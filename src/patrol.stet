@@ -4,10 +4,8 @@ import ./contact { Contact }
 import ./deeds { Ledger }
 import ./fence { Side, Span, join }
 import ./flight { Aircraft, Forecast, Leg, Step }
+import ./meeting { meeting_seconds }
 import ./roll { Roll }
-
-// A drone stays this long at a meeting, which leaves time to repeat an interrupted exchange.
-const meeting_seconds = 180
 
 // A drone that's about to leave stays this long for the rest of a bargain that it has begun.
 const linger_seconds = 30
@@ -198,17 +196,20 @@ pub fn Patrol.decide(edit self, now: Int) -> Decision {
   }
 }
 
-// Returns when the drone may take its next step. If its stretch has grown, that depends on whether
-// it will turn at the old end or go on to the new one.
+// Returns when the drone may take its next step, which depends on where it will go after its goal.
 fn Patrol.departure(self, now: Int) -> Int {
   end = @stretch.end(@heading)
-  onward = @stretch.end(@heading.other())
-  to_turn = @aircraft.departure(@goal, onward, now)
-  if @goal == end or @goal == @aircraft.position { return to_turn }
+  other_end = @stretch.end(@heading.other())
+  to_turn = @aircraft.departure(@goal, other_end, now)
+  to_end = @aircraft.departure(end, other_end, now)
+  if @goal == @aircraft.position or to_turn == to_end == now { return now }
 
-  to_go_on = @aircraft.departure(end, onward, now)
-  goes_on = to_go_on != to_turn and @can_keep_other_meeting(@forecast(now).after_flying_to(end))
-  if goes_on { to_go_on } else { to_turn }
+  arrival = @forecast(now).after_flying_to(end)
+  if @goal != end and not @can_keep_other_meeting(arrival) { return to_turn }
+
+  // So as not to be late, it may go from a meeting straight to the nearest charger.
+  is_late = @meeting(@heading) is some(meeting) and now < meeting < arrival.time
+  if is_late { @aircraft.departure(end, end, now) } else { to_end }
 }
 
 // Returns what a drone that has reached its goal has to do before it leaves.
@@ -300,7 +301,8 @@ fn Patrol.choose_at_end(self, now: Int, arrived_at: Int) -> Choice {
 
   // A broken-off wait isn't a missed meeting. So it can't happen twice in a row, or a lost neighbor
   // might never be given up on.
-  if contact.was_wait_broken_off or @can_keep_other_meeting(@forecast(until)) {
+  if contact.was_wait_broken_off
+      or @can_keep_other_meeting(@forecast(now).after_waiting_until(until)) {
     return :wait(until)
   }
 
@@ -336,7 +338,7 @@ fn Patrol.can_leave_before(self, meeting: Int, now: Int) -> Bool {
 
   back = @forecast(now).after_flying_to(@stretch.end(@heading.other())).after_flying_to(@goal)
   back.time <= meeting
-    and @can_keep_other_meeting(back.after_waiting_until(meeting + meeting_seconds))
+    and @can_keep_other_meeting(back.after_waiting_until(@end_of_meeting(meeting)))
 }
 
 fn Patrol.can_keep_other_meeting(self, leaving: Forecast) -> Bool {
@@ -344,17 +346,19 @@ fn Patrol.can_keep_other_meeting(self, leaving: Forecast) -> Bool {
   leaving.after_flying_to(@stretch.end(@heading.other())).time <= meeting
 }
 
-fn Patrol.forecast(self, time: Int) -> Forecast { Forecast { aircraft: @aircraft, time } }
+fn Patrol.forecast(self, time: Int) -> Forecast {
+  Forecast { aircraft: @aircraft, time, stretch: @stretch }
+}
 
-// Returns the earliest time for the next meeting with `peer`, allowing for the one at the other
+// Returns how soon the drone could be back to meet `peer`, allowing for the meeting at the other
 // end.
-pub fn Patrol.next_free_time(self, peer: Int, now: Int) -> Int? {
+pub fn Patrol.next_return(self, peer: Int, now: Int) -> Forecast? {
   side = try @meeting_side(peer)
   var trip = @forecast(max(now, @busy_until))
   if @heading == side {
     // A drone that's still on its way may yet sit through the meeting that this one replaces.
     trip = trip.after_flying_to(@stretch.end(side))
-    if @stay is none { trip.time += meeting_seconds }
+    if @stay is none { trip = trip.after_waiting_until(@end_of_meeting(trip.time)) }
   }
 
   trip = trip.after_flying_to(@stretch.end(side.other()))
@@ -368,5 +372,5 @@ pub fn Patrol.next_free_time(self, peer: Int, now: Int) -> Int? {
     }
   }
 
-  trip.after_flying_to(@stretch.end(side)).time
+  trip.after_flying_to(@stretch.end(side))
 }

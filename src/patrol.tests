@@ -1,11 +1,13 @@
 import random { Rng }
 import ./fence { Fence }
 import ./flight { Model }
+import ./meeting { first_time_for }
+import ./schedule { Period, Schedule, all_day }
 
 const section_count = 12
 
 // Three drones that can each reach the whole fence, and that never give up on each other.
-fn draw_briefing(edit rng: Rng) -> Frozen<Briefing> {
+fn draw_briefing(edit rng: Rng, schedule: Schedule) -> Frozen<Briefing> {
   lengths = List.filled_by(section_count, _ => rng.between(1000, 8000))
   spacing = rng.between(5000, 30_000)
   fence = Fence(lengths, List.filled_by(lengths.sum() / spacing + 1, n => n * spacing))
@@ -21,7 +23,18 @@ fn draw_briefing(edit rng: Rng) -> Frozen<Briefing> {
     Profile(fence, "", model, fence.chargers[rng.below(fence.chargers.size)])
   })
 
-  Frozen.of(Briefing(fence, profiles, 1_000_000))
+  Frozen.of(Briefing(fence, profiles, 1_000_000, schedule))
+}
+
+// No trip takes over two hours, so these days keep the whole fence within reach.
+fn draw_schedule(edit rng: Rng) -> Schedule {
+  daylight = Period { from: 0, to: rng.between(7300, 86_400) }
+  groundings = List.filled_by(rng.between(0, 20), _ => {
+    from = rng.between(0, 130_000)
+    Period { from, to: from + rng.between(0, [600, 20_000][rng.below(2)]) }
+  })
+
+  Schedule(if rng.below(4) == 0 { all_day } else { daylight }, groundings)
 }
 
 // Drone 1 holds the sections from `first` up to `last`, between drones 0 and 2.
@@ -44,17 +57,21 @@ fn Patrol.run_until(edit self, time: Int) {
 // waiting at the boundary when that meeting ends.
 fn Patrol.keeps_meeting(edit self, peer: Int, now: Int, delay: Int) -> Bool {
   side = @meeting_side(peer) else panic("it's a neighbor")
-  meeting = (@next_free_time(peer, now) else panic("it's a neighbor")) + delay
+  offer = @next_return(peer, now) else panic("it's a neighbor")
+  meeting = first_time_for(offer, Forecast { ..offer, time: offer.time + delay }, now)
+    else panic("the days have room for a meeting")
   @note_bargaining(now)
   @contacts[peer].settle([meeting], now)
   @run_until(meeting + meeting_seconds)
   @aircraft.position == @stretch.end(side) and @stay is not none
 }
 
-test "a drone keeps a meeting that it books, wherever it is when the boundary moves" (seed: u32) {
+// The first third of the rounds have no stops.
+fn check_meetings_are_kept(seed: Int) {
   var rng = random.new(seed)
-  for _ in 0..20 {
-    briefing = draw_briefing(edit rng)
+  for round in 0..60 {
+    schedule = if round < 20 { Schedule() } else { draw_schedule(edit rng) }
+    briefing = draw_briefing(edit rng, schedule)
     first = rng.between(1, section_count - 2)
     last = rng.between(first, section_count - 2)
     var patrol = Patrol(briefing, ledger_with(first, last), Roll(3))
@@ -70,6 +87,18 @@ test "a drone keeps a meeting that it books, wherever it is when the boundary mo
     patrol.follow(briefing, ledger, Roll(3))
     expect patrol.keeps_meeting(peer, now, rng.below(2) * rng.between(0, 20_000))
   }
+}
+
+test "a drone keeps a meeting that it books, wherever it is when the boundary moves" (seed: u32) {
+  check_meetings_are_kept(seed)
+}
+
+test "a meeting leaves time to charge for a drone that comes early and is caught by a stop" {
+  check_meetings_are_kept(each(2, 15, 240, 256))
+}
+
+test "a drone leaves for a meeting even if a whole lap wouldn't fit before the next stop" {
+  check_meetings_are_kept(3_155_654_711)
 }
 
 test "a drone that's early for a meeting isn't held up by a second wait at its other end" {

@@ -49,10 +49,12 @@ pub fn Schedule.longest_trip(self) -> Int? {
   if @daylight == all_day { none } else { @daylight.to - @daylight.from }
 }
 
-// Returns the first grounding that isn't over.
-fn Schedule.next_grounding(self, now: Int) -> Period? {
-  @groundings.get(@groundings.partition_point(grounding => grounding.to <= now))
+fn Schedule.groundings_over(self, now: Int) -> Int {
+  @groundings.partition_point(grounding => grounding.to <= now)
 }
+
+// Returns the first grounding that isn't over.
+fn Schedule.next_grounding(self, now: Int) -> Period? { @groundings.get(@groundings_over(now)) }
 
 fn Schedule.next_dark(self, now: Int) -> Int? {
   if @daylight == all_day { return none }
@@ -95,7 +97,7 @@ pub fn Schedule.next_flying_time(self, now: Int) -> Int { @first_room(now, 1) }
 
 // Returns how much flying time there has been since the run began.
 pub fn Schedule.flying_time(self, now: Int) -> Int {
-  over = @groundings.partition_point(grounding => grounding.to <= now)
+  over = @groundings_over(now)
   until = min(@groundings.get(over)?.from else now, now)
   daylight_before(@daylight, until) - @daylight_lost[over]
 }
@@ -104,9 +106,21 @@ pub fn Schedule.flying_time(self, now: Int) -> Int {
 pub fn Schedule.after_flying_time(self, now: Int, seconds: Int) -> Int {
   require seconds > 0
 
-  last_second = @flying_time(now) + seconds - 1
-  over = @groundings.partition_point(grounding => @flying_time(grounding.from) <= last_second)
-  lit = last_second + @daylight_lost[over]
+  @end_of_flying_second(@flying_time(now) + seconds - 1)
+}
+
+// Returns when the latest stop that's over began, unless the run began with it.
+pub fn Schedule.last_stop(self, now: Int) -> Int? {
+  dawn = if @daylight == all_day { 0 } else { now - (now - @daylight.from).floor_mod(day_seconds) }
+  cleared = @groundings.get(@groundings_over(now) - 1)?.to else 0
+  flown = @flying_time(max(dawn, cleared))
+  if flown == 0 { none } else { @end_of_flying_second(flown - 1) }
+}
+
+// Seconds of flying time are numbered from 0.
+fn Schedule.end_of_flying_second(self, second: Int) -> Int {
+  over = @groundings.partition_point(grounding => @flying_time(grounding.from) <= second)
+  lit = second + @daylight_lost[over]
   each_day = @daylight.to - @daylight.from
   lit / each_day * day_seconds + @daylight.from + lit % each_day + 1
 }

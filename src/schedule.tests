@@ -34,6 +34,11 @@ test "a schedule agrees with a plain list of the hours that can be flown" (
     expect schedule.next_stop(now * hour) == ahead.find(false).map(n => (now + n) * hour)
     expect schedule.flying_time(now * hour) == can_fly[..now].count(each => each) * hour
     expect schedule.has_room(now * hour, trip * hour) == not ahead[..trip].has(false)
+    if ahead[0] {
+      stopped = can_fly[..now].find_last_where(each => not each) else 0
+      last_flown = can_fly[..stopped].find_last_where(each => each)
+      expect schedule.last_stop(now * hour) == last_flown.map(n => (n + 1) * hour)
+    }
 
     var passed = 0, flown = 0
     while flown <= trip {
