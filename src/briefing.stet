@@ -1,6 +1,6 @@
 // What every drone is told before it launches. A drone's id is its index in `drones`.
 import ./fence { Fence, Span, distance, first_on_way }
-import ./flight { Model }
+import ./flight { Aircraft, Model }
 import ./pace { Pace }
 import ./schedule { Schedule }
 
@@ -24,6 +24,7 @@ pub type Briefing {
   pub readonly fence: Frozen<Fence>,
   pub readonly schedule: Frozen<Schedule>,
   pub readonly drones: List<Profile>,
+  pub readonly aircraft: List<Aircraft>,  // Each drone's at launch, for forecasts of its flights.
   pub readonly opening_holders: List<Int>,
   // Drones give up on a neighbor that misses this many meetings in a row.
   pub readonly miss_limit: Int,
@@ -51,10 +52,13 @@ pub fn Briefing.new(
     opening_holders.push(holder)
   }
 
+  (shared_fence, shared_schedule) = (Frozen.of(fence), Frozen.of(schedule))
+  aircraft = drones.map(drone => Aircraft(shared_fence, drone.model, drone.base, shared_schedule))
   Briefing {
-    fence: Frozen.of(fence),
-    schedule: Frozen.of(schedule),
+    fence: shared_fence,
+    schedule: shared_schedule,
     drones,
+    aircraft,
     opening_holders,
     miss_limit,
   }

@@ -68,15 +68,19 @@ pub fn Aircraft.new(
   Aircraft { fence, model, schedule, position, charge: model.range, refuge: position, pace, reach }
 }
 
-// Returns the same aircraft with an empty battery, at the nearest charger to `place` that it can
-// use.
-pub fn Aircraft.drained_near(self, place: Int) -> Aircraft {
+// Returns the same aircraft, full or empty, at the nearest charger to `place` that it can use.
+pub fn Aircraft.parked_near(self, place: Int, is_full: Bool) -> Aircraft {
   var charger = @fence.nearest_charger(place)
   if not (@reach.from <= charger <= @reach.to) {
     charger = @fence.far_charger(place) else panic("the place is within the aircraft's reach")
   }
 
-  Aircraft { ..self, position: charger, refuge: charger, charge: 0 }
+  Aircraft {
+    ..self,
+    position: charger,
+    refuge: charger,
+    charge: if is_full { @model.range } else { 0 },
+  }
 }
 
 // Whether the aircraft can fly this leg from where it is, and then go on to a charger.

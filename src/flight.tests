@@ -61,7 +61,7 @@ test "an aircraft doesn't count on a charger that's near, but too many legs away
   fence = Frozen.of(Fence([20] + List.filled(10, 1), [0, 30]))
   model = Model { speed_kmh: 36, range: 100, recharge_seconds: 0 }
   var aircraft = Aircraft(fence, model, 0, Frozen.of(Schedule(Period { from: 0, to: 5 })))
-  expect aircraft.drained_near(20).position == 0
+  expect aircraft.parked_near(20, is_full: true).position == 0
   expect aircraft.steps_to(20) == [leg(0, 20)] and aircraft.end_of_wait(100, 2) == 3
   expect aircraft.retreat() == Leg { from: 20, to: 0 }
 }

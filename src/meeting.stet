@@ -27,7 +27,7 @@ pub fn first_time_for(ours: Forecast, theirs: Forecast, now: Int) -> Int? {
 // Returns `time` if no stop could keep the drone from a meeting then, or else a later time to try.
 fn next_chance(trip: Forecast, place: Int, time: Int, now: Int) -> Int {
   schedule = trip.aircraft.schedule
-  drained = trip.aircraft.drained_near(place)
+  drained = trip.aircraft.parked_near(place, is_full: false)
   if drained.position == place { return time }
 
   // A drone that comes early may be sent to the charger by a stop, and has to fill up there.

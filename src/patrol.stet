@@ -33,6 +33,9 @@ pub type Decision = act(Action) | report_missing(peers: List<Int>)
 // The holder of the section just past one end of the stretch, unless it's thought to be lost.
 data Neighbor {
   id: Int,
+  side: Side,
+  aircraft: Aircraft,
+  stretch: Span,
   lap_seconds: Int,
   end_without_it: Int,  // Where this drone's stretch would end after taking over from it.
 }
@@ -41,7 +44,12 @@ data Neighbor {
 // drone spends at a charger.
 data Stay { place: Int, arrived_at: Int, has_lingered: Bool = false, has_waited: Bool = false }
 
-type Choice = wait(until: Int) | move_on | break_off(peer: Int) | stop_waiting_for(peer: Int)
+type Choice =
+  | wait(until: Int)
+  | move_on
+  | break_off(peer: Int)
+  | excuse(peer: Int)
+  | stop_waiting_for(peer: Int)
 
 pub type Patrol {
   pub readonly aircraft: Aircraft,
@@ -136,10 +144,14 @@ fn Patrol.find_neighbor(
   if roll.is_lost(id) { return none }
 
   theirs = ledger.sections_of(id)
+  stretch = fence.stretch(theirs) else panic("a neighbor holds a section")
   in_reach = fence.stretch(theirs.filter(section => briefing.can_reach(ledger.owner, section)))
   Neighbor {
     id,
-    lap_seconds: briefing.lap_seconds(id, fence.stretch(theirs)),
+    side,
+    aircraft: briefing.aircraft[id],
+    stretch,
+    lap_seconds: briefing.lap_seconds(id, stretch),
     end_without_it: (join(@stretch, in_reach) else @stretch).end(side),
   }
 }
@@ -233,6 +245,7 @@ fn Patrol.reason_to_stay(edit self, now: Int) -> Decision? {
     :wait(until) => return @wait(until, now)
     :move_on => {}
     :break_off(peer) => @contacts[peer].was_wait_broken_off = true
+    :excuse(peer) => @contacts[peer].meeting = none
     :stop_waiting_for(peer) => expected.push(peer)
   }
 
@@ -292,7 +305,13 @@ fn Patrol.choose_at_end(self, now: Int, arrived_at: Int) -> Choice {
   if contact.meeting is some(meeting) {
     if now < meeting and @can_leave_before(meeting, now) { return :move_on }
     deadline = @end_of_meeting(max(meeting, arrived_at))
-    return if now < deadline { :wait(deadline) } else { :stop_waiting_for(neighbor.id) }
+    if now < deadline { return :wait(deadline) }
+
+    // If a stop may have made this drone late, the neighbor isn't to blame.
+    booked_at = contact.last_bargain else panic("a meeting is booked by a bargain")
+    is_excused =
+      now > @end_of_meeting(meeting) and not @aircraft.schedule.has_room(booked_at, now - booked_at)
+    return if is_excused { :excuse(neighbor.id) } else { :stop_waiting_for(neighbor.id) }
   }
 
   deadline = @end_of_meeting(@expected_by(neighbor, arrived_at))
@@ -313,13 +332,31 @@ fn Patrol.choose_at_end(self, now: Int, arrived_at: Int) -> Choice {
 // idle for most of a lap, so a drone that never books meetings with it allows two. That drone is on
 // standby or inside the neighbor's stretch, so no section suffers while it sits.
 fn Patrol.expected_by(self, neighbor: Neighbor, since: Int) -> Int {
-  patience = if @meeting_side(neighbor.id) is none {
-    2 * (neighbor.lap_seconds + 2 * meeting_seconds)
+  (laps, idle_seconds) = if @meeting_side(neighbor.id) is none {
+    (2, 2 * meeting_seconds)
   } else {
-    neighbor.lap_seconds
+    (1, 0)
   }
 
-  @aircraft.schedule.after_flying_time(since, patience)
+  schedule = @aircraft.schedule
+  usual = schedule.after_flying_time(since, laps * (neighbor.lap_seconds + idle_seconds))
+  stop = schedule.next_stop(since) else return usual
+
+  // A stop also keeps the neighbor at a charger beforehand, once its next trip no longer fits.
+  back = neighbor.time_after_laps(laps, since)
+  if stop < back { max(usual, back) } else { usual }
+}
+
+// Returns when a neighbor that's now fully charged, near the boundary, would finish these laps.
+fn Neighbor.time_after_laps(self, laps: Int, now: Int) -> Int {
+  (near_end, far_end) = (@stretch.end(@side.other()), @stretch.end(@side))
+  aircraft = @aircraft.parked_near(near_end, is_full: true)
+  var trip = Forecast { aircraft, time: now, stretch: @stretch }
+  for _ in 0..laps {
+    trip = trip.after_flying_to(far_end).after_flying_to(near_end)
+  }
+
+  trip.time
 }
 
 fn Patrol.end_of_meeting(self, begins: Int) -> Int {

@@ -110,3 +110,16 @@ test "a drone that's early for a meeting isn't held up by a second wait at its o
   patrol.run_until(1)
   expect patrol.keeps_meeting(2, 1, delay: each(0..20) * 60)
 }
+
+test "a drone that a stop has kept from a meeting doesn't count it as missed" {
+  fence = Fence(List.filled(section_count, 1000), [0])
+  model = Model { speed_kmh: 60, range: 1_000_000, recharge_seconds: 0 }
+  is_grounded = each(false, true)
+  schedule = Schedule(groundings: [Period { from: 0, to: if is_grounded { 5000 } else { 0 } }])
+  briefing = Frozen.of(Briefing(fence, List.filled(3, Profile(fence, "", model, 0)), 2, schedule))
+  var patrol = Patrol(briefing, ledger_with(0, 5), Roll(3))
+  patrol.contacts[2].settle([400], 0)
+  patrol.set_off_at = 1
+  while patrol.contacts[2].meeting is not none { _ = patrol.decide(patrol.busy_until) }
+  expect patrol.contacts[2].misses == if is_grounded { 0 } else { 1 }
+}

@@ -1,3 +1,4 @@
+import random
 import ./drone { Stage }
 import ./station {
   Damage, Daylight, DroneEntry, Grounding, Hours, Km, Outage, Positive, RadioEntry, Section,
@@ -266,4 +267,43 @@ test "a drone takes over even if the day leaves it no time to wait at the bounda
   world = run(station, 1)
   expect world.section_counts() == [12, 7]
   expect world.coverage.all(coverage => coverage.inspections > 0)
+}
+
+test "a drone isn't missed while the gaps between groundings are too short for it to fly" {
+  // The slow drone needs half an hour between chargers, and each gap is 15 minutes.
+  var station = station_with([drone_at(0), drone_at(60, 20)])
+  station.hours = 48
+  station.missed_meetings = 1
+  station.groundings = List.filled_by(30, hour => {
+    from_hour = Thousandths.units(hour * 1000 + 250)
+    Grounding { from_hour, to_hour: from_hour + 0.75 }
+  })
+
+  expect run(station, 1).minutes_of_misses() == []
+}
+
+// Two to seven healthy drones on a clear radio.
+fn healthy_station(seed: Int) -> Station {
+  var rng = random.new(seed)
+  station_with(List.filled_by(rng.between(2, 7), id => {
+    DroneEntry {
+      name: "drone {id}",
+      speed_kmh: rng.between(20, 100),
+      range_km: km(rng.between(10, 90)),
+      recharge_minutes: rng.between(0, 70),
+      base_km: km(rng.between(0, 6) * 10),
+    }
+  }))
+}
+
+fn has_false_alarm(station: Station) -> Bool { not run(station, 1).minutes_of_misses().is_empty() }
+
+test "nights don't make healthy drones give up on each other much more often" {
+  set_time_limit(120s)
+  stations = List.filled_by(150, seed => Station { ..healthy_station(seed), missed_meetings: 1 })
+  daylight = Daylight { from_hour: 6, to_hour: 18 }
+  without_nights = stations.count(station => has_false_alarm(station))
+  with_nights =
+    stations.count(station => has_false_alarm(Station { ..station, hours: 48, daylight }))
+  expect without_nights > 0 and with_nights * 10 <= without_nights * 11
 }
