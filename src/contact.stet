@@ -7,6 +7,7 @@ pub data Contact {
   meeting: Int? = none,               // When the two are next due at their boundary.
   misses: Int = 0,                    // Meetings that it has missed in a row.
   was_wait_broken_off: Bool = false,  // Whether the last wait for it gave way to another meeting.
+  is_unbookable: Bool = false,        // Whether the stops left no room for a meeting, last time.
   last_heard: Int? = none,
   last_exchange: Int? = none,
   last_bargain: Int? = none,  // The last exchange that settled their boundary and next meeting.

@@ -151,7 +151,8 @@ pub fn Drone.hear_beacon(edit self, peer: Int, now: Int) -> Message? {
 
   @patrol.contacts[peer].hear(now)
   contact = @patrol.contacts[peer]
-  needs_meeting = contact.meeting is none and @patrol.meeting_side(peer) is not none
+  needs_meeting =
+    contact.meeting is none and not contact.is_unbookable and @patrol.meeting_side(peer) is not none
   if needs_meeting or contact.is_due_for_exchange(now) { @message(:hello, peer, now) } else { none }
 }
 
@@ -193,7 +194,7 @@ pub fn Drone.hear(edit self, message: Message, now: Int) -> Message? {
 
   @patrol.contacts[peer].last_exchange = now
   if is_bargaining {
-    proposals = [message.meeting, @proposed_meeting(message, now)]
+    proposals = [message.meeting, @propose_meeting(message, now)]
     @patrol.contacts[peer].settle(proposals, now)
   }
 
@@ -201,10 +202,12 @@ pub fn Drone.hear(edit self, message: Message, now: Int) -> Message? {
 }
 
 // The drone that hears the reply picks the time, since by then both know their new stretches.
-fn Drone.proposed_meeting(self, message: Message, now: Int) -> Int? {
+fn Drone.propose_meeting(edit self, message: Message, now: Int) -> Int? {
   if message.stage is not :reply { return none }
   theirs = try message.next_return
-  first_time_for(try @patrol.next_return(message.from, now), theirs, now)
+  time = first_time_for(try @patrol.next_return(message.from, now), theirs, now)
+  @patrol.contacts[message.from].is_unbookable = time is none
+  time
 }
 
 fn Drone.message(self, stage: Stage, peer: Int, now: Int) -> Message {

@@ -307,3 +307,18 @@ test "nights don't make healthy drones give up on each other much more often" {
     stations.count(station => has_false_alarm(Station { ..station, hours: 48, daylight }))
   expect without_nights > 0 and with_nights * 10 <= without_nights * 11
 }
+
+test "neighbors whose days have no room for a meeting don't ask for one all night" {
+  var station = station_with([drone_at(0), drone_at(10)])
+  station.sections.truncate(2)
+  station.chargers_km = [0, 10]
+  station.radio.range_km = 10
+  station.daylight = Daylight { from_hour: 12, to_hour: 12.167 }
+  var world = World(station, 1), seconds_talking = 0
+  for now in 0..3600 {
+    world.tick(now)
+    if not world.fleet.in_air.is_empty() { seconds_talking += 1 }
+  }
+
+  expect 0 < seconds_talking < 100
+}
