@@ -2,9 +2,9 @@
 import ./expected { check_report }
 import ./report
 import ./simulation
-import ./sketch { DroneSketch, Sketch, drawn, odd_station, thousandths, with_stops }
+import ./sketch { DroneSketch, Sketch, drawn, odd_station, thousandths, with_daylight, with_stops }
 import ./station { Station }
-import ./watcher { Watcher, watch }
+import ./watcher { Watcher, check_recovery_within, watch }
 
 // Every loss and outage is over in the first 12 hours, which leaves the survivors time to recover.
 const hours = 48
@@ -43,6 +43,13 @@ test "no rule is broken by nights and groundings" (seed: u32) {
 test "no rule is broken by stops, with the smallest and largest numbers" (seed: u32) {
   set_time_limit(120s)
   _ = check_run(with_stops(odd_station(seed), seed), seed)
+}
+
+test "the survivors take over and inspect, in the shortest days that are accepted" (seed: u32) {
+  set_time_limit(120s)
+  var station = drawn(seed).station(0)
+  station.drones[Int(seed) % station.drones.size].lost_at_hour = thousandths(Int(seed) % 300)
+  check_recovery_within(1000, with_daylight(station, dawn: 0, length: 1), seed)
 }
 
 test "a drone with a tight timetable still gives up on its lost neighbor" {

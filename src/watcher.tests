@@ -394,6 +394,28 @@ pub fn Watcher.check_recovery(self) {
   }
 }
 
+// Runs until the survivors hold all that they can reach, and have inspected it since the first day,
+// when the losses happen. That can take months of short days, so it only looks once a day.
+pub fn check_recovery_within(days: Int, station: Station, seed: Int) {
+  var world = World(station, seed)
+  watcher = Watcher(station, world)
+  survivors = watcher.ids.filter(id => station.drones[id].lost_at_hour is none)
+  owed = List.filled_by(station.sections.size, section => Int(section))
+    .filter(section => survivors.any(id => watcher.can_reach(id, section)))
+
+  var day = 0
+  while not owed.all(section => is_recovered(world, survivors, section)) {
+    expect day < days
+    for now in day * 86_400..(day + 1) * 86_400 { world.tick(now) }
+    day += 1
+  }
+}
+
+fn is_recovered(world: World, survivors: [Int], section: Int) -> Bool {
+  survivors.any(id => world.fleet.drones[id].ledger.deeds[section].holder == id)
+    and world.coverage[section].last_checked > 86_400
+}
+
 fn Watcher.check_opening(self) {
   for section in 0..@inspection_times.size {
     middle = (@posts[section] + @posts[section + 1]) / 2
