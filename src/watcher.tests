@@ -400,7 +400,8 @@ pub fn check_recovery_within(days: Int, station: Station, seed: Int) {
   var world = World(station, seed)
   watcher = Watcher(station, world)
   survivors = watcher.ids.filter(id => station.drones[id].lost_at_hour is none)
-  owed = List.filled_by(station.sections.size, section => Int(section))
+  owed = List
+    .filled_by(station.sections.size, section => Int(section))
     .filter(section => survivors.any(id => watcher.can_reach(id, section)))
 
   var day = 0

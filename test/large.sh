@@ -23,6 +23,15 @@ awk 'BEGIN {
 # Every section is listed, and none went unchecked for two days.
 [ "$(awk '/^s[0-9]+ / && $4 + 0 < 48' out | wc -l)" -eq 2000 ]
 
+# With no stops in the file, this is the report that it got before there were any.
+[ "$(cksum < out)" = '1587307545 197033' ]
+
+# With nights and a muster, no section waits for two days of flying time.
+sed 's/^{/{"daylight": {"from_hour": 6, "to_hour": 18}, "groundings": [{"from_hour": 30, "to_hour": 40}],/' \
+  dingo.json > days.json
+"$PROGRAM" days.json > out
+[ "$(awk '/^s[0-9]+ / && $6 + 0 < 48' out | wc -l)" -eq 2000 ]
+
 cat > extreme.json <<'END'
 {
   "hours": 1000,

@@ -16,6 +16,10 @@ grep '^day' first | tail -n 1 | grep -Eq '^day . ..:..  [ABD]{48} '
 "$PROGRAM" "$station" --seed 2 > second
 if cmp -s first second; then exit 1; fi
 
+# With no stops in the file, these are the reports that it got before there were any.
+[ "$(cksum < first)" = '4015776438 4350' ]
+[ "$(cksum < second)" = '547548114 4350' ]
+
 echo '{}' > empty.json
 code=0
 "$PROGRAM" empty.json > out 2> err || code=$?
