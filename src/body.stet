@@ -57,6 +57,7 @@ pub fn Body.begin(edit self, action: Action, now: Int) {
 
   claim @chargers == old @chargers and @model == old @model and not @is_lost
   claim @landings == old @landings
+  claim if action.leg is none { @leg == old @leg }
   claim @charge == (old self).charge_at_end() and @since == now and @until == action.until
   claim every before: Aircraft, after: Aircraft {
     if (old self).bears_out(before) and action.accounts_for(before, after, now) {
@@ -91,6 +92,8 @@ pub fn Body.land(edit self, now: Int) -> Landing {
 pub fn Body.lose(edit self) { @is_lost = true }
 
 pub fn Body.is_flying(self) -> Bool { @leg.from != @leg.to }
+
+pub spec fn Body.is_parked(self) -> Bool { @leg.from == @leg.to and @chargers.has(@leg.to) }
 
 // A drone moves along its leg at a steady speed.
 pub spec fn Body.place(self, now: Int) -> Int {

@@ -50,6 +50,8 @@ pub spec fn Drone.is_at_launch(self, briefing: Briefing, id: Int) -> Bool {
   @patrol.aircraft.fence == briefing.fence
     and @patrol.aircraft.model == profile.model
     and @patrol.aircraft.position == briefing.fence.nearest_charger(profile.base)
+    and @patrol.aircraft.schedule == briefing.schedule
+    and @patrol.aircraft.is_in_time(0)
     and @pass.fence == briefing.fence
     and @pass.landings.is_empty()
     and @pass.inspections.is_empty()
@@ -74,6 +76,7 @@ pub fn Drone.act(edit self, now: Int, edit misses: List<Miss>) -> Action {
   claim @ledger.follows(old @ledger, [])
   claim if result.leg is some(leg) { (old @patrol.aircraft).can_afford(leg) }
   claim result.accounts_for(old @patrol.aircraft, @patrol.aircraft, now)
+  claim result.keeps_to_schedule(old @patrol.aircraft, @patrol.aircraft, now)
 
   loop {
     match @patrol.decide(now) {

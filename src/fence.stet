@@ -118,6 +118,10 @@ pub fn Fence.distance_to_charger(self, position: Int) -> Int {
 // Returns the first of the sorted `stops` that comes after `from` on the way to `to`, or else `to`.
 pub fn first_on_way(stops: [Int], from: Int, to: Int) -> Int {
   claim min(from, to) <= result <= max(from, to)
+  claim result == to or (result != from and stops.has(result))
+  claim if stops.is_sorted() {
+    every stop in stops { not (min(from, result) < stop < max(from, result)) }
+  }
 
   next = if from < to {
     stops.partition_point(stop => stop <= from)

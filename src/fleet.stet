@@ -104,6 +104,7 @@ pub fn Fleet.act(edit self, id: Int, now: Int, edit misses: List<Miss>) -> Actio
   claim @differs_only_in(id, old self)
   claim identical(@drones[id].pass, old @drones[id].pass)
   claim result.accounts_for(old @drones[id].patrol.aircraft, @drones[id].patrol.aircraft, now)
+  claim result.keeps_to_schedule(old @drones[id].patrol.aircraft, @drones[id].patrol.aircraft, now)
 
   @drones[id].act(now, edit misses)
 }

@@ -1,7 +1,7 @@
 // How an aircraft gets along the fence without running flat, or being caught out by a stop. Charge
 // is measured in the metres that it will fly, and time in seconds.
 import ./fence { Fence, Span, distance, first_on_way }
-import ./pace { Pace }
+import ./pace { Pace, first_leg_is_counted }
 import ./schedule { Schedule, day_seconds }
 
 pub data Model { speed_kmh: Int, range: Int, recharge_seconds: Int }
@@ -12,6 +12,8 @@ pub fn Model.seconds_to_fly(self, metres: Int) -> Int { (metres * 18).ceil_div(@
 pub fn Model.seconds_to_charge(self, metres: Int) -> Int {
   (metres * @recharge_seconds).ceil_div(@range)
 }
+
+pub spec fn Model.leg_time(self, metres: Int) -> Int { (metres * 18).ceil_div(@speed_kmh * 5) }
 
 pub spec fn Model.can_fly(self, metres: Int, seconds: Int) -> Bool {
   seconds >= 0 and metres * 3600 <= seconds * @speed_kmh * 1000
@@ -54,6 +56,18 @@ pub type Aircraft {
   // An aircraft is never stranded.
   claim @fence.chargers.has(@refuge) and (@refuge - @position).abs() <= @charge
   claim @charge <= @model.range
+  claim @pace.fence == @fence and @pace.model == @model
+
+// Whether the aircraft could leave now and be at a charger before the next stop.
+pub spec fn Aircraft.is_in_time(self, now: Int) -> Bool {
+  @position == @refuge or @schedule.is_clear(now, now + @pace.time(@position, @refuge))
+}
+
+// Whether a leg that begins now is flown in flying time, and leaves the aircraft in time.
+pub spec fn Aircraft.flew_in_time(self, leg: Leg, now: Int) -> Bool {
+  landing = now + @model.leg_time(leg.length())
+  @schedule.is_clear(now, landing) and @is_in_time(landing)
+}
 
 // Starts fully charged, at the charger that's nearest to `base`.
 pub fn Aircraft.new(
@@ -94,7 +108,9 @@ pub spec fn Aircraft.can_afford(self, leg: Leg) -> Bool {
 // it's there. It fills up at every charger, since a minute of charging buys the same distance
 // whenever it's spent. `now` has to be a time that `departure` allows.
 pub fn Aircraft.step_toward(edit self, goal: Int, now: Int) -> Step? {
-  claim @fence == old @fence and @model == old @model
+  claim @fence == old @fence and @model == old @model and @schedule == old @schedule
+  claim if result is some(:fly(leg)) and (old self).is_in_time(now) { @flew_in_time(leg, now) }
+  claim if result is some(:charge(_)) { @position == @refuge }
   claim match result {
     some(:fly(leg)) => (old self).can_afford(leg)
       and @position == leg.to
@@ -118,6 +134,9 @@ pub fn Aircraft.step_toward(edit self, goal: Int, now: Int) -> Step? {
   time_left = @schedule.next_stop(now).map(stop => stop - now)
   if @refuge_after(ahead, time_left) is not none
       and @refuge_after(next, time_left) is some(refuge) {
+    proof first_leg_is_counted(@pace, @position, next)
+    proof first_leg_is_counted(@pace, next, refuge)
+    prove first_on_way(@fence.posts, @position, next) == next
     leg = Leg { from: @position, to: next }
     @charge -= distance(leg.from, leg.to)
     @position = next
@@ -131,6 +150,11 @@ pub fn Aircraft.step_toward(edit self, goal: Int, now: Int) -> Step? {
 
 // Flies the next leg toward the refuge.
 pub fn Aircraft.retreat(edit self) -> Leg {
+  claim every now: Int {
+    if (old self).is_in_time(now) { @flew_in_time(result, now) }
+  }
+
+  proof first_leg_is_counted(@pace, @position, @refuge)
   leg = Leg { from: @position, to: first_on_way(@fence.posts, @position, @refuge) }
   @charge -= distance(leg.from, leg.to)
   @position = leg.to
@@ -140,6 +164,14 @@ pub fn Aircraft.retreat(edit self) -> Leg {
 // Returns a charger that the aircraft could go on to from `place`. Legs are rounded up, so the one
 // on the far side may be in time when the nearest isn't.
 fn Aircraft.refuge_after(self, place: Int, time_left: Int?) -> Int? {
+  claim if result is some(charger) {
+    @fence.chargers.has(charger)
+      and (place - @position).abs() + (charger - place).abs() <= @charge
+      and if time_left is some(limit) {
+        @pace.time(@position, place) + @pace.time(place, charger) <= limit
+      }
+  }
+
   nearest = @fence.nearest_charger(place)
   if @can_fly_through([place, nearest], time_left) { return nearest }
 

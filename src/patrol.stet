@@ -28,6 +28,16 @@ pub spec fn Action.accounts_for(self, before: Aircraft, after: Aircraft, now: In
   }
 }
 
+// Whether an action that begins now is either in flying time or on the ground at a charger, and
+// leaves the aircraft with time to reach one, provided that it had that before.
+pub spec fn Action.keeps_to_schedule(self, before: Aircraft, after: Aircraft, now: Int) -> Bool {
+  is_parked = @leg is none and before.fence.chargers.has(before.position)
+  after.schedule == before.schedule
+    and if before.is_in_time(now) {
+      after.is_in_time(@until) and (is_parked or before.schedule.is_clear(now, @until))
+    }
+}
+
 pub type Decision = act(Action) | report_missing(peers: List<Int>)
 
 // The holder of the section just past one end of the stretch, unless it's thought to be lost.
@@ -176,12 +186,15 @@ pub fn Patrol.note_bargaining(edit self, now: Int) { @bargaining_until = now + l
 pub fn Patrol.decide(edit self, now: Int) -> Decision {
   claim @stretch == old @stretch
   claim if result is :act(action) { action.accounts_for(old @aircraft, @aircraft, now) }
+  claim if result is :act(action) { action.keeps_to_schedule(old @aircraft, @aircraft, now) }
   claim match result {
     :act(action) => if action.leg is some(leg) { (old @aircraft).can_afford(leg) } else { true }
     :report_missing(_) => identical(@aircraft, old @aircraft)
   }
 
   loop {
+    invariant identical(@aircraft, old @aircraft)
+
     // A drone never doubles back to where its stretch used to end.
     end = @stretch.end(@heading)
     here = @aircraft.position
@@ -194,7 +207,7 @@ pub fn Patrol.decide(edit self, now: Int) -> Decision {
       return @wait(@aircraft.schedule.next_flying_time(now + 1), now)
     }
 
-    if @aircraft.step_toward(@goal, now) is some(step) { return @start_step(step, now) }
+    if step_toward(edit @aircraft, @goal, now) is some(action) { return @start(action) }
     if @reason_to_stay(now) is some(decision) { return decision }
 
     // If the stretch has grown and there's no time for the new part, it waits for the next lap.
@@ -262,16 +275,32 @@ fn Patrol.flown_over(self) -> List<Int> {
   @enclosed.filter_map((id, span) => if trip.covers(span) { id } else { none })
 }
 
-// A drone breaks off a wait in time to reach a charger before a stop.
-fn Patrol.wait(edit self, until: Int, now: Int) -> Decision {
-  end = @aircraft.end_of_wait(until, now)
-  if now < end { return @start(Action { leg: none, until: end }) }
-  @start_step(:fly(@aircraft.retreat()), now)
+fn step_toward(edit aircraft: Aircraft, goal: Int, now: Int) -> Action? {
+  claim match result {
+    some(action) => action.accounts_for(old aircraft, aircraft, now)
+      and action.keeps_to_schedule(old aircraft, aircraft, now)
+    none => identical(aircraft, old aircraft)
+  }
+
+  step = try aircraft.step_toward(goal, now)
+  leg = if step is :fly(flown) { flown } else { none }
+  Action { leg, until: now + aircraft.model.seconds_for(step) }
 }
 
-fn Patrol.start_step(edit self, step: Step, now: Int) -> Decision {
-  leg = if step is :fly(flown) { flown } else { none }
-  @start(Action { leg, until: now + @aircraft.model.seconds_for(step) })
+// A drone breaks off a wait in time to reach a charger before a stop.
+fn wait_or_retreat(edit aircraft: Aircraft, until: Int, now: Int) -> Action {
+  claim result.accounts_for(old aircraft, aircraft, now)
+  claim result.keeps_to_schedule(old aircraft, aircraft, now)
+
+  end = aircraft.end_of_wait(until, now)
+  if now < end { return Action { leg: none, until: end } }
+  leg = aircraft.retreat()
+  Action { leg, until: now + aircraft.model.seconds_for(:fly(leg)) }
+}
+
+fn Patrol.wait(edit self, until: Int, now: Int) -> Decision {
+  action = wait_or_retreat(edit @aircraft, until, now)
+  @start(action)
 }
 
 fn Patrol.start(edit self, action: Action) -> Decision {

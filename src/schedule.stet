@@ -5,6 +5,16 @@ pub const day_seconds = 86_400
 // The seconds from `from` up to, but not including, `to`.
 pub data Period { from: Int, to: Int }
 
+pub spec fn any_covers(periods: [Period], time: Int) -> Bool {
+  any period in periods { period.from <= time < period.to }
+}
+
+spec fn are_apart(periods: [Period]) -> Bool {
+  every later, period in periods {
+    period.from < period.to and every earlier in 0..later { periods[earlier].to < period.from }
+  }
+}
+
 pub const all_day = Period { from: 0, to: day_seconds }
 
 pub type Schedule {
@@ -12,8 +22,23 @@ pub type Schedule {
   groundings: List<Period>,
   daylight_lost: List<Int>,  // How much the first n groundings take, for each n.
 } where 0 <= daylight.from < daylight.to <= day_seconds
+  claim are_apart(@groundings)
+
+pub spec fn Schedule.is_flying_time(self, time: Int) -> Bool {
+  @daylight.from <= time.floor_mod(day_seconds) < @daylight.to and not any_covers(@groundings, time)
+}
+
+pub spec fn Schedule.is_clear(self, from: Int, to: Int) -> Bool {
+  every time in from..to { @is_flying_time(time) }
+}
 
 pub fn Schedule.new(daylight: Period = all_day, groundings: [Period] = []) -> Schedule {
+  claim every time: Int {
+    result.is_flying_time(time)
+      == (daylight.from <= time.floor_mod(day_seconds) < daylight.to
+        and not any_covers(groundings, time))
+  }
+
   apart = merged(groundings)
   var daylight_lost: List<Int> = [0], total = 0
   for grounding in apart {
@@ -26,8 +51,21 @@ pub fn Schedule.new(daylight: Period = all_day, groundings: [Period] = []) -> Sc
 
 // Returns the same seconds, as periods that are in order and don't touch.
 fn merged(periods: [Period]) -> List<Period> {
+  claim are_apart(result)
+  claim every time: Int { any_covers(result, time) == any_covers(periods, time) }
+
   var apart = List<Period>()
-  for period in periods.sorted_by(each => each.from) {
+  in_order = periods.sorted_by(each => each.from)
+  for index, period in in_order {
+    invariant are_apart(apart)
+    invariant if apart.last() is some(last) {
+      every later in in_order[index..] { last.from <= later.from }
+    }
+
+    invariant every time: Int {
+      any_covers(apart, time) == any_covers(in_order[..index], time)
+    }
+
     if period.from >= period.to { continue }
     if apart.last() is some(last) and period.from <= last.to {
       apart[apart.size - 1].to = max(last.to, period.to)
@@ -64,6 +102,11 @@ fn Schedule.next_dark(self, now: Int) -> Int? {
 
 // Returns the first second from now on that's in a stop, if any is.
 pub fn Schedule.next_stop(self, now: Int) -> Int? {
+  claim if result is some(stop) { now <= stop and not @is_flying_time(stop) }
+  claim every time: Int {
+    if now <= time < (result else (time + 1)) { @is_flying_time(time) }
+  }
+
   dark = @next_dark(now)
   grounding = @next_grounding(now) else return dark
   grounded = max(grounding.from, now)

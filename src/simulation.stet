@@ -23,6 +23,7 @@ pub type World {
   flying_coverage: List<Coverage>,                  // Its clock stands still during stops.
   station: Station,
   radio: Radio,
+  clock: Int = 0,  // The second that's being played out, or is next.
 }
   claim @bodies.size == @fleet.drones.size == @briefing.drones.size
   claim @radio.settings == @station.radio
@@ -32,6 +33,14 @@ pub type World {
     body.chargers == @briefing.fence.chargers
       and body.model == @briefing.drones[id].model
       and body.bears_out(@fleet.drones[id].patrol.aircraft)
+  }
+
+  // Each action is in flying time or at a charger, and leaves time to reach one before a stop.
+  claim every id, body in @bodies {
+    @fleet.drones[id].patrol.aircraft.schedule == @briefing.schedule
+      and @fleet.drones[id].patrol.aircraft.is_in_time(body.until)
+      and (body.is_parked() or @briefing.schedule.is_clear(body.since, body.until))
+      and (body.is_lost or body.since <= @clock <= body.until)
   }
 
   // Inspections are made from just the legs that were flown to their end.
@@ -115,21 +124,35 @@ pub fn World.longest_in_flying_time(self, section: Int) -> Int {
 
 // Call this once for each second, in order.
 pub fn World.tick(edit self, now: Int) {
+  require now == @clock
+
+  // Every drone that isn't lost spends each second of a stop on the ground at a charger.
+  claim every body in @bodies {
+    @briefing.schedule.is_flying_time(now) or body.is_lost or body.is_parked()
+  }
+
   // With no drone in earshot, the homestead learns nothing.
   claim @has_caller(now) or @has_no_news_since(old self)
 
   for id in 0..@bodies.size {
+    invariant @are_busy(id, now)
+
     if @bodies[id].is_lost { continue }
     if @station.drones[id].lost_at_hour is some(hour) and seconds(hour) <= now {
       @bodies[id].lose()
       @timeline.note(id, :lost(@position(id, now)))
     } else {
       // An action may take no time, if the drone's battery is swapped and not charged.
-      while @bodies[id].until <= now { @start_next_action(id, now) }
+      while @bodies[id].until <= now {
+        invariant @are_busy(id, now)
+
+        @start_next_action(id, now)
+      }
     }
   }
 
   @talk(now)
+  @clock += 1
 }
 
 fn World.observe(edit self, now: Int) {
@@ -141,23 +164,36 @@ fn World.observe(edit self, now: Int) {
 }
 
 spec fn World.is_due(self, id: Int, now: Int) -> Bool {
-  0 <= id < @bodies.size and not @bodies[id].is_lost and @bodies[id].until <= now
+  0 <= id < @bodies.size and not @bodies[id].is_lost and @bodies[id].until <= now and now == @clock
+}
+
+spec fn World.has_moved_only(self, id: Int, before: World) -> Bool {
+  @bodies.size == before.bodies.size
+    and every other, body in @bodies { other == id or identical(body, before.bodies[other]) }
+}
+
+// Whether the first `count` drones each have an action for the second that begins now.
+spec fn World.are_busy(self, count: Int, now: Int) -> Bool {
+  every id, body in @bodies { id >= count or body.is_lost or now < body.until }
 }
 
 fn World.start_next_action(edit self, id: Int, now: Int) {
   proved require @is_due(id, now)
+  claim @clock == now and not @bodies[id].is_lost and @has_moved_only(id, old self)
 
   if @bodies[id].is_flying() { @finish_leg(id, now) }
 
   var misses = List<Miss>()
   action = @fleet.act(id, now, edit misses)
   for miss in misses { @timeline.note(id, :noticed(miss)) }
+  prove (action.leg is none and @bodies[id].is_parked())
+    or @briefing.schedule.is_clear(now, action.until)
   @bodies[id].begin(action, now)
 }
 
 fn World.finish_leg(edit self, id: Int, now: Int) {
   proved require @is_due(id, now) and @bodies[id].is_flying()
-  claim @is_due(id, now) and not @bodies[id].is_flying()
+  claim @is_due(id, now) and not @bodies[id].is_flying() and @has_moved_only(id, old self)
 
   body = @bodies[id]
   var seen = List<Finding>()
