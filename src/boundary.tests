@@ -1,6 +1,7 @@
 import ./briefing { OutOfReach, Profile }
 import ./fence { Fence, Span }
 import ./flight { Aircraft, Forecast, Model }
+import ./schedule { Period, Schedule }
 
 const ordinary = Model { speed_kmh: 60, range: 60_000, recharge_seconds: 0 }
 
@@ -62,6 +63,23 @@ test "a section that nobody can reach is refused" {
 test "a drone isn't given a stretch whose lap takes it past the end to charge" {
   // Drone 0 can't get back from km 6, so it would fly on to km 10: a lap of 20 km, and not 12.
   briefing = briefing_for([Model { ..ordinary, range: 10_000 }, ordinary], [0, 10_000])
+  expect after_meeting(briefing, "001111111111") == "000001111111"
+}
+
+fn ten_minute_days(models: [Model], chargers: [Int]) -> Briefing {
+  fence = Fence(List.filled(12, 1000), chargers)
+  profiles = models.map(model => Profile(fence, "", model, 0, longest_trip: 600))
+  Briefing(fence, profiles, 2, Schedule(Period { from: 0, to: 600 }))
+}
+
+test "a drone gets nothing that it can't fly in a day" {
+  slow_to_charge = Model { ..ordinary, speed_kmh: 120, recharge_seconds: 100_000 }
+  briefing = ten_minute_days([ordinary, slow_to_charge], [0, 12_000])
+  expect after_meeting(briefing, "011111111111") == "000001111111"
+}
+
+test "a lap counts a trip past the end that only the short day calls for" {
+  briefing = ten_minute_days([ordinary, ordinary], [0, 10_000])
   expect after_meeting(briefing, "001111111111") == "000001111111"
 }
 

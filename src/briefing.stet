@@ -73,7 +73,7 @@ pub fn Briefing.can_reach(self, drone: Int, section: Int) -> Bool {
 pub fn Briefing.lap_seconds(self, drone: Int, stretch: Span?) -> Int {
   Span { from, to } = with_charger(@fence, stretch else return 0)
   model = @drones[drone].model
-  detours = detour(@fence, model, from, to) + detour(@fence, model, to, from)
+  detours = @detour(drone, from, to) + @detour(drone, to, from)
   metres = 2 * (to - from + detours)
   model.seconds_to_fly(metres) + model.seconds_to_charge(metres)
 }
@@ -87,8 +87,12 @@ fn with_charger(fence: Fence, stretch: Span) -> Span {
   Span { from: min(from, charger), to: max(to, charger) }
 }
 
-// A drone that can't get back from `end` to the last charger that it passed flies on to the next.
-fn detour(fence: Fence, model: Model, end: Int, other_end: Int) -> Int {
-  last_charger = first_on_way(fence.chargers, end, other_end)
-  if 2 * distance(last_charger, end) <= model.range { 0 } else { fence.distance_to_charger(end) }
+// A drone that can't get back from `end` to the last charger that it passed, on one battery and in
+// one day, flies on to the next.
+fn Briefing.detour(self, drone: Int, end: Int, other_end: Int) -> Int {
+  pace = @aircraft[drone].pace
+  last_charger = first_on_way(@fence.chargers, end, other_end)
+  is_too_far = 2 * distance(last_charger, end) > pace.model.range
+    or (@schedule.longest_trip() is some(day) and 2 * pace.seconds(last_charger, end) > day)
+  if is_too_far { @fence.distance_to_charger(end) } else { 0 }
 }
