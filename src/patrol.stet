@@ -3,7 +3,7 @@ import ./briefing { Briefing, Profile }
 import ./contact { Contact }
 import ./deeds { Ledger }
 import ./fence { Side, Span, join }
-import ./flight { Aircraft, Forecast, Leg, Step }
+import ./flight { Aircraft, Forecast, Leg }
 import ./meeting { meeting_seconds }
 import ./roll { Roll }
 

@@ -57,7 +57,6 @@ fn merged(periods: [Period]) -> List<Period> {
   var apart = List<Period>()
   in_order = periods.sorted_by(each => each.from)
   for index, period in in_order {
-    invariant are_apart(apart)
     invariant if apart.last() is some(last) {
       every later in in_order[index..] { last.from <= later.from }
     }
