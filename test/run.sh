@@ -20,6 +20,16 @@ if cmp -s first second; then exit 1; fi
 [ "$(cksum < first)" = '4015776438 4350' ]
 [ "$(cksum < second)" = '547548114 4350' ]
 
+# In the example with stops, that all still happens, but nothing is found or missed in the dark or
+# during the muster, which ends at 16:00 on day 2.
+"$PROGRAM" "$(dirname "$0")/../examples/muster.json" > muster
+grep -q 'longest unchecked  in flying time' muster
+grep '^day' muster | tail -n 1 | grep -Eq '^day . ..:..  [ABD]{48} '
+grep -Eo 'day . ..:..  (Kestrel|Galah|Brolga|Wedgie) ' muster > times
+[ "$(wc -l < times)" -eq 4 ]
+grep -E "gives up on|doesn't hear" muster >> times
+if grep -E '^day (. (0[0-5]|1[89]|2.)|2 (0.|1[0-5])):' times; then exit 1; fi
+
 echo '{}' > empty.json
 code=0
 "$PROGRAM" empty.json > out 2> err || code=$?
