@@ -31,7 +31,13 @@
 - A drone fills up, and leaves a charger at the first second from which its route gets it to a charger
   by the time that the next stop begins. One that's held up on the way breaks off in time.
 - Chargers and radios work during stops, and losses, outages and damage keep their times.
-- Neighbors book meetings that both can keep, allowing for stops.
+- Neighbors book meetings that both can keep, allowing for stops and for a full charge after one. At
+  a charger, that may be during a stop. If a hundred tries find no room, they book none, and find each
+  other by waiting.
+- A drone that a stop calls away from a wait comes back to finish it. The flying time that it spends
+  away counts as waiting, or in very short days it could never give up.
+- A wait is longer if stops would keep the neighbor at a charger in flying time. A drone that's late
+  for a meeting, with a stop since it was booked, counts no miss.
 - Waiting uses no charge.
 - A lost drone's stretch stays assigned to it until a neighbor gives up on it. A section that no
   survivor can reach stays so for good.
@@ -48,7 +54,8 @@
 - A drone may hold sections on both sides of others', if they can't reach those. It flies over theirs.
   Each trip over all of those without hearing their holder is one missed meeting.
 - A lap is timed from a full battery to a full battery. For a stretch with no charger, that's from
-  the nearest one, even if the drone could fly several laps on a charge.
+  the nearest one, even if the drone could fly several laps on a charge. Bargains count no time that's
+  lost to stops.
 - A drone sends a beacon every ten seconds, and is only noticed if one is heard.
 - A charger serves any number of drones at once, at a steady rate.
 - A meeting lasts three minutes. A drone that has time for a whole extra lap before one flies it.
@@ -65,5 +72,5 @@
   the first to finish its leg.
 - A late message arrives if the two drones are in earshot when it's due, even if they parted meanwhile.
 - The homestead only listens, and relays nothing.
-- The chart is sampled each minute, so it may not show a shorter overlap. Its letters repeat after 26
-  drones.
+- The chart is sampled each minute, so it may not show a shorter overlap, and a miss in the last
+  seconds before a stop is shown at the stop's first minute. Its letters repeat after 26 drones.
