@@ -1,10 +1,13 @@
 # Notes
 
 ## Open questions
-- **What's the route of a drone whose stretch has no charger?** It could fly laps until its battery
-  is low, which may take longer than a day. So it leaves once one lap fits, and breaks off in time.
-- **May a drone act on word of a loss during a stop?** It does, since radios work. So territories can
-  change in a stop, though nobody counts a miss or gives up on a drone then.
+- **Should a drone go past its limit to cover for a lost one?** It does, since rule 5 outranks the
+  limit. It can't leave the rest to a drone with more room, which may be lost too. So a false alarm
+  can also take it past. It stays there until a bargain has a division within both drones' limits.
+- **What if the limits leave a section with nobody at the opening?** Rule 1 outranks the limit, and
+  the station isn't refused, since a bargain may yet fit everyone. From the fence's start, each such
+  section goes to the drone that can reach it and that it takes the least further past its limit. The
+  first in the file wins a tie.
 
 ## Rules that must always hold
 1. Every section is some drone's job, however a boundary exchange is interrupted. Overlap is allowed.
@@ -20,8 +23,12 @@
    stop is a night or a grounding, and the rest is flying time.
 8. A stop never counts as a missed meeting. Nobody counts a miss or gives up on a drone during one,
    and it isn't time spent waiting.
-9. A station with no `daylight` and no `groundings` gets exactly the report that it got before there
-   were stops.
+9. A station with no `daylight`, no `groundings` and no limits gets exactly the report that it got
+   before there were stops.
+10. No bargain takes a drone past its limit, `max_stretch_km`, or further past it, however the
+    exchange is interrupted. A stretch runs from the start of a drone's first section to the end of its
+    last, with any others' sections between. Exactly the limit is allowed.
+11. A station with no limits gets exactly the report that it got before there were limits.
 
 ## Other rules
 - The fence is a line with two ends, with every charger on it.
@@ -30,7 +37,9 @@
   one day's daylight. Each leg's time is rounded up to a second. Groundings don't change reach.
 - A drone fills up, and leaves a charger at the first second from which its route gets it to a charger
   by the time that the next stop begins. One that's held up on the way breaks off in time.
-- Chargers and radios work during stops, and losses, outages and damage keep their times.
+- A drone whose stretch has no charger leaves once one lap fits.
+- Chargers and radios work during stops, and losses, outages and damage keep their times. Drones may
+  bargain, and act on word of a loss, during a stop.
 - Neighbors book meetings that both can keep, allowing for stops and for a full charge after one. At
   a charger, that may be during a stop. If a hundred tries find no room, they book none, and find each
   other by waiting.
@@ -43,12 +52,18 @@
   survivor can reach stays so for good.
 - Drones bargain in pairs, until no two neighbors can shorten their longer lap. That can fall short of
   the best division for the fleet, and can leave a drone standing by for good.
+- Two drones choose among the divisions that keep both within their limits. If there's none, nothing
+  moves, even if one is past its limit.
+- A drone that has no room for its new sections until it has let go of old ones has the other drone
+  take first. If that exchange is interrupted, it can be left with less, or none, until the next.
 - A drone waits by what it last knew of its neighbor's lap, so there are occasional false alarms while
   boundaries move.
 - No radio is refused for being poor.
 - Drones share a clock, and know the fence, the chargers and each other's speeds and batteries.
-- Each section starts with the drone whose base is nearest to its middle, among those that can reach
-  it. The first in the file wins a tie.
+- At the opening, each pairing of a drone with a section that it can reach is tried, nearest first,
+  from the base to the section's middle, which is rounded down to a metre. Ties go to the first drone
+  in the file, and then to the section nearer the fence's start. The drone gets the section if nobody
+  has it yet and it fits the limit.
 - A drone with no sections stands by near its base, and takes over if the drone that works there goes
   missing.
 - A drone may hold sections on both sides of others', if they can't reach those. It flies over theirs.
