@@ -32,6 +32,9 @@ sed 's/^{/{"daylight": {"from_hour": 6, "to_hour": 18}, "groundings": [{"from_ho
 "$PROGRAM" days.json > out
 [ "$(awk '/^s[0-9]+ / && $6 + 0 < 48' out | wc -l)" -eq 2000 ]
 
+# With no limits in the file, this is the report that it got before there were any.
+[ "$(cksum < out)" = '4050318402 216999' ]
+
 cat > extreme.json <<'END'
 {
   "hours": 1000,

@@ -30,6 +30,9 @@ grep -Eo 'day . ..:..  (Kestrel|Galah|Brolga|Wedgie) ' muster > times
 grep -E "gives up on|doesn't hear" muster >> times
 if grep -E '^day (. (0[0-5]|1[89]|2.)|2 (0.|1[0-5])):' times; then exit 1; fi
 
+# With no limits in the file, this is the report that it got before there were any.
+[ "$(cksum < muster)" = '4141831347 4599' ]
+
 echo '{}' > empty.json
 code=0
 "$PROGRAM" empty.json > out 2> err || code=$?
