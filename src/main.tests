@@ -4,7 +4,8 @@ import server/scenarios { CommandResult, run_command, write_file }
 import ./expected { check_report }
 import ./sketch { drawn }
 import ./station {
-  Damage, Daylight, DroneEntry, Grounding, Hours, Km, RadioEntry, Section, Station,
+  Damage, Daylight, DroneEntry, Grounding, Hours, Km, Limit, Name, Positive, RadioEntry, Section,
+  Station,
 }
 import ./watcher { watch }
 
@@ -346,6 +347,46 @@ test "a drone that's lost during a stop isn't missed while the stop lasts" with 
     section  km     inspections  longest unchecked  in flying time  homestead's latest
     Gate     0-10             0            54h 00m          0h 00m  not yet
     Creek    10-20            0            54h 00m          0h 00m  not yet
+
+    """
+  check_output(plan, expected)
+}
+
+test "a limit has to be a distance of more than zero" with scenarios {
+  with_tool(() => {
+    for limit in ["0", "-0.001", "0.0005", "1000000.001"] {
+      expect refusal(`"base_km"`, "\"max_stretch_km\": {limit}, \"base_km\"")
+        .starts_with(`"drones[0].max_stretch_km": `)
+    }
+  })
+}
+
+// A drone that can reach the whole fence, and takes no time to charge.
+fn flyer(name: Name, base_km: Km, limit: Limit? = none, speed_kmh: Positive = 60) -> DroneEntry {
+  DroneEntry { name, speed_kmh, range_km: 150, recharge_minutes: 0, base_km, max_stretch_km: limit }
+}
+
+test "a drone flies a stretch of exactly its limit, which the key gives" with scenarios {
+  var plan = station_of([6, 4.5], [flyer("Kestrel", 0, limit: 10.5)], 2)
+  plan.sections[1].name = "Bore"
+  plan.damage = [Damage { what: "Top wire down", km: 8, hour: 0.5 }]
+  expected = """
+    Territories
+                 km 0                                        10.5
+    day 1 00:00  AAAAAAAAAAAAAAAAAAAAAAAAAAAAAAAAAAAAAAAAAAAAAAAA  Kestrel has km 0-10.5
+
+    A  Kestrel (limit 10.5 km)
+    *  more than one drone
+    .  a lost drone's, and not taken over
+
+    Damage
+    what           km  happened     found        by       homestead told
+    Top wire down  8   day 1 00:30  day 1 00:34  Kestrel  day 1 00:41
+
+    Sections
+    section  km      inspections  longest unchecked  homestead's latest
+    Gate     0-6              11             0h 15m  day 1 01:45
+    Bore     6-10.5           12             0h 17m  day 1 01:39
 
     """
   check_output(plan, expected)

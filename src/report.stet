@@ -2,7 +2,7 @@
 import unicode
 import ./fence { Span }
 import ./simulation { World }
-import ./station { Station, km_text, metres, seconds }
+import ./station { DroneEntry, Station, km_text, metres, seconds }
 import ./timeline { Entry, Event, Territory }
 
 const map_width = 48
@@ -27,10 +27,15 @@ fn territories(station: Station, world: World) -> Text {
   }
 
   var key = List<List<Text>>()
-  for id, drone in station.drones { key.push(["{letter(id)}", drone.name]) }
+  for id, drone in station.drones { key.push(["{letter(id)}", name_and_limit(drone)]) }
   key.push(["*", "more than one drone"])
   key.push([".", "a lost drone's, and not taken over"])
   "Territories\n" + unicode.format_table(rows, []) + "\n" + unicode.format_table(key, [])
+}
+
+fn name_and_limit(drone: DroneEntry) -> Text {
+  limit = drone.max_stretch_km else return drone.name
+  "{drone.name} (limit {km_text(metres(limit))} km)"
 }
 
 // Letters repeat in a fleet of more than 26.

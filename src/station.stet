@@ -7,6 +7,7 @@ import ./schedule { Period, Schedule, all_day }
 
 pub type Thousandths = Decimal(3)
 pub type Km = Thousandths where 0 <= it <= 1_000_000
+pub type Limit = Km where it > 0, "has to be more than 0"
 pub type Hours = Thousandths where 0 <= it <= 1_000_000
 pub type Minutes = Int where 0 <= it <= 1_000_000
 pub type Percent = Int where 0 <= it <= 100
@@ -25,6 +26,7 @@ pub data DroneEntry {
   range_km: Km,
   recharge_minutes: Minutes,
   base_km: Km,
+  max_stretch_km: Limit? = none,
   lost_at_hour: Hours? = none,
   radio_outages: List<Outage> = [],
 } where range_km > 0, "a drone needs a range"
