@@ -1,11 +1,19 @@
 // What every drone is told before it launches. A drone's id is its index in `drones`.
-import ./fence { Fence, Span, distance, first_on_way }
+import ./fence { Fence, Span, distance, first_on_way, join }
 import ./flight { Aircraft, Model }
+import ./opening
 import ./pace { Pace }
 import ./schedule { Schedule }
 
 // A drone that has no sections waits at `standby`, where it can notice if another goes missing.
-pub data Profile { name: Text, model: Model, base: Int, reach: Span, standby: Int }
+pub data Profile {
+  name: Text,
+  model: Model,
+  base: Int,
+  reach: Span,
+  standby: Int,
+  max_stretch: Int?,
+}
 
 pub fn Profile.new(
   fence: Fence,
@@ -13,11 +21,26 @@ pub fn Profile.new(
   model: Model,
   base: Int,
   longest_trip: Int? = none,
+  max_stretch: Int? = none,
 ) -> Profile {
   reach = Pace(Frozen.of(fence), model).reach(base, longest_trip)
   posts_in_reach = fence.posts.filter(post => reach.from <= post <= reach.to)
   standby = posts_in_reach.min_by(post => distance(post, base)) else base
-  Profile { name, model, base, reach, standby }
+  Profile { name, model, base, reach, standby, max_stretch }
+}
+
+// Returns how many metres a stretch goes past the drone's limit.
+fn Profile.excess(self, stretch: Span?) -> Int {
+  limit = @max_stretch else return 0
+  Span { from, to } = stretch else return 0
+  max(to - from - limit, 0)
+}
+
+pub fn Profile.fits(self, stretch: Span?) -> Bool { @excess(stretch) == 0 }
+
+// Returns how much further past its limit the drone would be with `more` added to its stretch.
+pub fn Profile.added_excess(self, stretch: Span?, more: Span?) -> Int {
+  @excess(join(stretch, more)) - @excess(stretch)
 }
 
 pub type Briefing {
@@ -34,24 +57,13 @@ pub type Briefing {
 
 pub data OutOfReach { section: Int }
 
-// Each section starts with the drone whose base is nearest, among those that can reach it.
 pub fn Briefing.new(
   take fence: Fence,
   take drones: List<Profile>,
   miss_limit: Int,
   take schedule: Schedule = Schedule(),
 ) -> Briefing {
-  var opening_holders = List<Int>()
-  for section in 0..fence.section_count() {
-    span = fence.section(section)
-    holder = drones.find_min_by(drone => {
-      (not drone.reach.covers(span), distance(drone.base, span.middle()))
-    }) else fail OutOfReach { section }
-
-    if not drones[holder].reach.covers(span) { fail OutOfReach { section } }
-    opening_holders.push(holder)
-  }
-
+  opening_holders = opening.holders(fence, drones)
   (shared_fence, shared_schedule) = (Frozen.of(fence), Frozen.of(schedule))
   aircraft = drones.map(drone => Aircraft(shared_fence, drone.model, drone.base, shared_schedule))
   Briefing {

@@ -74,7 +74,12 @@ fn chart_lines(watcher: Watcher) -> List<Text> {
   }
 
   lines.push("")
-  for id, drone in watcher.station.drones { lines.push("{letter(id)} {drone.name}") }
+  for id, drone in watcher.station.drones {
+    var line = "{letter(id)} {drone.name}"
+    if drone.max_stretch_km is some(limit) { line.add(" (limit {km(limit.units)} km)") }
+    lines.push(line)
+  }
+
   lines + ["* more than one drone", ". a lost drone's, and not taken over"]
 }
 

@@ -391,3 +391,117 @@ test "a drone flies a stretch of exactly its limit, which the key gives" with sc
     """
   check_output(plan, expected)
 }
+
+// A run that's over before dawn, so that only the opening and the bargains at the bases show.
+fn night_station(drones: [DroneEntry]) -> Station {
+  names = ["Gate", "Bore", "Creek", "Ridge", "Claypan", "Corner"]
+  Station {
+    hours: 1,
+    daylight: Daylight { from_hour: 6, to_hour: 18 },
+    sections: names.map(name => Section { name, km: 10 }),
+    chargers_km: Set.of(drones.map(drone => drone.base_km)).keys(),
+    drones: copy drones,
+    radio: RadioEntry { range_km: 1 },
+  }
+}
+
+// The rest of that run's report, after the drones in the key.
+const nothing_flown = """
+  *  more than one drone
+  .  a lost drone's, and not taken over
+
+  Damage
+  none
+
+  Sections
+  section  km     inspections  longest unchecked  in flying time  homestead's latest
+  Gate     0-10             0             1h 00m          0h 00m  not yet
+  Bore     10-20            0             1h 00m          0h 00m  not yet
+  Creek    20-30            0             1h 00m          0h 00m  not yet
+  Ridge    30-40            0             1h 00m          0h 00m  not yet
+  Claypan  40-50            0             1h 00m          0h 00m  not yet
+  Corner   50-60            0             1h 00m          0h 00m  not yet
+
+  """
+
+fn check_chart(plan: Station, chart: Str) { check_output(plan, "{chart}\n{nothing_flown}") }
+
+test "a drone starts with no more than its limit, and the next nearest has the rest"
+    with scenarios {
+  plan = night_station([flyer("Kestrel", 0, limit: 20), flyer("Galah", 60)])
+  chart = """
+    Territories
+                 km 0                                          60
+    day 1 00:00  AAAAAAAAAAAAAAAABBBBBBBBBBBBBBBBBBBBBBBBBBBBBBBB  Kestrel has km 0-20
+                                                                   Galah has km 20-60
+
+    A  Kestrel (limit 20 km)
+    B  Galah
+    """
+  check_chart(plan, chart)
+}
+
+test "a drone may start on both sides of one that's at its limit" with scenarios {
+  plan = night_station([flyer("Kestrel", 0), flyer("Galah", 35, limit: 29.999)])
+  chart = """
+    Territories
+                 km 0                                          60
+    day 1 00:00  AAAAAAAAAAAAAAAABBBBBBBBBBBBBBBBAAAAAAAAAAAAAAAA  Kestrel has km 0-20, 40-60
+                                                                   Galah has km 20-40
+
+    A  Kestrel
+    B  Galah (limit 29.999 km)
+    """
+  check_chart(plan, chart)
+}
+
+test "a drone whose limit is shorter than every section stands by" with scenarios {
+  plan = night_station([flyer("Kestrel", 0, limit: 9.5), flyer("Galah", 0)])
+  chart = """
+    Territories
+                 km 0                                          60
+    day 1 00:00  BBBBBBBBBBBBBBBBBBBBBBBBBBBBBBBBBBBBBBBBBBBBBBBB  Kestrel stands by
+                                                                   Galah has km 0-60
+
+    A  Kestrel (limit 9.5 km)
+    B  Galah
+    """
+  check_chart(plan, chart)
+}
+
+test "another drone's sections in between count toward a limit" with scenarios {
+  var plan = night_station([
+    flyer("Kestrel", 20, limit: 20),
+    flyer("Galah", 21, limit: 2),
+    flyer("Wedgie", 42),
+  ])
+  plan.sections.truncate(5)
+  plan.sections[2].km = 2
+  plan.radio.range_km = 0.5
+  expected = """
+    Territories
+                 km 0                                          42
+    day 1 00:00  AAAAAAAAAAAAAAAAAAAAAAABBCCCCCCCCCCCCCCCCCCCCCCC  Kestrel has km 0-20
+                                                                   Galah has km 20-22
+                                                                   Wedgie has km 22-42
+
+    A  Kestrel (limit 20 km)
+    B  Galah (limit 2 km)
+    C  Wedgie
+    *  more than one drone
+    .  a lost drone's, and not taken over
+
+    Damage
+    none
+
+    Sections
+    section  km     inspections  longest unchecked  in flying time  homestead's latest
+    Gate     0-10             0             1h 00m          0h 00m  not yet
+    Bore     10-20            0             1h 00m          0h 00m  not yet
+    Creek    20-22            0             1h 00m          0h 00m  not yet
+    Ridge    22-32            0             1h 00m          0h 00m  not yet
+    Claypan  32-42            0             1h 00m          0h 00m  not yet
+
+    """
+  check_output(plan, expected)
+}

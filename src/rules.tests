@@ -2,7 +2,9 @@
 import ./expected { check_report }
 import ./report
 import ./simulation
-import ./sketch { DroneSketch, Sketch, drawn, odd_station, thousandths, with_daylight, with_stops }
+import ./sketch {
+  DroneSketch, Sketch, drawn, odd_station, thousandths, with_daylight, with_limits, with_stops,
+}
 import ./station { Station }
 import ./watcher { Watcher, check_recovery_within, watch }
 
@@ -43,6 +45,10 @@ test "no rule is broken by nights and groundings" (seed: u32) {
 test "no rule is broken by stops, with the smallest and largest numbers" (seed: u32) {
   set_time_limit(120s)
   _ = check_run(with_stops(odd_station(seed), seed), seed)
+}
+
+test "no rule is broken by limits in a run that ends early" (seed: u32) {
+  _ = check_run(with_limits(drawn(seed).station(thousandths(Int(seed) % 500)), seed), seed)
 }
 
 test "the survivors take over and inspect, in the shortest days that are accepted" (seed: u32) {

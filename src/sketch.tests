@@ -143,6 +143,21 @@ fn within_reach(take station: Station) -> Station {
   station
 }
 
+// Gives most of the drones a limit, which is often the distance between two posts, or a metre off.
+pub fn with_limits(take station: Station, seed: Int) -> Station {
+  var rng = random.new(seed + 2)
+  lengths = station.sections.map(section => Int(section.km.units))
+  for edit drone in station.drones {
+    if rng.below(4) == 0 { continue }
+    first = rng.below(lengths.size)
+    exact = lengths[first..rng.between(first + 1, lengths.size)].sum()
+    limit = one_of(edit rng, [exact, exact + 1, max(exact - 1, 1), rng.between(1, lengths.sum())])
+    drone.max_stretch_km = thousandths(limit)
+  }
+
+  station
+}
+
 // Adds a night, groundings or both. Days are of any length, and groundings are over by hour 24.
 pub fn with_stops(take station: Station, seed: Int) -> Station {
   var rng = random.new(seed + 1)

@@ -119,7 +119,8 @@ fn DroneEntry.profile(self, fence: Fence, schedule: Schedule) -> Profile {
     recharge_seconds: @recharge_minutes * 60,
   }
 
-  Profile(fence, @name, model, metres(@base_km), schedule.longest_trip())
+  max_stretch = @max_stretch_km.map(km => metres(km))
+  Profile(fence, @name, model, metres(@base_km), schedule.longest_trip(), max_stretch)
 }
 
 fn check_names(kind: Str, names: [Name]) {

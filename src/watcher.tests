@@ -417,13 +417,42 @@ fn is_recovered(world: World, survivors: [Int], section: Int) -> Bool {
     and world.coverage[section].last_checked > 86_400
 }
 
+// Returns how far past its limit a drone is, if these are the sections' holders.
+fn Watcher.past_limit(self, id: Int, holders: [Int]) -> Int {
+  limit = @station.drones[id].max_stretch_km else return 0
+  first = holders.find(id) else return 0
+  last = holders.find_last_where(holder => holder == id) else first
+  max(@posts[last + 1] - @posts[first] - limit.units, 0)
+}
+
+fn Watcher.past_limit_with(self, id: Int, section: Int, take holders: List<Int>) -> Int {
+  holders[section] = id
+  @past_limit(id, holders)
+}
+
 fn Watcher.check_opening(self) {
-  for section in 0..@inspection_times.size {
+  sections = List.filled_by(@station.sections.size, section => Int(section))
+  able = sections.map(section => @ids.filter(id => @can_reach(id, section)))
+  pairings = sections.flat_map(section => {
     middle = (@posts[section] + @posts[section + 1]) / 2
-    able = @ids.filter(id => @can_reach(id, section))
-    nearest = able.min_by(id => ((@tracks[id].position - middle).abs(), id))
-    expect @tracks.all(track => track.deeds[section].holder == nearest)
+    able[section].map(id => ((@tracks[id].position - middle).abs(), id, section))
+  })
+
+  nobody = -1
+  var holders: List<Int> = List.filled(sections.size, nobody)
+  for (_, id, section) in pairings.sorted() {
+    if holders[section] == nobody and @past_limit_with(id, section, holders) == 0 {
+      holders[section] = id
+    }
   }
+
+  for section in sections.filter(each => holders[each] == nobody) {
+    holders[section] = able[section].min_by(id => {
+      (@past_limit_with(id, section, holders) - @past_limit(id, holders), id)
+    }) else panic("a drone can reach each section")
+  }
+
+  expect @tracks.all(track => track.deeds.map(deed => deed.holder) == holders)
 }
 
 fn Watcher.check_second(edit self, world: World, now: Int) {

@@ -1,0 +1,56 @@
+// Which drone each section starts with.
+import ./briefing { OutOfReach, Profile }
+import ./fence { Fence, Span, distance, join }
+
+data Pairing { drone: Int, section: Int, distance: Int }
+
+// Each section goes to the nearest drone that has room for it. Every section has to be somebody's,
+// so one that's left over goes to the drone that it takes the least further past its limit.
+pub fn holders(fence: Fence, drones: [Profile]) -> List<Int> {
+  var chosen: List<Int?> = List.filled(fence.section_count(), none)
+  var stretches: List<Span?> = List.filled(drones.size, none)
+  for pairing in nearest_first(fence, drones) {
+    Pairing { drone, section, .. } = pairing
+    if chosen[section] is not none { continue }
+    stretch = join(stretches[drone], fence.section(section))
+    if drones[drone].fits(stretch) {
+      chosen[section] = drone
+      stretches[drone] = stretch
+    }
+  }
+
+  var opening_holders = List<Int>()
+  for section, choice in chosen {
+    span = fence.section(section)
+    holder = (choice else least_overstretched(drones, stretches, span))
+      else fail OutOfReach { section }
+    stretches[holder] = join(stretches[holder], span)
+    opening_holders.push(holder)
+  }
+
+  opening_holders
+}
+
+// Pairs each drone with each section that it can reach. Ties stay in order of drone, then section.
+fn nearest_first(fence: Fence, drones: [Profile]) -> List<Pairing> {
+  var pairings = List<Pairing>()
+  for drone, profile in drones {
+    for section in 0..fence.section_count() {
+      span = fence.section(section)
+      if profile.reach.covers(span) {
+        pairings.push(Pairing { drone, section, distance: distance(profile.base, span.middle()) })
+      }
+    }
+  }
+
+  pairings.sort_by_int(pairing => pairing.distance)
+  pairings
+}
+
+// Returns the drone that `span` would take the least further past its limit, if any can reach it.
+fn least_overstretched(drones: [Profile], stretches: [Span?], span: Span) -> Int? {
+  List
+    .filled_by(drones.size, id => Int(id))
+    .filter(id => drones[id].reach.covers(span))
+    .min_by(id => drones[id].added_excess(stretches[id], span))
+}
