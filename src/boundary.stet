@@ -8,7 +8,8 @@ import ./fence { join }
 data Division { left: Int, right: Int, left_count: Int, longer_lap: Int, sections_moved: Int }
 
 // Returns the sections that the ledger's owner should take from `peer`, so that the longer of their
-// two laps is as short as it can be. Drones bargain only if they're neighbors, or one has no work.
+// two laps is as short as their limits allow. Drones bargain only if they're neighbors, or one has
+// no work.
 pub fn sections_to_take(briefing: Briefing, ledger: Ledger, peer: Int) -> List<Int> {
   var movable = List<Int>()
   for section, deed in ledger.deeds {
@@ -41,6 +42,7 @@ fn possible_orders(briefing: Briefing, ledger: Ledger, a: Int, b: Int) -> List<(
   if first.middle() <= second.middle() { [(a, b)] } else { [(b, a)] }
 }
 
+// Returns the divisions that keep both drones within their limits.
 fn divisions(
   briefing: Briefing,
   ledger: Ledger,
@@ -55,11 +57,14 @@ fn divisions(
   var options = List<Division>()
   var sections_moved: Int = movable.count(section => ledger.holder(section) == left)
   for left_count in 0..=movable.size {
-    longer_lap = max(
-      briefing.lap_seconds(left, join(only_left, fence.stretch(movable[..left_count]))),
-      briefing.lap_seconds(right, join(only_right, fence.stretch(movable[left_count..]))),
-    )
-    options.push(Division { left, right, left_count, longer_lap, sections_moved })
+    left_stretch = join(only_left, fence.stretch(movable[..left_count]))
+    right_stretch = join(only_right, fence.stretch(movable[left_count..]))
+    if briefing.drones[left].fits(left_stretch) and briefing.drones[right].fits(right_stretch) {
+      longer_lap =
+        max(briefing.lap_seconds(left, left_stretch), briefing.lap_seconds(right, right_stretch))
+      options.push(Division { left, right, left_count, longer_lap, sections_moved })
+    }
+
     if movable.get(left_count) is some(next) {
       sections_moved += if ledger.holder(next) == left { -1 } else { 1 }
     }

@@ -6,9 +6,17 @@ import ./schedule { Period, Schedule }
 const ordinary = Model { speed_kmh: 60, range: 60_000, recharge_seconds: 0 }
 
 // A fence of twelve 1 km sections, with these drones at its first charger.
-fn briefing_for(models: [Model], chargers: [Int] = [0, 4000, 8000, 12_000]) -> Briefing {
+fn briefing_for(
+  models: [Model],
+  chargers: [Int] = [0, 4000, 8000, 12_000],
+  limits: [Int] = [],
+) -> Briefing {
   fence = Fence(List.filled(12, 1000), chargers)
-  Briefing(fence, models.map(model => Profile(fence, "", model, chargers[0])), 2)
+  profiles = List.filled_by(models.size, id => {
+    Profile(fence, "", models[id], chargers[0], max_stretch: limits.get(id))
+  })
+
+  Briefing(fence, profiles, 2)
 }
 
 // Holders are written as one digit for each section. Returns them after drones 0 and 1 have met.
@@ -66,6 +74,29 @@ test "a drone isn't given a stretch whose lap takes it past the end to charge" {
   expect after_meeting(briefing, "001111111111") == "000001111111"
 }
 
+test "a drone may be given exactly its limit, and no more" {
+  (limit, after) = each((5000, "000001111111"), (4999, "000011111111"), (999, "111111111111"))
+  briefing = briefing_for([ordinary, ordinary], limits: [limit])
+  expect after_meeting(briefing, each("011111111111", "000000000001")) == after
+}
+
+test "nothing moves if no division keeps both drones within their limits" {
+  briefing = briefing_for([ordinary, ordinary], limits: [6000, 5999])
+  before = each("001111111111", "000000000000", "000111000000")
+  expect after_meeting(briefing, before) == before
+}
+
+test "a third drone's sections in between count toward a limit" {
+  briefing = briefing_for([ordinary, ordinary, ordinary], limits: [4000])
+  expect after_meeting(briefing, "012211111111") == "002211111111"
+}
+
+test "the sections that only one drone can reach count toward its limit" {
+  short = Model { ..ordinary, speed_kmh: 10, range: 12_000 }
+  briefing = briefing_for([ordinary, short], [0], limits: [8000])
+  expect after_meeting(briefing, "111111000000") == "111100000000"
+}
+
 fn ten_minute_days(models: [Model], chargers: [Int]) -> Briefing {
   fence = Fence(List.filled(12, 1000), chargers)
   profiles = models.map(model => Profile(fence, "", model, 0, longest_trip: 600))
@@ -114,6 +145,12 @@ fn flown_lap(briefing: Briefing, drone: Int, from: Int, to: Int) -> Int {
   start.after_flying_to(from).after_flying_to(to).after_flying_to(home).time
 }
 
+fn longer_lap_by_boundary(briefing: Briefing) -> List<Int> {
+  List.filled_by(13, km => {
+    max(flown_lap(briefing, 0, 0, km * 1000), flown_lap(briefing, 1, km * 1000, 12_000))
+  })
+}
+
 test "no other boundary would shorten the longer of the two laps that are really flown" (
   chargers_km: Chargers,
   builds: [Build; 2],
@@ -121,10 +158,29 @@ test "no other boundary would shorten the longer of the two laps that are really
 ) {
   chargers = chargers_km.map(km => km * 1000).sorted()
   briefing = briefing_for(builds.map(build => build.model(chargers)), chargers)
-  longer_laps = List.filled_by(13, km => {
-    max(flown_lap(briefing, 0, 0, km * 1000), flown_lap(briefing, 1, km * 1000, 12_000))
-  })
-
+  longer_laps = longer_lap_by_boundary(briefing)
   after = after_meeting(briefing, "0".repeat(before) + "1".repeat(12 - before))
   expect after.bytes.is_sorted() and longer_laps[after.count("0")] == longer_laps.min()
+}
+
+test "no other boundary within both limits would shorten the longer lap" (
+  chargers_km: Chargers,
+  builds: [Build; 2],
+  limits_km: [InnerPost; 2],
+  boundary: InnerPost,
+) {
+  chargers = chargers_km.map(km => km * 1000).sorted()
+  limits = limits_km.map(km => km * 1000)
+  briefing = briefing_for(builds.map(build => build.model(chargers)), chargers, limits)
+  before = "0".repeat(boundary) + "1".repeat(12 - boundary)
+  after = after_meeting(briefing, before)
+  (first, last) = (12 - limits_km[1], limits_km[0])
+  if first > last {
+    expect after == before
+    return
+  }
+
+  longer_laps = longer_lap_by_boundary(briefing)
+  expect after.bytes.is_sorted() and first <= after.count("0") <= last
+  expect longer_laps[after.count("0")] == longer_laps[first..last + 1].min()
 }

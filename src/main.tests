@@ -505,3 +505,43 @@ test "another drone's sections in between count toward a limit" with scenarios {
     """
   check_output(plan, expected)
 }
+
+test "a quick drone bargains for no more than its limit" with scenarios {
+  var plan = night_station([
+    flyer("Kestrel", 0, limit: 45, speed_kmh: 150),
+    flyer("Galah", 60, speed_kmh: 30),
+  ])
+  plan.radio.range_km = 60
+  chart = """
+    Territories
+                 km 0                                          60
+    day 1 00:00  AAAAAAAAAAAAAAAAAAAAAAAABBBBBBBBBBBBBBBBBBBBBBBB  Kestrel has km 0-30
+                                                                   Galah has km 30-60
+    day 1 00:01  AAAAAAAAAAAAAAAAAAAAAAAAAAAAAAAABBBBBBBBBBBBBBBB  Kestrel has km 0-40
+                                                                   Galah has km 40-60
+
+    A  Kestrel (limit 45 km)
+    B  Galah
+    """
+  check_chart(plan, chart)
+}
+
+test "a bargain keeps both drones within their limits" with scenarios {
+  var plan = night_station([
+    flyer("Kestrel", 0, limit: 30, speed_kmh: 30),
+    flyer("Galah", 60, limit: 40, speed_kmh: 150),
+  ])
+  plan.radio.range_km = 60
+  chart = """
+    Territories
+                 km 0                                          60
+    day 1 00:00  AAAAAAAAAAAAAAAAAAAAAAAABBBBBBBBBBBBBBBBBBBBBBBB  Kestrel has km 0-30
+                                                                   Galah has km 30-60
+    day 1 00:01  AAAAAAAAAAAAAAAABBBBBBBBBBBBBBBBBBBBBBBBBBBBBBBB  Kestrel has km 0-20
+                                                                   Galah has km 20-60
+
+    A  Kestrel (limit 30 km)
+    B  Galah (limit 40 km)
+    """
+  check_chart(plan, chart)
+}
