@@ -7,10 +7,23 @@ import ./fence { join }
 // One way for two drones to divide the sections that both can reach.
 data Division { left: Int, right: Int, left_count: Int, longer_lap: Int, sections_moved: Int }
 
+// Takes what falls to the ledger's owner in a bargain with `peer`. A drone holds its old sections
+// until it sees them taken, so it may have no room yet. Then it takes nothing, and this is false.
+pub fn take_share(briefing: Briefing, edit ledger: Ledger, peer: Int) -> Bool {
+  share = sections_to_take(briefing, ledger, peer)
+  stretch = briefing.fence.stretch(ledger.sections_of(ledger.owner))
+  if briefing.drones[ledger.owner].added_excess(stretch, briefing.fence.stretch(share)) > 0 {
+    return false
+  }
+
+  ledger.take_over(share)
+  true
+}
+
 // Returns the sections that the ledger's owner should take from `peer`, so that the longer of their
 // two laps is as short as their limits allow. Drones bargain only if they're neighbors, or one has
 // no work.
-pub fn sections_to_take(briefing: Briefing, ledger: Ledger, peer: Int) -> List<Int> {
+fn sections_to_take(briefing: Briefing, ledger: Ledger, peer: Int) -> List<Int> {
   var movable = List<Int>()
   for section, deed in ledger.deeds {
     is_theirs = deed.holder == ledger.owner or deed.holder == peer

@@ -184,3 +184,17 @@ test "no other boundary within both limits would shorten the longer lap" (
   expect after.bytes.is_sorted() and first <= after.count("0") <= last
   expect longer_laps[after.count("0")] == longer_laps[first..last + 1].min()
 }
+
+type Holder = Int where 0 <= it <= 2
+type Run = Int where 1 <= it <= 3
+
+// Otherwise they'd answer each other's hellos for ever.
+test "one of two drones always has room to take its share first" (
+  runs: [(Holder, Run); 12],
+  limits_km: [InnerPost; 2],
+) {
+  holders = runs.flat_map(((holder, length)) => List.filled(length, Int(holder)))
+  briefing = briefing_for([ordinary, ordinary, ordinary], limits: limits_km.map(km => km * 1000))
+  var first = Ledger(0, holders[..12]), second = Ledger(1, holders[..12])
+  expect take_share(briefing, edit first, 1) or take_share(briefing, edit second, 0)
+}

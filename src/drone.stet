@@ -5,6 +5,9 @@
 // 2. reply. The first drone lets go of those, and takes its own and books their next meeting.
 // 3. confirm. The second drone lets go of those, and notes the meeting.
 // Any of them may be lost, late or repeated.
+//
+// A drone whose limit leaves it no room to take before it lets go answers a hello with a hello, so
+// that the other takes first. The two keep their order, so they can't both need that.
 import ./boundary
 import ./briefing { Briefing }
 import ./deeds { Deed, Ledger }
@@ -187,13 +190,16 @@ pub fn Drone.hear(edit self, message: Message, now: Int) -> Message? {
   for id in [@ledger.owner, peer] { @roll.note(id, Word { time: now, is_lost: false }) }
   @ledger.merge(message.deeds)
   @ledger.take_over(abandoned_sections(@briefing, @ledger, @roll))
+  var has_room = true
   if is_bargaining and message.stage is not :confirm {
     @patrol.note_bargaining(now)
-    @ledger.take_over(boundary.sections_to_take(@briefing, @ledger, peer))
+    has_room = boundary.take_share(@briefing, edit @ledger, peer)
   }
 
   @patrol.follow(@briefing, @ledger, @roll)
-  if message.stage is :hello { return @message(:reply, peer, now) }
+  if message.stage is :hello {
+    return @message(if has_room { :reply } else { :hello }, peer, now)
+  }
 
   @patrol.contacts[peer].last_exchange = now
   if is_bargaining {
