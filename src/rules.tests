@@ -51,9 +51,26 @@ test "no rule is broken by limits in a run that ends early" (seed: u32) {
   _ = check_run(with_limits(drawn(seed).station(thousandths(Int(seed) % 500)), seed), seed)
 }
 
+test "no rule is broken by limits, and the survivors still take over" (seed: u32) {
+  set_time_limit(120s)
+  check_run(with_limits(drawn(seed).station(hours), seed), seed).check_recovery()
+}
+
+test "no rule is broken by limits and stops, with the smallest and largest numbers" (seed: u32) {
+  set_time_limit(120s)
+  _ = check_run(with_limits(with_stops(odd_station(seed), seed), seed), seed)
+}
+
 test "the survivors take over and inspect, in the shortest days that are accepted" (seed: u32) {
   set_time_limit(120s)
   var station = drawn(seed).station(0)
+  station.drones[Int(seed) % station.drones.size].lost_at_hour = thousandths(Int(seed) % 300)
+  check_recovery_within(1000, with_daylight(station, dawn: 0, length: 1), seed)
+}
+
+test "survivors that have limits take over and inspect, in the shortest days" (seed: u32) {
+  set_time_limit(120s)
+  var station = with_limits(drawn(seed).station(0), seed)
   station.drones[Int(seed) % station.drones.size].lost_at_hour = thousandths(Int(seed) % 300)
   check_recovery_within(1000, with_daylight(station, dawn: 0, length: 1), seed)
 }

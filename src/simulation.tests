@@ -143,6 +143,20 @@ test "a drone on standby takes over from the one that was doing the work" {
   expect run(station, 1).section_counts() == [1, 1]
 }
 
+test "a drone goes past its limit to cover for a lost one" {
+  worn = DroneEntry { ..drone_at(0), max_stretch_km: km(each(1, 10)) }
+  world = run(station_with([worn, drone_at(60).lost_at(3)]), 1)
+  expect world.section_counts()[0] == 12
+  expect world.coverage.all(coverage => coverage.last_checked > 20 * 3600)
+}
+
+test "a drone that has covered for a lost one is bargained back within its limit" {
+  worn = DroneEntry { ..drone_at(0, 120), max_stretch_km: 10 }
+  world = run(station_with([worn, drone_at(30).lost_at(3), drone_at(60)]), 1)
+  expect world.misses_seen_by(0).any(miss => miss.gave_up)
+  expect world.section_counts() is [2, _, 10]
+}
+
 type CruiseSpeed = Int where 30 <= it <= 120
 type RechargeMinutes = Int where 0 <= it <= 90
 

@@ -45,6 +45,7 @@ pub data Watcher {
   sightings: List<List<Finding>>,  // For each piece of damage.
   homestead: Logbook,
   told_at: List<Int?>,
+  given_up_on: Set<Int> = Set(),
   events_seen: Int = 0,
   unsampled_events: List<Event> = [],
   samples: List<Sample> = [],
@@ -203,6 +204,7 @@ fn Watcher.check_miss(edit self, world: World, id: Int, miss: Miss, now: Int) {
   expect miss.gave_up == (miss.count >= @station.missed_meetings)
   if not miss.gave_up { return }
 
+  @given_up_on.add(miss.peer)
   for section, deed in @tracks[id].deeds {
     if deed.holder == miss.peer and @can_reach(id, section) {
       expect world.fleet.drones[id].ledger.deeds[section].edition > deed.edition
@@ -282,6 +284,7 @@ fn Watcher.check_hearsay(edit self, world: World, id: Int) {
       or peers.any(peer => drones[peer].ledger.deeds[section].edition >= deed.edition)
   }
 
+  @check_limit(id, deeds)
   @tracks[id].inspected = logbook.last_inspected
   @tracks[id].findings = logbook.findings
   @tracks[id].deeds = deeds
@@ -428,6 +431,13 @@ fn Watcher.past_limit(self, id: Int, holders: [Int]) -> Int {
 fn Watcher.past_limit_with(self, id: Int, section: Int, take holders: List<Int>) -> Int {
   holders[section] = id
   @past_limit(id, holders)
+}
+
+// Only covering for another drone can take one further past its limit.
+fn Watcher.check_limit(self, id: Int, deeds: [Deed]) {
+  before = @past_limit(id, @tracks[id].deeds.map(deed => deed.holder))
+  expect @past_limit(id, deeds.map(deed => deed.holder)) <= before
+    or @given_up_on.any(other => other != id)
 }
 
 fn Watcher.check_opening(self) {
