@@ -7,16 +7,45 @@ import ./fence { join }
 // One way for two drones to divide the sections that both can reach.
 data Division { left: Int, right: Int, left_count: Int, longer_lap: Int, sections_moved: Int }
 
+// Whether a drone's stretch ends up within its limit, or else no longer than it was.
+pub spec fn keeps_to_limit(briefing: Briefing, before: Ledger, after: Ledger) -> Bool {
+  limit = briefing.drones.get(before.owner)?.max_stretch else return true
+  posts = briefing.fence.posts
+  every length: Int {
+    if length >= limit and before.is_within(length, posts) { after.is_within(length, posts) }
+  }
+}
+
 // Takes what falls to the ledger's owner in a bargain with `peer`. A drone holds its old sections
 // until it sees them taken, so it may have no room yet. Then it takes nothing, and this is false.
 pub fn take_share(briefing: Briefing, edit ledger: Ledger, peer: Int) -> Bool {
+  claim ledger.follows(old ledger, [])
+  claim keeps_to_limit(briefing, old ledger, ledger)
+
   share = sections_to_take(briefing, ledger, peer)
-  stretch = briefing.fence.stretch(ledger.sections_of(ledger.owner))
-  if briefing.drones[ledger.owner].added_excess(stretch, briefing.fence.stretch(share)) > 0 {
-    return false
+  own = ledger.sections_of(ledger.owner)
+  stretch = briefing.fence.stretch(own)
+  more = briefing.fence.stretch(share)
+  if briefing.drones[ledger.owner].added_excess(stretch, more) > 0 { return false }
+
+  spec posts = briefing.fence.posts
+  prove every length: Int {
+    if ledger.is_within(length, posts) and stretch is some(span) { span.to - span.from <= length }
+  }
+
+  prove every section in own {
+    stretch is some(span) and span.from <= posts[section] and posts[section + 1] <= span.to
+  }
+
+  prove every section in share {
+    more is some(span) and span.from <= posts[section] and posts[section + 1] <= span.to
   }
 
   ledger.take_over(share)
+  prove every section, deed in ledger.deeds {
+    if deed.holder == ledger.owner { own.has(section) or share.has(section) }
+  }
+
   true
 }
 
@@ -24,8 +53,12 @@ pub fn take_share(briefing: Briefing, edit ledger: Ledger, peer: Int) -> Bool {
 // two laps is as short as their limits allow. Drones bargain only if they're neighbors, or one has
 // no work.
 fn sections_to_take(briefing: Briefing, ledger: Ledger, peer: Int) -> List<Int> {
+  claim result.is_sorted()
+
   var movable = List<Int>()
   for section, deed in ledger.deeds {
+    invariant movable.is_sorted() and every earlier in movable { earlier < section }
+
     is_theirs = deed.holder == ledger.owner or deed.holder == peer
     if is_theirs
         and briefing.can_reach(ledger.owner, section)
@@ -43,6 +76,7 @@ fn sections_to_take(briefing: Briefing, ledger: Ledger, peer: Int) -> List<Int> 
     movable[best.left_count..]
   }
 
+  prove share.is_sorted()
   share.filter(section => not ledger.holds(section))
 }
 

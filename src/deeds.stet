@@ -28,6 +28,17 @@ pub fn Ledger.holder(self, section: Int) -> Int { @deeds[section].holder }
 
 pub fn Ledger.holds(self, section: Int) -> Bool { @deeds[section].holder == @owner }
 
+// Whether the owner's stretch is no longer than `length`.
+pub spec fn Ledger.is_within(self, length: Int, posts: [Int]) -> Bool {
+  every first in 0..min(@deeds.size, posts.size - 1) {
+    every last in first..min(@deeds.size, posts.size - 1) {
+      if @deeds[first].holder == @owner and @deeds[last].holder == @owner {
+        posts[last + 1] - posts[first] <= length
+      }
+    }
+  }
+}
+
 // The only way that a ledger may change: each deed stays, or gives way to a higher one that either
 // was heard or names the ledger's owner.
 pub spec fn Ledger.follows(self, before: Ledger, heard: [Deed]) -> Bool {
@@ -41,11 +52,19 @@ pub spec fn Ledger.follows(self, before: Ledger, heard: [Deed]) -> Bool {
 pub fn Ledger.take_over(edit self, sections: [Int]) {
   claim @follows(old self, [])
   claim every section in sections { @holds(section) }
+  claim every section, deed in @deeds { sections.has(section) or deed == (old @deeds)[section] }
 
   for section in sections {
     if not @holds(section) {
       @deeds[section] = Deed { edition: @deeds[section].edition + 1, holder: @owner }
     }
+  }
+}
+
+// Whether none of the deeds that name the owner is news to it.
+pub spec fn Ledger.knows_own(self, heard: [Deed]) -> Bool {
+  every section, deed in heard {
+    if deed.holder == @owner { section < @deeds.size and not deed.outranks(@deeds[section]) }
   }
 }
 

@@ -61,6 +61,12 @@ pub spec fn Drone.is_at_launch(self, briefing: Briefing, id: Int) -> Bool {
     and every time in @logbook.last_inspected { time is none }
 }
 
+pub spec fn Drone.keeps_to_limit(self, before: Drone) -> Bool {
+  boundary.keeps_to_limit(@briefing, before.ledger, @ledger)
+}
+
+pub spec fn Drone.knows_of_no_loss(self) -> Bool { @roll.has_no_losses() }
+
 pub fn Drone.new(briefing: Frozen<Briefing>, id: Int) -> Drone {
   claim result.is_at_launch(briefing, id)
   claim result.ledger.is_opening(id, briefing.opening_holders)
@@ -122,6 +128,8 @@ fn abandoned_sections(briefing: Briefing, ledger: Ledger, roll: Roll) -> List<In
     result.has(section) == (roll.is_lost(deed.holder) and briefing.can_reach(ledger.owner, section))
   }
 
+  claim if roll.has_no_losses() { result.is_empty() }
+
   var sections = List<Int>()
   for section, deed in ledger.deeds {
     if roll.is_lost(deed.holder) and briefing.can_reach(ledger.owner, section) {
@@ -177,6 +185,11 @@ pub fn Drone.hear(edit self, message: Message, now: Int) -> Message? {
     }
   }
 
+  // Only covering for a lost drone can take this one past its limit.
+  claim if @knows_of_no_loss() and (old @ledger).knows_own(message.deeds) {
+    @keeps_to_limit(old self)
+  }
+
   claim identical(@pass, old @pass) and @logbook.follows(old @logbook, message.logbook)
   claim identical(@patrol.aircraft, old @patrol.aircraft)
   claim @ledger.follows(old @ledger, message.deeds)
@@ -190,12 +203,19 @@ pub fn Drone.hear(edit self, message: Message, now: Int) -> Message? {
   for id in [@ledger.owner, peer] { @roll.note(id, Word { time: now, is_lost: false }) }
   @ledger.merge(message.deeds)
   @ledger.take_over(abandoned_sections(@briefing, @ledger, @roll))
+  spec is_only_bargaining = @knows_of_no_loss() and (old @ledger).knows_own(message.deeds)
+  prove every section, deed in @ledger.deeds {
+    if is_only_bargaining and deed.holder == @ledger.owner { deed == (old @ledger.deeds)[section] }
+  }
+
+  prove if is_only_bargaining { @keeps_to_limit(old self) }
   var has_room = true
   if is_bargaining and message.stage is not :confirm {
     @patrol.note_bargaining(now)
     has_room = boundary.take_share(@briefing, edit @ledger, peer)
   }
 
+  prove if is_only_bargaining { @keeps_to_limit(old self) }
   @patrol.follow(@briefing, @ledger, @roll)
   if message.stage is :hello {
     return @message(if has_room { :reply } else { :hello }, peer, now)

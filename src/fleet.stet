@@ -125,6 +125,11 @@ pub fn Fleet.deliver_beacon(edit self, from: Int, to: Int, now: Int, answer_arri
 }
 
 pub fn Fleet.deliver(edit self, index: Int, now: Int, answer_arrivals: [Int]) {
+  // No message takes a drone past its limit, unless it thinks that another is lost.
+  claim every id, drone in @drones {
+    if drone.knows_of_no_loss() { drone.keeps_to_limit((old @drones)[id]) }
+  }
+
   packet = @in_air.swap_remove(index)
   answer = @drones[packet.to].hear(packet.message, now) else return
   @send(answer, packet.message.from, answer_arrivals)

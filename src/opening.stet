@@ -4,12 +4,28 @@ import ./fence { Fence, Span, distance, join }
 
 data Pairing { drone: Int, section: Int, distance: Int }
 
+spec fn can_reach(fence: Fence, drones: [Profile], drone: Int, section: Int) -> Bool {
+  0 <= drone < drones.size
+    and 0 <= section < fence.posts.size - 1
+    and drones[drone].reach.from <= fence.posts[section]
+    and fence.posts[section + 1] <= drones[drone].reach.to
+}
+
 // Each section goes to the nearest drone that has room for it. Every section has to be somebody's,
 // so one that's left over goes to the drone that it takes the least further past its limit.
 pub fn holders(fence: Fence, drones: [Profile]) -> List<Int> {
+  claim if succeeds {
+    result.size == fence.section_count()
+      and every section, holder in result { can_reach(fence, drones, holder, section) }
+  }
+
   var chosen: List<Int?> = List.filled(fence.section_count(), none)
   var stretches: List<Span?> = List.filled(drones.size, none)
   for pairing in nearest_first(fence, drones) {
+    invariant every at, choice in chosen {
+      if choice is some(id) { can_reach(fence, drones, id, at) }
+    }
+
     Pairing { drone, section, .. } = pairing
     if chosen[section] is not none { continue }
     stretch = join(stretches[drone], fence.section(section))
@@ -33,6 +49,8 @@ pub fn holders(fence: Fence, drones: [Profile]) -> List<Int> {
 
 // Pairs each drone with each section that it can reach. Ties stay in order of drone, then section.
 fn nearest_first(fence: Fence, drones: [Profile]) -> List<Pairing> {
+  claim every pairing in result { can_reach(fence, drones, pairing.drone, pairing.section) }
+
   var pairings = List<Pairing>()
   for drone, profile in drones {
     for section in 0..fence.section_count() {

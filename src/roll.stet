@@ -12,6 +12,10 @@ pub fn Roll.new(drone_count: Int) -> Roll {
 
 pub fn Roll.is_lost(self, drone: Int) -> Bool { @words[drone].is_lost }
 
+pub spec fn Roll.has_no_losses(self) -> Bool {
+  every word in @words { not word.is_lost }
+}
+
 pub fn Roll.note(edit self, drone: Int, word: Word) {
   known = @words[drone]
   if word.time > known.time or (word.time == known.time and not word.is_lost) {
