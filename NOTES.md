@@ -5,9 +5,9 @@
   limit. It can't leave the rest to a drone with more room, which may be lost too. So a false alarm
   can also take it past. It stays there until a bargain has a division within both drones' limits.
 - **What if the limits leave a section with nobody at the opening?** Rule 1 outranks the limit, and
-  the station isn't refused, since a bargain may yet fit everyone. From the fence's start, each such
-  section goes to the drone that can reach it and that it takes the least further past its limit. The
-  first in the file wins a tie.
+  the station isn't refused, since a bargain may yet fit everyone. Each such section goes to the
+  drone, among those that can reach it, whose stretch from the pairings is nearest to its middle. A
+  drone with no stretch counts from its base, and the first in the file wins a tie.
 
 ## Rules that must always hold
 1. Every section is some drone's job, however a boundary exchange is interrupted. Overlap is allowed.

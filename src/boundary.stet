@@ -26,7 +26,7 @@ pub fn take_share(briefing: Briefing, edit ledger: Ledger, peer: Int) -> Bool {
   own = ledger.sections_of(ledger.owner)
   stretch = briefing.fence.stretch(own)
   more = briefing.fence.stretch(share)
-  if briefing.drones[ledger.owner].added_excess(stretch, more) > 0 { return false }
+  if not briefing.drones[ledger.owner].has_room(stretch, more) { return false }
 
   spec posts = briefing.fence.posts
   prove every length: Int {

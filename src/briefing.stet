@@ -38,9 +38,9 @@ fn Profile.excess(self, stretch: Span?) -> Int {
 
 pub fn Profile.fits(self, stretch: Span?) -> Bool { @excess(stretch) == 0 }
 
-// Returns how much further past its limit the drone would be with `more` added to its stretch.
-pub fn Profile.added_excess(self, stretch: Span?, more: Span?) -> Int {
-  @excess(join(stretch, more)) - @excess(stretch)
+// Whether the drone can add `more` to its stretch without going past its limit, or further past.
+pub fn Profile.has_room(self, stretch: Span?, more: Span?) -> Bool {
+  @excess(join(stretch, more)) == @excess(stretch)
 }
 
 pub type Briefing {

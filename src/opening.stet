@@ -12,7 +12,7 @@ spec fn can_reach(fence: Fence, drones: [Profile], drone: Int, section: Int) -> 
 }
 
 // Each section goes to the nearest drone that has room for it. Every section has to be somebody's,
-// so one that's left over goes to the drone that it takes the least further past its limit.
+// so one that's left over joins the nearest stretch, though that takes a drone past its limit.
 pub fn holders(fence: Fence, drones: [Profile]) -> List<Int> {
   claim if succeeds {
     result.size == fence.section_count()
@@ -38,9 +38,8 @@ pub fn holders(fence: Fence, drones: [Profile]) -> List<Int> {
   var opening_holders = List<Int>()
   for section, choice in chosen {
     span = fence.section(section)
-    holder = (choice else least_overstretched(drones, stretches, span))
+    holder = (choice else nearest_by_stretch(drones, stretches, span))
       else fail OutOfReach { section }
-    stretches[holder] = join(stretches[holder], span)
     opening_holders.push(holder)
   }
 
@@ -65,10 +64,14 @@ fn nearest_first(fence: Fence, drones: [Profile]) -> List<Pairing> {
   pairings
 }
 
-// Returns the drone that `span` would take the least further past its limit, if any can reach it.
-fn least_overstretched(drones: [Profile], stretches: [Span?], span: Span) -> Int? {
-  List
-    .filled_by(drones.size, id => Int(id))
-    .filter(id => drones[id].reach.covers(span))
-    .min_by(id => drones[id].added_excess(stretches[id], span))
+// Among the drones that can reach `span`, returns the one whose stretch is nearest to its middle.
+// A drone with no stretch counts from its base.
+fn nearest_by_stretch(drones: [Profile], stretches: [Span?], span: Span) -> Int? {
+  middle = span.middle()
+  able = List.filled_by(drones.size, id => Int(id)).filter(id => drones[id].reach.covers(span))
+  able.min_by(id => {
+    place =
+      stretches[id].map(stretch => middle.clamp(stretch.from, stretch.to)) else drones[id].base
+    distance(place, middle)
+  })
 }

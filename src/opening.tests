@@ -19,3 +19,7 @@ test "a section that fits nobody's limit is still somebody's" {
   expect opening([(6000, 2000), (6000, 2000)]) == "111100"
   expect opening([(0, 2000), (6000, 2500)]) == "000111"
 }
+
+test "drones whose limits fit no section share the fence by their bases" {
+  expect opening([(6000, 1), (3000, 1), (0, 1)]) == "211100"
+}

@@ -443,9 +443,9 @@ fn Watcher.check_limit(self, id: Int, deeds: [Deed]) {
 fn Watcher.check_opening(self) {
   sections = List.filled_by(@station.sections.size, section => Int(section))
   able = sections.map(section => @ids.filter(id => @can_reach(id, section)))
+  middles = sections.map(section => (@posts[section] + @posts[section + 1]) / 2)
   pairings = sections.flat_map(section => {
-    middle = (@posts[section] + @posts[section + 1]) / 2
-    able[section].map(id => ((@tracks[id].position - middle).abs(), id, section))
+    able[section].map(id => ((@tracks[id].position - middles[section]).abs(), id, section))
   })
 
   nobody = -1
@@ -456,9 +456,16 @@ fn Watcher.check_opening(self) {
     }
   }
 
+  places = @ids.map(id => {
+    var posts =
+      sections.filter(each => holders[each] == id).flat_map(each => copy @posts[each..each + 2])
+    if posts.is_empty() { posts.push(@tracks[id].position) }
+    posts
+  })
+
   for section in sections.filter(each => holders[each] == nobody) {
     holders[section] = able[section].min_by(id => {
-      (@past_limit_with(id, section, holders) - @past_limit(id, holders), id)
+      (places[id].map(place => (place - middles[section]).abs()).sorted()[0], id)
     }) else panic("a drone can reach each section")
   }
 
