@@ -35,6 +35,14 @@ sed 's/^{/{"daylight": {"from_hour": 6, "to_hour": 18}, "groundings": [{"from_ho
 # With no limits in the file, this is the report that it got before there were any.
 [ "$(cksum < out)" = '4050318402 216999' ]
 
+# No section waits for two days of flying time, even if the drones' limits can't cover the fence.
+for limit in 101 0.001; do
+  sed "s/\"base_km\"/\"max_stretch_km\": $limit, &/g" days.json > worn.json
+  "$PROGRAM" worn.json > out
+  [ "$(grep -c "(limit $limit km)" out)" = 56 ]
+  [ "$(awk '/^s[0-9]+ / && $6 + 0 < 48' out | wc -l)" -eq 2000 ]
+done
+
 cat > extreme.json <<'END'
 {
   "hours": 1000,
