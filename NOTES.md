@@ -59,7 +59,7 @@
 - A drone waits by what it last knew of its neighbor's lap, so there are occasional false alarms while
   boundaries move.
 - No radio is refused for being poor.
-- Drones share a clock, and know the fence, the chargers and each other's speeds and batteries.
+- Drones share a clock, and know the fence, the chargers and each other's speeds, batteries and limits.
 - At the opening, each pairing of a drone with a section that it can reach is tried, nearest first,
   from the base to the section's middle, which is rounded down to a metre. Ties go to the first drone
   in the file, and then to the section nearer the fence's start. The drone gets the section if nobody
