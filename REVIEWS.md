@@ -71,3 +71,92 @@ README.md or NOTES.md allows each of these, but they could hurt a manager.
 - **Is over a week too long to cover a loss in short days?** With four hours of daylight, one of two
   drones on a 77 km fence was lost at hour 0. The survivor held one section inside the lost drone's
   stretch, and gave up on it at hour 199.
+
+## 2027-01-08, second review, at 0d3eac2
+
+The code is as it was, so bugs 1 and 2 stand. This time I looked at whether sections get inspected,
+damage gets found and word gets home. I ran about 17,500 accepted generated stations for 20 days each,
+with repeated groundings, slow chargers, radios of up to 300 km, delays of up to ten minutes, and
+several losses and outages. None panicked or hung. Links, pipes, a byte order mark, CRLF, a repeated
+key, a file given twice over, the extreme seeds and a full disk were all handled. A year with 1,000
+groundings or 2,000 pieces of damage takes under 7 s, and so do ten days with 5,000 sections. The
+slowest runs, of 12 and 56 drones with radios of 300 km or more, took 31 s. I found two more bugs.
+
+### Bug 3. Short, repeated groundings leave fence unchecked for weeks, with no alarm
+
+Both inputs need their `groundings` written out.
+
+**A loss is never noticed.** Ground the drones for half an hour in every eight, from hour 8 to 8.5,
+16 to 16.5, and so on up to 472 to 472.5.
+
+    {"hours": 480, "chargers_km": [0], "radio": {"range_km": 1},
+     "sections": [{"name": "Gate", "km": 15}, {"name": "Bore", "km": 15}],
+     "drones": [
+      {"name": "Kestrel", "speed_kmh": 60, "range_km": 60, "recharge_minutes": 480, "base_km": 0},
+      {"name": "Galah", "speed_kmh": 90, "range_km": 60, "recharge_minutes": 360, "base_km": 0,
+       "lost_at_hour": 30}],
+     "groundings": [{"from_hour": 8, "to_hour": 8.5}, ...]}
+
+*The right answer.* By SPEC.md and rule 5, Kestrel should give up on Galah and inspect Bore. The whole
+fence is an hour's flight, there and back. With no groundings, it takes over on day 3 at 06:09.
+
+*What it did.* The chart ends at "Galah is lost at km 0", on day 2. Kestrel flies Gate 218 times in the
+run, and never counts a miss. Bore goes unchecked for 455 hours, of which 427 are flying time. Seeds 1
+to 8 all do it. With `hours` at 520, Kestrel takes over on day 21, after the last grounding.
+
+**A healthy drone stops inspecting its stretch, and records stop getting home.** Ground them for half
+an hour in every six, from hour 6 to 6.5, and so on up to 474 to 474.5.
+
+    {"hours": 480, "chargers_km": [0, 55], "radio": {"range_km": 1},
+     "sections": [{"name": "Gate", "km": 10}, {"name": "Bore", "km": 15}, {"name": "Creek", "km": 10},
+      {"name": "Ridge", "km": 20}],
+     "drones": [
+      {"name": "Kestrel", "speed_kmh": 90, "range_km": 80, "recharge_minutes": 480, "base_km": 55},
+      {"name": "Galah", "speed_kmh": 45, "range_km": 80, "recharge_minutes": 480, "base_km": 55},
+      {"name": "Brolga", "speed_kmh": 60, "range_km": 60, "recharge_minutes": 180, "base_km": 55}],
+     "damage": [{"what": "Wire down", "km": 20, "hour": 10}, {"what": "Dingo dig", "km": 40, "hour": 10}],
+     "groundings": [{"from_hour": 6, "to_hour": 6.5}, ...]}
+
+*The right answer.* Brolga holds Bore, and README.md says that a drone flies back and forth over its
+stretch, and leaves as soon as its route fits before the next stop. Its trip takes 50 minutes, and the
+groundings are 5.5 hours apart. With none, Bore waits at most 3h 36m, and the homestead hears of both
+pieces of damage on day 1.
+
+*What it did.* Bore gets 4 inspections, and then none for 475h 37m. "Wire down" is "not found". Kestrel
+finds "Dingo dig" on day 1 at 13:30, and the homestead is never told. The chart shows nothing wrong.
+Seeds 1 and 6 do it, and the others up to 8 don't.
+
+Of 573 small stations with a loss and a half-hour grounding every 4 to 12 hours, 85 ended with reachable
+fence still the lost drone's. Records also stopped getting home, though rarely, with `daylight` and one
+grounding a day.
+
+### Bug 4. A spare keeps giving up on a healthy drone whose stretch has no charger
+
+This is like bug 2, but no stretch lies inside another's, so a fix should be tried on both.
+
+    {"hours": 720, "chargers_km": [4], "radio": {"range_km": 1},
+     "sections": [{"name": "Gate", "km": 2}, {"name": "Bore", "km": 8}],
+     "drones": [
+      {"name": "Kestrel", "speed_kmh": 45, "range_km": 60, "recharge_minutes": 20, "base_km": 4},
+      {"name": "Galah", "speed_kmh": 60, "range_km": 100, "recharge_minutes": 240, "base_km": 4},
+      {"name": "Spare", "speed_kmh": 90, "range_km": 60, "recharge_minutes": 240, "base_km": 4}]}
+
+**The right answer.** The first minute's division, with Galah on km 0-2 and Kestrel on km 2-10, should
+stand, and nobody should be given up on. There are no losses or stops, and the radio loses nothing.
+NOTES.md allows only "occasional false alarms while boundaries move". Without Spare, there's no miss.
+
+**What it did.** "Spare gives up on Galah" 104 times, from day 1 06:19 to day 30 23:40, and km 0-2 keeps
+going round the three drones. Seeds 1 to 8 give up 103 or 104 times.
+
+### For the owner to decide
+
+NOTES.md allows both of these, but they could hurt a manager.
+
+- **Should a drone keep a stretch that the groundings never let it fly?** Take sections of 5 and 60 km,
+  one charger at km 0, daylight from 6 to 18, and a grounding from 10 to 14 on each of 20 days. Two drones
+  have a range of 150 km. The first flies at 30 km/h and charges in 30 minutes, and the second flies at 90
+  and charges in 300. The first holds everything, though its trip is longer than four hours. The second,
+  which needs 87 minutes, stands by. Neither section is inspected once in 160 hours of flying time, not
+  even the 5 km beside the charger, and the exit code is 0.
+- **Should damage that's dated after the run be listed as "not found"?** In a run of 24 hours, damage at
+  hour 100 is shown as having happened on day 5, and reads as if the drones had missed it.
