@@ -1,8 +1,9 @@
 import random
 import ./drone { Stage }
+import ./sketch { grounded_every }
 import ./station {
-  Damage, Daylight, DroneEntry, Grounding, Hours, Km, Outage, Positive, RadioEntry, Section,
-  Thousandths,
+  Damage, Daylight, DroneEntry, Grounding, Hours, Km, Minutes, Outage, Positive, RadioEntry,
+  Section, Thousandths,
 }
 
 fn km(count: Int) -> Km { Thousandths.units(count * 1000) }
@@ -335,4 +336,37 @@ test "neighbors whose days have no room for a meeting don't ask for one all nigh
   }
 
   expect 0 < seconds_talking < 100
+}
+
+fn flyer(base_km: Km, speed_kmh: Positive, range_km: Km, recharge_minutes: Minutes) -> DroneEntry {
+  DroneEntry { name: "drone", speed_kmh, range_km, recharge_minutes, base_km }
+}
+
+fn station_of(lengths: [Km], chargers_km: [Km], drones: [DroneEntry], hours: Hours) -> Station {
+  Station {
+    hours,
+    sections: List.filled_by(lengths.size, n => Section { name: "section {n}", km: lengths[n] }),
+    chargers_km: copy chargers_km,
+    drones: List.filled_by(drones.size, id => DroneEntry { ..drones[id], name: "drone {id}" }),
+    radio: RadioEntry { range_km: 1 },
+  }
+}
+
+test "a drone that charges for longer than the gaps between groundings covers for a lost one" {
+  drones = [flyer(0, 60, 60, 480), flyer(0, 90, 60, 360).lost_at(30)]
+  station = grounded_every(8, 0.5, station_of([15, 15], [0], drones, 480))
+  world = run(station, 1)
+  expect world.section_counts()[0] == 2 and world.longest_waits()[1] < (120 - 30) * 3600
+}
+
+test "drones that charge for longer than the gaps between groundings inspect, and report damage" {
+  drones = [flyer(55, 90, 80, 480), flyer(55, 45, 80, 480), flyer(55, 60, 60, 180)]
+  var station = grounded_every(6, 0.5, station_of([10, 15, 10, 20], [0, 55], drones, 480))
+  station.damage = [
+    Damage { what: "Wire down", km: 20, hour: 10 },
+    Damage { what: "Dingo dig", km: 40, hour: 10 },
+  ]
+  world = run(station, each(1..9))
+  expect world.longest_waits().all(wait => wait <= 24 * 3600)
+  expect world.reported_at.count((_, time) => time < 72 * 3600) == 2
 }

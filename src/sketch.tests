@@ -172,6 +172,16 @@ pub fn with_stops(take station: Station, seed: Int) -> Station {
   with_daylight(station, dawn, rng.between(1, one_of(edit rng, [1, 1000, 24_000])))
 }
 
+// Grounds the drones at each multiple of `period`, until the run ends.
+pub fn grounded_every(period: Hours, lasts: Hours, take station: Station) -> Station {
+  for from in period.units..station.hours.units by period.units {
+    from_hour = thousandths(from)
+    station.groundings.push(Grounding { from_hour, to_hour: from_hour + lasts })
+  }
+
+  station
+}
+
 // Gives the station the shortest days, of at least `length`, in which it isn't refused. Both
 // numbers are thousandths of an hour.
 pub fn with_daylight(station: Station, dawn: Int, length: Int) -> Station {
