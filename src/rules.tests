@@ -3,10 +3,11 @@ import ./expected { check_report }
 import ./report
 import ./simulation
 import ./sketch {
-  DroneSketch, Sketch, drawn, odd_station, thousandths, with_daylight, with_limits, with_stops,
+  DroneSketch, Sketch, drawn, odd_station, thousandths, with_daylight, with_limits,
+  with_repeated_groundings, with_slow_charging, with_stops,
 }
 import ./station { Station }
-import ./watcher { Watcher, check_recovery_within, watch }
+import ./watcher { Watcher, check_recovery_within, check_waits_within, watch }
 
 // Every loss and outage is over in the first 12 hours, which leaves the survivors time to recover.
 const hours = 48
@@ -73,6 +74,15 @@ test "survivors that have limits take over and inspect, in the shortest days" (s
   var station = with_limits(drawn(seed).station(0), seed)
   station.drones[Int(seed) % station.drones.size].lost_at_hour = thousandths(Int(seed) % 300)
   check_recovery_within(1000, with_daylight(station, dawn: 0, length: 1), seed)
+}
+
+test "the survivors take over and keep inspecting, however often groundings come" (seed: u32) {
+  set_time_limit(120s)
+  var station = with_slow_charging(drawn(seed).station(12 * 24), seed)
+  edit lost = station.drones[Int(seed) % station.drones.size]
+  lost.lost_at_hour = thousandths(Int(seed) % 30_000)
+  lost.speed_kmh = 10 + Int(seed) % 91
+  check_waits_within(6, with_repeated_groundings(station, seed), seed)
 }
 
 test "a drone with a tight timetable still gives up on its lost neighbor" {

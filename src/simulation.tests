@@ -370,3 +370,18 @@ test "drones that charge for longer than the gaps between groundings inspect, an
   expect world.longest_waits().all(wait => wait <= 24 * 3600)
   expect world.reported_at.count((_, time) => time < 72 * 3600) == 2
 }
+
+test "a lost drone is covered for, though the gaps between groundings were too short for it" {
+  // With a long-range radio they could book a meeting, and without one the survivor has to wait.
+  var station = station_with([drone_at(0), drone_at(60, 20).lost_at(1)])
+  station.hours = 240
+  station.radio.range_km = km(each(1, 60))
+  expect run(grounded_every(0.5, 0.25, station), 1).longest_waits().all(wait => wait < 48 * 3600)
+}
+
+test "a drone goes on to the next charger if no gap between groundings has room to turn back" {
+  // It takes 20 minutes between the chargers, and 36 to km 18 and back.
+  short = DroneEntry { ..flyer(20, 60, 60, 0), max_stretch_km: 2 }
+  station = station_of([18, 2], [0, 20], [flyer(0, 60, 60, 0), short], 240)
+  expect run(grounded_every(1, 0.5, station), 1).longest_waits().all(wait => wait < 48 * 3600)
+}

@@ -2,7 +2,7 @@
 import random { Rng }
 import ./station {
   Damage, Daylight, Delay, DroneEntry, Grounding, Hours, Outage, Percent, RadioEntry, Section,
-  Station, Thousandths,
+  Station, Thousandths, seconds,
 }
 
 pub type Length = Int where 200 <= it <= 2000
@@ -180,6 +180,39 @@ pub fn grounded_every(period: Hours, lasts: Hours, take station: Station) -> Sta
   }
 
   station
+}
+
+// Gives the drones big batteries that may take hours to fill, and a clear radio of 1 km.
+pub fn with_slow_charging(take station: Station, seed: Int) -> Station {
+  var rng = random.new(seed + 3)
+  station.radio = RadioEntry { range_km: 1 }
+  for edit drone in station.drones {
+    range = one_of(edit rng, [0, 30_000, 60_000]) + drone.range_km.units
+    drone.range_km = thousandths(range)
+    drone.recharge_minutes = range * one_of(edit rng, [0, 4, 8]) / 1000
+  }
+
+  station
+}
+
+// Grounds the drones all through the run. The gaps fit the survivors' trips, often only just, and
+// may not fit a lost drone's.
+pub fn with_repeated_groundings(station: Station, seed: Int) -> Station {
+  var rng = random.new(seed + 4)
+  var gap = rng.between(100, one_of(edit rng, [100, 4000, 8000]))
+  while not fits_survivors_trips(station, thousandths(gap)) { gap += 10 }
+  lasts = rng.between(1, gap)
+  grounded_every(thousandths(gap + lasts), thousandths(lasts), station)
+}
+
+fn fits_survivors_trips(station: Station, gap: Hours) -> Bool {
+  briefing = station.briefing()
+  every id, drone in briefing.drones {
+    reach = briefing.aircraft[id].pace.reach(drone.base, seconds(gap) - 1)
+    station.drones[id].lost_at_hour is not none or every section in 0..station.sections.size {
+      reach.covers(briefing.fence.section(section)) == briefing.can_reach(id, section)
+    }
+  }
 }
 
 // Gives the station the shortest days, of at least `length`, in which it isn't refused. Both

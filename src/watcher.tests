@@ -415,6 +415,18 @@ pub fn check_recovery_within(days: Int, station: Station, seed: Int) {
   }
 }
 
+// No section that a survivor can reach waits longer than this, at any time in the run.
+pub fn check_waits_within(days: Int, station: Station, seed: Int) {
+  watcher = Watcher(station, World(station, seed))
+  survivors = watcher.ids.filter(id => station.drones[id].lost_at_hour is none)
+  world = simulation.run(station, seed)
+  for section in 0..station.sections.size {
+    if survivors.any(id => watcher.can_reach(id, section)) {
+      expect world.longest_unchecked(section) <= days * 86_400
+    }
+  }
+}
+
 fn is_recovered(world: World, survivors: [Int], section: Int) -> Bool {
   survivors.any(id => world.fleet.drones[id].ledger.deeds[section].holder == id)
     and world.coverage[section].last_checked > 86_400
