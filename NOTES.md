@@ -16,7 +16,8 @@
 4. Drones learn from each other, and the homestead from them, only while they're within radio range,
    and never during an outage.
 5. When a drone never comes back, the survivors take over all of its stretch that they can reach,
-   and inspect it, however short the days are.
+   and keep inspecting it. That holds however short the days are, and however often groundings come,
+   provided that the survivors' trips fit between stops.
 6. The report never shortens the wait between a section's inspections, and lists all damage, found or
    not.
 7. No drone is in the air during a stop, and every drone that isn't lost spends it at a charger. A
@@ -38,15 +39,20 @@
 - A drone fills up, and leaves a charger at the first second from which its route gets it to a charger
   by the time that the next stop begins. One that's held up on the way breaks off in time.
 - A drone whose stretch has no charger leaves once one lap fits.
+- A drone flies on past the end of its stretch to a charger, if waiting for a gap with room to turn back
+  would take over a day longer.
 - Chargers and radios work during stops, and losses, outages and damage keep their times. Drones may
   bargain, and act on word of a loss, during a stop.
 - Neighbors book meetings that both can keep, allowing for stops and for a full charge after one. At
-  a charger, that may be during a stop. If a hundred tries find no room, they book none, and find each
-  other by waiting.
+  a charger, that may be during a stop. They book none, and find each other by waiting, if either is
+  shut in, if a hundred tries find no room, or if stops would put it off by more flying time than six
+  hours and a full charge.
+- A drone is *shut in* if gaps that are too short for its trips would make its way back take over two
+  days, and have it pass up over three times as much flying time as it uses.
 - A drone that a stop calls away from a wait comes back to finish it. The flying time that it spends
   away counts as waiting, or in very short days it could never give up.
-- A wait is longer if stops would keep the neighbor at a charger in flying time. A drone that's late
-  for a meeting, with a stop since it was booked, counts no miss.
+- A wait is longer if stops would keep the neighbor at a charger in flying time, unless it's shut in.
+  A drone that's late for a meeting, with a stop since it was booked, counts no miss.
 - Waiting uses no charge.
 - A lost drone's stretch stays assigned to it until a neighbor gives up on it. A section that no
   survivor can reach stays so for good.

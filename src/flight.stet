@@ -204,7 +204,12 @@ fn Aircraft.seconds_through(self, route: [Int]) -> Int {
 pub fn Aircraft.departure(self, goal: Int, onward: Int, now: Int) -> Int {
   is_leaving = @position == @refuge and @charge == @model.range and @position != goal
   if not is_leaving or @schedule.next_stop(now) is none { return now }
-  @schedule.first_room(now, @seconds_through(@route_to_charger(goal, onward)))
+  usual = @schedule.first_room(now, @seconds_through(@route_to_charger(goal, onward)))
+  if usual <= now + day_seconds { return usual }
+
+  // Groundings may leave no room to turn back from the goal, but enough to go on to a charger.
+  direct = @schedule.first_room(now, @seconds_through(@route_to_charger(goal, goal)))
+  if usual <= direct + day_seconds { usual } else { direct }
 }
 
 // Returns the way that the aircraft would go to its next charger, if it had a whole day. If it
@@ -228,14 +233,34 @@ pub fn Aircraft.end_of_wait(self, until: Int, now: Int) -> Int {
 }
 
 // Where an aircraft would be, and when. It takes the same steps as the real one, so it's exact.
-pub data Forecast { aircraft: Aircraft, time: Int, stretch: Span }
+pub data Forecast {
+  aircraft: Aircraft,
+  time: Int,
+  stretch: Span,
+  seconds_flown: Int = 0,
+  seconds_passed_up: Int = 0,  // The flying time in which it was ready, but its trip didn't fit.
+}
+
+// Whether the gaps between groundings have been too short for the aircraft's trips, for days on
+// end. Nights alone can't do that, since each costs it less flying time than its next trip takes.
+pub fn Forecast.is_shut_in(self, since: Int) -> Bool {
+  @time > since + 2 * day_seconds and @seconds_passed_up > 3 * @seconds_flown
+}
 
 pub fn Forecast.after_flying_to(take self, goal: Int) -> Forecast {
   onward = if goal <= @stretch.from { @stretch.to } else { @stretch.from }
   loop {
-    @time = @aircraft.departure(goal, onward, @time)
+    leaving = @aircraft.departure(goal, onward, @time)
+    if leaving > @time {
+      schedule = @aircraft.schedule
+      @seconds_passed_up += schedule.flying_time(leaving) - schedule.flying_time(@time)
+      @time = leaving
+    }
+
     step = @aircraft.step_toward(goal, @time) else return self
-    @time += @aircraft.model.seconds_for(step)
+    seconds = @aircraft.model.seconds_for(step)
+    if step is :fly(_) { @seconds_flown += seconds }
+    @time += seconds
   }
 }
 

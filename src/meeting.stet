@@ -7,17 +7,26 @@ pub const meeting_seconds = 180
 // Very short days may never have room for a meeting, so the search for one has to end.
 const max_tries = 100
 
+// Stops may put a meeting off by this much flying time, beyond the time for a full charge.
+const max_delay_seconds = 6 * 3600
+
 // Returns the first time for a meeting that both drones can be sure of keeping, given how soon each
-// can be back at the boundary.
+// can be back at the boundary. Neither can miss the other before a meeting, and one may sit until
+// then. So if stops would put it off for long, they do better to book none.
 pub fn first_time_for(ours: Forecast, theirs: Forecast, now: Int) -> Int? {
+  if ours.is_shut_in(now) or theirs.is_shut_in(now) { return none }
+
   // The other drone may not know yet that its stretch has shrunk.
   place = ours.aircraft.position
   their_place = place.clamp(theirs.stretch.from, theirs.stretch.to)
 
   var time = max(ours.time, theirs.time)
+  full_charge = max(ours.aircraft.model.recharge_seconds, theirs.aircraft.model.recharge_seconds)
+  latest = ours.aircraft.schedule.after_flying_time(time, full_charge + max_delay_seconds)
   for _ in 0..max_tries {
     next = max(next_chance(ours, place, time, now), next_chance(theirs, their_place, time, now))
     if next == time { return time }
+    if next > latest { break }
     time = next
   }
 

@@ -372,12 +372,13 @@ fn Patrol.expected_by(self, neighbor: Neighbor, since: Int) -> Int {
   stop = schedule.next_stop(since) else return usual
 
   // A stop also keeps the neighbor at a charger beforehand, once its next trip no longer fits.
-  back = neighbor.time_after_laps(laps, since)
-  if stop < back { max(usual, back) } else { usual }
+  // One that's shut in gets no longer for that, or its loss could go unnoticed for weeks.
+  back = neighbor.after_laps(laps, since)
+  if stop < back.time and not back.is_shut_in(since) { max(usual, back.time) } else { usual }
 }
 
-// Returns when a neighbor that's now fully charged, near the boundary, would finish these laps.
-fn Neighbor.time_after_laps(self, laps: Int, now: Int) -> Int {
+// Forecasts these laps for a neighbor that's now fully charged, near the boundary.
+fn Neighbor.after_laps(self, laps: Int, now: Int) -> Forecast {
   (near_end, far_end) = (@stretch.end(@side.other()), @stretch.end(@side))
   aircraft = @aircraft.parked_near(near_end, is_full: true)
   var trip = Forecast { aircraft, time: now, stretch: @stretch }
@@ -385,7 +386,7 @@ fn Neighbor.time_after_laps(self, laps: Int, now: Int) -> Int {
     trip = trip.after_flying_to(far_end).after_flying_to(near_end)
   }
 
-  trip.time
+  trip
 }
 
 fn Patrol.end_of_meeting(self, begins: Int) -> Int {
