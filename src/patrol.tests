@@ -101,6 +101,10 @@ test "a drone leaves for a meeting even if a whole lap wouldn't fit before the n
   check_meetings_are_kept(3_155_654_711)
 }
 
+test "a drone doesn't linger after a bargain until a stop keeps it from the meeting" {
+  check_meetings_are_kept(3_271_843_392)
+}
+
 test "a drone that's early for a meeting isn't held up by a second wait at its other end" {
   // Its lap takes two minutes, so it has time for more after it breaks off a wait for drone 0.
   fence = Fence(List.filled(section_count, 1000), [0])
