@@ -248,7 +248,7 @@ fn Patrol.reason_to_stay(edit self, now: Int) -> Decision? {
 
   if not stay.has_lingered and now < @aircraft.end_of_wait(@bargaining_until, now) {
     @stay = Stay { ..stay, has_lingered: true }
-    return @wait(@bargaining_until, now)
+    if @has_time_to_linger(now) { return @wait(@bargaining_until, now) }
   }
 
   if stay.has_waited or @goal != @stretch.end(@heading) { return none }
@@ -266,6 +266,14 @@ fn Patrol.reason_to_stay(edit self, now: Int) -> Decision? {
   @listening_from = @goal
   missing = @call_roll(expected)
   if missing.is_empty() { none } else { :report_missing(missing) }
+}
+
+// A pause on the way can lose a drone the gap between stops that its meeting was booked on.
+fn Patrol.has_time_to_linger(self, now: Int) -> Bool {
+  end = @stretch.end(@heading)
+  if @goal == end or @meeting(@heading) is none { return true }
+  arrival = @forecast(now).after_waiting_until(@bargaining_until).after_flying_to(end)
+  arrival.time <= @forecast(now).after_flying_to(end).time + linger_seconds
 }
 
 // Returns the enclosed drones that this trip has passed, and not yet called for. A trip that began
