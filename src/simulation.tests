@@ -2,7 +2,7 @@ import random
 import ./drone { Stage }
 import ./sketch { grounded_every }
 import ./station {
-  Damage, Daylight, DroneEntry, Grounding, Hours, Km, Minutes, Outage, Positive, RadioEntry,
+  Damage, Daylight, DroneEntry, Grounding, Hours, Km, Limit, Minutes, Outage, Positive, RadioEntry,
   Section, Thousandths,
 }
 
@@ -384,4 +384,16 @@ test "a drone goes on to the next charger if no gap between groundings has room 
   short = DroneEntry { ..flyer(20, 60, 60, 0), max_stretch_km: 2 }
   station = station_of([18, 2], [0, 20], [flyer(0, 60, 60, 0), short], 240)
   expect run(grounded_every(1, 0.5, station), 1).longest_waits().all(wait => wait < 48 * 3600)
+}
+
+fn worn_flyer(base_km: Km, limit: Limit) -> DroneEntry {
+  DroneEntry { ..flyer(base_km, 60, 100, 30), max_stretch_km: limit }
+}
+
+test "two drones that gave up on each other get their own stretches back that day" {
+  var station = station_of([6, 12, 12], [0, 30], [worn_flyer(0, 10), worn_flyer(30, 25)], 24)
+  station.drones[0].radio_outages = [Outage { from_hour: 10, to_hour: 14 }]
+  world = run(station, each(1..9))
+  expect [0, 1].all(id => world.misses_seen_by(id).any(miss => miss.gave_up))
+  expect world.section_counts() == [1, 2] and world.fleet.drones[0].ledger.holds(0)
 }
