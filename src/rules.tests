@@ -6,7 +6,8 @@ import ./sketch {
   DroneSketch, Sketch, drawn, odd_station, thousandths, with_daylight, with_limits,
   with_repeated_groundings, with_slow_charging, with_stops,
 }
-import ./station { Station }
+import ./station { Outage, Station }
+import ./timeline { Territory }
 import ./watcher { Watcher, check_recovery_within, check_waits_within, watch }
 
 // Every loss and outage is over in the first 12 hours, which leaves the survivors time to recover.
@@ -83,6 +84,30 @@ test "the survivors take over and keep inspecting, however often groundings come
   lost.lost_at_hour = thousandths(Int(seed) % 30_000)
   lost.speed_kmh = 10 + Int(seed) % 91
   check_waits_within(6, with_repeated_groundings(station, seed), seed)
+}
+
+fn stretch_length(territory: Territory) -> Int {
+  (territory.spans.last()?.to else 0) - (territory.spans.first()?.from else 0)
+}
+
+test "two drones that fitted their limits before an outage fit them again after it" (seed: u32) {
+  set_time_limit(120s)
+  var sketch = drawn(seed).without_mishaps()
+  sketch.drones = [sketch.drones[0], drawn(Int(seed) + 1).without_mishaps().drones[0]]
+  for id, edit drone in sketch.drones { drone.base = u8(id) }
+  var station = sketch.station(hours)
+
+  // Each drone's limit is just the stretch that it starts with.
+  opening = simulation.run(sketch.station(0), seed).timeline.entries[0]
+  limits = opening.territories.map(territory => max(stretch_length(territory), 1))
+  for id, limit in limits { station.drones[id].max_stretch_km = thousandths(limit) }
+  from_hour = thousandths(Int(seed) % 3000)
+  station.drones[0].radio_outages = [Outage { from_hour, to_hour: 24 }]
+
+  // The last entry may be from before the outage ended, if nothing has changed since.
+  entries = simulation.run(station, seed).timeline.entries
+  after = entries[entries.partition_point(entry => entry.time <= 36 * 3600) - 1..]
+  expect after.any(entry => [0, 1].all(id => stretch_length(entry.territories[id]) <= limits[id]))
 }
 
 test "a drone with a tight timetable still gives up on its lost neighbor" {

@@ -67,6 +67,12 @@ pub fn drawn(seed: Int) -> Sketch {
   }
 }
 
+// Leaves out losses and outages, and gives the drones a clear radio of at least 1 km.
+pub fn Sketch.without_mishaps(take self) -> Sketch {
+  for edit drone in @drones { drone = DroneSketch { ..drone, lost_at: none, outages: [] } }
+  Sketch { ..self, radio_range: max(@radio_range, 1000), loss: 0, repeats: 0, delay: 2 }
+}
+
 fn draw_place(edit rng: Rng) -> Place {
   if rng.below(2) == 0 { :post(u8(rng.below(256))) } else { :along(u16(rng.below(65_536))) }
 }
