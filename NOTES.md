@@ -24,12 +24,11 @@
    stop is a night or a grounding, and the rest is flying time.
 8. A stop never counts as a missed meeting. Nobody counts a miss or gives up on a drone during one,
    and it isn't time spent waiting.
-9. A station with no `daylight`, no `groundings` and no limits gets exactly the report that it got
-   before there were stops.
+9. Two drones that fitted their limits before giving up on each other fit them again once they're
+   back in touch.
 10. No bargain takes a drone past its limit, `max_stretch_km`, or further past it, however the
     exchange is interrupted. A stretch runs from the start of a drone's first section to the end of its
     last, with any others' sections between. Exactly the limit is allowed.
-11. A station with no limits gets exactly the report that it got before there were limits.
 
 ## Other rules
 - The fence is a line with two ends, with every charger on it.
@@ -81,7 +80,8 @@
 - A charger serves any number of drones at once, at a steady rate.
 - A meeting lasts three minutes. A drone that has time for a whole extra lap before one flies it.
 - Any signal from a neighbor clears its missed meetings. A live drone can still be given up on, as
-  when its radio fails or boundaries are moving fast. It bargains again once it's heard.
+  when its radio fails or boundaries are moving fast. It keeps the sections that were taken from it
+  that way, unless another drone has since bargained for them, and the taker lets go on hearing so.
 - Time at a charger doesn't spoil an inspection. Any drone's flight counts, whoever holds the section,
   and even if the drone is lost before passing on the record.
 - A section is unchecked from the end of one inspection to the end of the next. The start and end of

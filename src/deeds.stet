@@ -5,10 +5,20 @@
 // must have written first. So whichever messages are lost, late or repeated, the drone that's named
 // in a section's highest deed still holds it.
 
-pub data Deed { edition: Int, holder: Int }
+pub data Deed {
+  edition: Int,
+  holder: Int,
+  covers_for: Int? = none,  // The last holder, if the section was taken because it seemed lost.
+}
 
 pub fn Deed.outranks(self, other: Deed) -> Bool {
   @edition > other.edition or (@edition == other.edition and @holder > other.holder)
+}
+
+// Whether this deed takes a section for abandoned, though a live drone holds it by `held`. That
+// doesn't count if both only cover for others, since one of them has to give way.
+fn Deed.is_false_alarm(self, held: Deed) -> Bool {
+  @covers_for is some(missing) and (missing == held.holder or held.covers_for is none)
 }
 
 // The highest deed that one drone has seen for each section.
@@ -49,14 +59,16 @@ pub spec fn Ledger.follows(self, before: Ledger, heard: [Deed]) -> Bool {
   }
 }
 
-pub fn Ledger.take_over(edit self, sections: [Int]) {
+pub fn Ledger.take_over(edit self, sections: [Int], is_cover: Bool = false) {
   claim @follows(old self, [])
   claim every section in sections { @holds(section) }
   claim every section, deed in @deeds { sections.has(section) or deed == (old @deeds)[section] }
 
   for section in sections {
     if not @holds(section) {
-      @deeds[section] = Deed { edition: @deeds[section].edition + 1, holder: @owner }
+      last = @deeds[section]
+      covers_for = if is_cover { last.holder } else { none }
+      @deeds[section] = Deed { edition: last.edition + 1, holder: @owner, covers_for }
     }
   }
 }
@@ -68,13 +80,21 @@ pub spec fn Ledger.knows_own(self, heard: [Deed]) -> Bool {
   }
 }
 
+// The owner keeps what was taken from it on a false alarm, by writing a higher deed. Otherwise two
+// drones that had given up on each other would trade stretches, whatever their limits.
 pub fn Ledger.merge(edit self, heard: [Deed]) {
   require heard.size == @deeds.size
   claim @follows(old self, heard)
   claim every section, deed in heard { not deed.outranks(@deeds[section]) }
 
   for section, deed in heard {
-    if deed.outranks(@deeds[section]) { @deeds[section] = deed }
+    if not deed.outranks(@deeds[section]) { continue }
+    is_kept = @holds(section) and deed.is_false_alarm(@deeds[section])
+    @deeds[section] = if is_kept {
+      Deed { edition: deed.edition + 1, holder: @owner }
+    } else {
+      deed
+    }
   }
 }
 

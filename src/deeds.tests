@@ -28,3 +28,27 @@ test "when two drones take a section at once, exactly one keeps it" {
   right.merge(from_left)
   expect left.holds(0) != right.holds(0)
 }
+
+test "drones that gave up on each other keep their sections, even those of a lost third" {
+  var left = Ledger(0, [2, 0, 1, 2]), right = Ledger(1, [2, 0, 1, 2])
+  left.take_over([0], is_cover: true)
+  right.take_over([3], is_cover: true)
+  left.merge(right.deeds)
+  right.merge(left.deeds)
+
+  left.take_over([2, 3], is_cover: true)
+  right.take_over([0, 1], is_cover: true)
+  left.merge(right.deeds)
+  right.merge(left.deeds)
+  left.merge(right.deeds)
+  expect left.sections_of(0) == [0, 1] and right.sections_of(1) == [2, 3]
+}
+
+test "when two drones cover for the same one, only one keeps its section" {
+  var left = Ledger(0, [1]), right = Ledger(2, [1])
+  left.take_over([0], is_cover: true)
+  right.take_over([0], is_cover: true)
+  left.merge(right.deeds)
+  right.merge(left.deeds)
+  expect left.holds(0) != right.holds(0)
+}

@@ -115,7 +115,7 @@ fn Drone.note_miss(edit self, peer: Int, now: Int) -> Miss {
   gave_up = count >= @briefing.miss_limit
   if gave_up {
     @roll.give_up_on(peer, now)
-    @ledger.take_over(abandoned_sections(@briefing, @ledger, @roll))
+    @ledger.take_over(abandoned_sections(@briefing, @ledger, @roll), is_cover: true)
     @patrol.follow(@briefing, @ledger, @roll)
   }
 
@@ -202,10 +202,10 @@ pub fn Drone.hear(edit self, message: Message, now: Int) -> Message? {
   @roll.merge(message.roll)
   for id in [@ledger.owner, peer] { @roll.note(id, Word { time: now, is_lost: false }) }
   @ledger.merge(message.deeds)
-  @ledger.take_over(abandoned_sections(@briefing, @ledger, @roll))
+  @ledger.take_over(abandoned_sections(@briefing, @ledger, @roll), is_cover: true)
   spec is_only_bargaining = @knows_of_no_loss() and (old @ledger).knows_own(message.deeds)
   prove every section, deed in @ledger.deeds {
-    if is_only_bargaining and deed.holder == @ledger.owner { deed == (old @ledger.deeds)[section] }
+    if is_only_bargaining and deed.holder == @ledger.owner { (old @ledger).holds(section) }
   }
 
   prove if is_only_bargaining { @keeps_to_limit(old self) }

@@ -251,8 +251,8 @@ test "a drone that was given up for lost gets a stretch back once it's heard aga
   world = run(station, 1)
   expect world.misses_seen_by(0).any(miss => miss.peer == 1 and miss.gave_up)
 
-  // It rejoins at the far end, and bargaining stops once no two neighbors can do better.
-  expect world.section_counts() == [5, 3, 4]
+  // It keeps its place in the middle, and bargaining stops once no two neighbors can do better.
+  expect world.section_counts() == [5, 4, 3]
 }
 
 // Returns the minutes at which the chart shows that a drone was missed.

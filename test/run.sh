@@ -16,7 +16,7 @@ grep '^day' first | tail -n 1 | grep -Eq '^day . ..:..  [ABD]{48} '
 "$PROGRAM" "$station" --seed 2 > second
 if cmp -s first second; then exit 1; fi
 
-# With no stops in the file, these are the reports that it got before there were any.
+# The reports are pinned, so that they don't change by accident.
 [ "$(cksum < first)" = '4015776438 4350' ]
 [ "$(cksum < second)" = '547548114 4350' ]
 
@@ -29,8 +29,6 @@ grep -Eo 'day . ..:..  (Kestrel|Galah|Brolga|Wedgie) ' muster > times
 [ "$(wc -l < times)" -eq 4 ]
 grep -E "gives up on|doesn't hear" muster >> times
 if grep -E '^day (. (0[0-5]|1[89]|2.)|2 (0.|1[0-5])):' times; then exit 1; fi
-
-# With no limits in the file, this is the report that it got before there were any.
 [ "$(cksum < muster)" = '4141831347 4599' ]
 
 echo '{}' > empty.json
