@@ -2,7 +2,7 @@
 import json
 import server/scenarios { CommandResult, run_command, write_file }
 import ./expected { check_report }
-import ./sketch { drawn }
+import ./sketch { drawn, grounded_every }
 import ./station {
   Damage, Daylight, DroneEntry, Grounding, Hours, Km, Limit, Name, Positive, RadioEntry, Section,
   Station,
@@ -544,4 +544,175 @@ test "a bargain keeps both drones within their limits" with scenarios {
     B  Galah (limit 40 km)
     """
   check_chart(plan, chart)
+}
+
+test "a drone with room takes what it can from one that's past its limit" with scenarios {
+  var plan = night_station([flyer("Kestrel", 20, limit: 10), flyer("Galah", 0, limit: 20)])
+  plan.sections.truncate(5)
+  plan.radio.range_km = 60
+  expected = """
+    Territories
+                 km 0                                          50
+    day 1 00:00  BBBBBBBBBBAAAAAAAAAAAAAAAAAAAAAAAAAAAAAAAAAAAAAA  Kestrel has km 10-50
+                                                                   Galah has km 0-10
+    day 1 00:01  BBBBBBBBBBBBBBBBBBBAAAAAAAAAAAAAAAAAAAAAAAAAAAAA  Kestrel has km 20-50
+                                                                   Galah has km 0-20
+
+    A  Kestrel (limit 10 km)
+    B  Galah (limit 20 km)
+    *  more than one drone
+    .  a lost drone's, and not taken over
+
+    Damage
+    none
+
+    Sections
+    section  km     inspections  longest unchecked  in flying time  homestead's latest
+    Gate     0-10             0             1h 00m          0h 00m  not yet
+    Bore     10-20            0             1h 00m          0h 00m  not yet
+    Creek    20-30            0             1h 00m          0h 00m  not yet
+    Ridge    30-40            0             1h 00m          0h 00m  not yet
+    Claypan  40-50            0             1h 00m          0h 00m  not yet
+
+    """
+  check_output(plan, expected)
+}
+
+test "a drone that's past its limit on both sides of another may take either side" with scenarios {
+  galah = DroneEntry { ..flyer("Galah", 20, limit: 30), range_km: 30 }
+  var plan = night_station([flyer("Kestrel", 40, limit: 20), galah])
+  plan.sections.truncate(5)
+  plan.radio.range_km = 60
+  expected = """
+    Territories
+                 km 0                                          50
+    day 1 00:00  AAAAAAAAAABBBBBBBBBBBBBBBBBBBAAAAAAAAAAAAAAAAAAA  Kestrel has km 0-10, 30-50
+                                                                   Galah has km 10-30
+    day 1 00:01  AAAAAAAAAAAAAAAAAAABBBBBBBBBBBBBBBBBBBBBBBBBBBBB  Kestrel has km 0-20
+                                                                   Galah has km 20-50
+
+    A  Kestrel (limit 20 km)
+    B  Galah (limit 30 km)
+    *  more than one drone
+    .  a lost drone's, and not taken over
+
+    Damage
+    none
+
+    Sections
+    section  km     inspections  longest unchecked  in flying time  homestead's latest
+    Gate     0-10             0             1h 00m          0h 00m  not yet
+    Bore     10-20            0             1h 00m          0h 00m  not yet
+    Creek    20-30            0             1h 00m          0h 00m  not yet
+    Ridge    30-40            0             1h 00m          0h 00m  not yet
+    Claypan  40-50            0             1h 00m          0h 00m  not yet
+
+    """
+  check_output(plan, expected)
+}
+
+test "nothing moves unless it lowers the km past two drones' limits" with scenarios {
+  var plan = night_station([
+    flyer("Kestrel", 0, limit: 10, speed_kmh: 150),
+    flyer("Galah", 60, limit: 30, speed_kmh: 30),
+  ])
+  plan.radio.range_km = 60
+  chart = """
+    Territories
+                 km 0                                          60
+    day 1 00:00  AAAAAAAAAAAAAAAABBBBBBBBBBBBBBBBBBBBBBBBBBBBBBBB  Kestrel has km 0-20
+                                                                   Galah has km 20-60
+
+    A  Kestrel (limit 10 km)
+    B  Galah (limit 30 km)
+    """
+  check_chart(plan, chart)
+}
+
+test "neighbors keep their order, even if that leaves one past its limit" with scenarios {
+  worn = DroneEntry { ..kestrel, range_km: 100, base_km: 30, max_stretch_km: 10 }
+  var plan =
+    night_station([worn, DroneEntry { ..worn, name: "Galah", base_km: 0, max_stretch_km: 25 }])
+  plan.sections.truncate(3)
+  lengths: List<Km> = [6, 12, 12]
+  for n, km in lengths { plan.sections[n].km = km }
+  plan.radio.range_km = 60
+  expected = """
+    Territories
+                 km 0                                          30
+    day 1 00:00  BBBBBBBBBBBBBBBBBBBBBBBBBBBBBAAAAAAAAAAAAAAAAAAA  Kestrel has km 18-30
+                                                                   Galah has km 0-18
+
+    A  Kestrel (limit 10 km)
+    B  Galah (limit 25 km)
+    *  more than one drone
+    .  a lost drone's, and not taken over
+
+    Damage
+    none
+
+    Sections
+    section  km     inspections  longest unchecked  in flying time  homestead's latest
+    Gate     0-6              0             1h 00m          0h 00m  not yet
+    Bore     6-18             0             1h 00m          0h 00m  not yet
+    Creek    18-30            0             1h 00m          0h 00m  not yet
+
+    """
+  check_output(plan, expected)
+}
+
+test "a lone drone keeps flying between groundings, though it's slow to charge" with scenarios {
+  slow = DroneEntry { ..kestrel, recharge_minutes: 480 }
+  var plan = grounded_every(8, 0.5, station_of([15, 15], [slow], 72))
+  plan.sections[1].name = "Bore"
+  plan.damage = [Damage { what: "Wire down", km: 20, hour: 30 }]
+  expected = """
+    Territories
+                 km 0                                          30
+    day 1 00:00  AAAAAAAAAAAAAAAAAAAAAAAAAAAAAAAAAAAAAAAAAAAAAAAA  Kestrel has km 0-30
+
+    A  Kestrel
+    *  more than one drone
+    .  a lost drone's, and not taken over
+
+    Damage
+    what       km  happened     found        by       homestead told
+    Wire down  20  day 2 06:00  day 2 12:20  Kestrel  day 2 12:59
+
+    Sections
+    section  km     inspections  longest unchecked  in flying time  homestead's latest
+    Gate     0-15            16             8h 15m          7h 45m  day 3 16:00
+    Bore     15-30           16             8h 45m          8h 15m  day 3 15:45
+
+    """
+  check_output(plan, expected)
+}
+
+test "groundings don't change a drone's reach, even if its trip fits no gap" with scenarios {
+  var plan = station_of([5, 60], [DroneEntry { ..kestrel, speed_kmh: 30, range_km: 150 }], 48)
+  plan.sections[1].name = "Bore"
+  plan.daylight = Daylight { from_hour: 6, to_hour: 18 }
+  plan.groundings = [
+    Grounding { from_hour: 10, to_hour: 14 },
+    Grounding { from_hour: 34, to_hour: 38 },
+  ]
+  expected = """
+    Territories
+                 km 0                                          65
+    day 1 00:00  AAAAAAAAAAAAAAAAAAAAAAAAAAAAAAAAAAAAAAAAAAAAAAAA  Kestrel has km 0-65
+
+    A  Kestrel
+    *  more than one drone
+    .  a lost drone's, and not taken over
+
+    Damage
+    none
+
+    Sections
+    section  km    inspections  longest unchecked  in flying time  homestead's latest
+    Gate     0-5             0            48h 00m         16h 00m  not yet
+    Bore     5-65            0            48h 00m         16h 00m  not yet
+
+    """
+  check_output(plan, expected)
 }

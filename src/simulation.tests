@@ -397,3 +397,12 @@ test "two drones that gave up on each other get their own stretches back that da
   expect [0, 1].all(id => world.misses_seen_by(id).any(miss => miss.gave_up))
   expect world.section_counts() == [1, 2] and world.fleet.drones[0].ledger.holds(0)
 }
+
+test "three drones end within their limits, though one gave up on both the others" {
+  drones = [worn_flyer(0, 10), worn_flyer(30, 30), worn_flyer(60, 30)]
+  var station = station_of(List.filled(6, km(10)), [0, 30, 60], drones, 72)
+  station.drones[0].radio_outages = [Outage { from_hour: 10, to_hour: 18 }]
+  for id, drone in run(station, each(1..9)).fleet.drones {
+    expect drone.patrol.stretch.to - drone.patrol.stretch.from <= [10_000, 30_000, 30_000][id]
+  }
+}
