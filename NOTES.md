@@ -57,8 +57,10 @@
   survivor can reach stays so for good.
 - Drones bargain in pairs, until no two neighbors can shorten their longer lap. That can fall short of
   the best division for the fleet, and can leave a drone standing by for good.
-- Two drones choose among the divisions that keep both within their limits. If there's none, nothing
-  moves, even if one is past its limit.
+- Two drones choose among the divisions that keep both within their limits. If there's none, they choose
+  the one with the fewest km past the limits in total that takes neither past its own, or further past.
+  If none lowers the total, nothing moves. Ties go to the shortest longer lap, then the fewest sections
+  moved.
 - A drone that has no room for its new sections until it has let go of old ones has the other drone
   take first. If that exchange is interrupted, it can be left with less, or none, until the next.
 - A drone waits by what it last knew of its neighbor's lap, so there are occasional false alarms while

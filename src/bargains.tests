@@ -44,8 +44,7 @@ fn may_take_start(briefing: Briefing, id: Int) -> Bool {
   ours = stretch_of(briefing, before, id) else return true
   theirs = stretch_of(briefing, before, 1 - id) else return true
   is_on_both_sides = before.first() == before.last()
-  (is_on_both_sides and score(briefing, before).0 > 0)
-    or (ours.middle(), id) < (theirs.middle(), 1 - id)
+  is_on_both_sides or ours.from < theirs.from
 }
 
 // Returns each section's holder, for every division that a bargain may choose.
@@ -62,7 +61,7 @@ fn allowed_divisions(briefing: Briefing) -> List<List<Int>> {
       total = score(briefing, after).0
       is_no_further =
         [0, 1].all(id => metres_past(briefing, after, id) <= metres_past(briefing, before, id))
-      if total == 0 or (is_no_further and total < score(briefing, before).0) { allowed.push(after) }
+      if is_no_further and total < score(briefing, before).0 { allowed.push(after) }
     }
   }
 
@@ -90,6 +89,8 @@ fn check_bargain(briefing: Briefing, starter: Int) {
   after = holders_known_to(fleet, 0)
   expect fleet.in_air.is_empty() and holders_known_to(fleet, 1) == after
 
+  // boundary.tests has the bargains of drones that are within their limits already.
+  if score(briefing, before).0 == 0 { return }
   allowed = allowed_divisions(briefing)
   expect if allowed.is_empty() { after == before } else { allowed.has(after) }
   expect allowed.all(other => score(briefing, after) <= score(briefing, other))

@@ -2,10 +2,24 @@
 // falls to it.
 import ./briefing { Briefing }
 import ./deeds { Ledger }
-import ./fence { join }
+import ./fence { Span, join }
 
 // One way for two drones to divide the sections that both can reach.
-data Division { left: Int, right: Int, left_count: Int, longer_lap: Int, sections_moved: Int }
+data Division {
+  left: Int,
+  left_count: Int,
+  excess: Int,  // The metres past both limits, in total.
+  longer_lap: Int,
+  sections_moved: Int,
+}
+
+// One of the two drones, as the bargain began.
+data Party { id: Int, stretch: Span?, excess: Int }
+
+fn Party.new(briefing: Briefing, ledger: Ledger, id: Int) -> Party {
+  stretch = briefing.fence.stretch(ledger.sections_of(id))
+  Party { id, stretch, excess: briefing.drones[id].excess(stretch) }
+}
 
 // Whether a drone's stretch ends up within its limit, or else no longer than it was.
 pub spec fn keeps_to_limit(briefing: Briefing, before: Ledger, after: Ledger) -> Bool {
@@ -18,40 +32,27 @@ pub spec fn keeps_to_limit(briefing: Briefing, before: Ledger, after: Ledger) ->
 
 // Takes what falls to the ledger's owner in a bargain with `peer`. A drone holds its old sections
 // until it sees them taken, so it may have no room yet. Then it takes nothing, and this is false.
-pub fn take_share(briefing: Briefing, edit ledger: Ledger, peer: Int) -> Bool {
+// `start` is the ledger without the share that the peer has just taken, if it went first.
+pub fn take_share(briefing: Briefing, edit ledger: Ledger, peer: Int, start: Ledger) -> Bool {
+  require start.owner == ledger.owner
   claim ledger.follows(old ledger, [])
-  claim keeps_to_limit(briefing, old ledger, ledger)
+  claim if result { keeps_to_limit(briefing, start, ledger) } else { ledger == old ledger }
 
-  share = sections_to_take(briefing, ledger, peer)
-  own = ledger.sections_of(ledger.owner)
-  stretch = briefing.fence.stretch(own)
-  more = briefing.fence.stretch(share)
-  if not briefing.drones[ledger.owner].has_room(stretch, more) { return false }
-
-  spec posts = briefing.fence.posts
-  prove every length: Int {
-    if ledger.is_within(length, posts) and stretch is some(span) { span.to - span.from <= length }
+  // The peer's half of a bargain can lower an excess, which mustn't rule out the other half.
+  was_past = [ledger.owner, peer].any(id => Party(briefing, start, id).excess > 0)
+  var after = ledger
+  after.take_over(sections_to_take(briefing, if was_past { start } else { ledger }, peer))
+  if Party(briefing, after, after.owner).excess > Party(briefing, start, start.owner).excess {
+    return false
   }
 
-  prove every section in own {
-    stretch is some(span) and span.from <= posts[section] and posts[section + 1] <= span.to
-  }
-
-  prove every section in share {
-    more is some(span) and span.from <= posts[section] and posts[section + 1] <= span.to
-  }
-
-  ledger.take_over(share)
-  prove every section, deed in ledger.deeds {
-    if deed.holder == ledger.owner { own.has(section) or share.has(section) }
-  }
-
+  ledger = after
   true
 }
 
-// Returns the sections that the ledger's owner should take from `peer`, so that the longer of their
-// two laps is as short as their limits allow. Drones bargain only if they're neighbors, or one has
-// no work.
+// Returns the sections that the ledger's owner should take from `peer`, so that they're as little
+// past their limits as they can be, and then so that the longer of their two laps is shortest.
+// Drones bargain only if they're neighbors, or one has no work.
 fn sections_to_take(briefing: Briefing, ledger: Ledger, peer: Int) -> List<Int> {
   claim result.is_sorted()
 
@@ -67,9 +68,12 @@ fn sections_to_take(briefing: Briefing, ledger: Ledger, peer: Int) -> List<Int> 
     }
   }
 
-  options = possible_orders(briefing, ledger, min(ledger.owner, peer), max(ledger.owner, peer))
+  first = Party(briefing, ledger, min(ledger.owner, peer))
+  second = Party(briefing, ledger, max(ledger.owner, peer))
+  options = possible_orders(ledger, first, second)
     .flat_map(((left, right)) => divisions(briefing, ledger, movable, left, right))
-  best = options.min_by(option => (option.longer_lap, option.sections_moved)) else return []
+  best = options.min_by(option => (option.excess, option.longer_lap, option.sections_moved))
+    else return []
   share = if best.left == ledger.owner {
     movable[..best.left_count]
   } else {
@@ -81,39 +85,52 @@ fn sections_to_take(briefing: Briefing, ledger: Ledger, peer: Int) -> List<Int> 
 }
 
 // Returns which drone may have the side nearer the fence's start. Neighbors keep their order, since
-// trading places would upset their meetings with the drones on either side.
-fn possible_orders(briefing: Briefing, ledger: Ledger, a: Int, b: Int) -> List<(Int, Int)> {
-  first = briefing.fence.stretch(ledger.sections_of(a)) else return [(a, b), (b, a)]
-  second = briefing.fence.stretch(ledger.sections_of(b)) else return [(a, b), (b, a)]
-  if not ledger.are_neighbors(a, b) { return [] }
+// trading places would upset their meetings with the drones on either side. If one holds both sides
+// of the other, either order will do to bring a drone nearer to its limit.
+fn possible_orders(ledger: Ledger, a: Party, b: Party) -> List<(Party, Party)> {
+  either: List<(Party, Party)> = [(a, b), (b, a)]
+  first = a.stretch else return either
+  second = b.stretch else return either
+  if not ledger.are_neighbors(a.id, b.id) { return [] }
+  if (first.covers(second) or second.covers(first)) and a.excess + b.excess > 0 { return either }
   if first.middle() <= second.middle() { [(a, b)] } else { [(b, a)] }
 }
 
-// Returns the divisions that keep both drones within their limits.
+// Returns the divisions that fit both limits, or lower the total excess and add to neither drone's.
 fn divisions(
   briefing: Briefing,
   ledger: Ledger,
   movable: [Int],
-  left: Int,
-  right: Int,
+  left: Party,
+  right: Party,
 ) -> List<Division> {
   fence = briefing.fence
-  only_left = fence.stretch(ledger.sections_of(left).filter(s => not briefing.can_reach(right, s)))
-  only_right = fence.stretch(ledger.sections_of(right).filter(s => not briefing.can_reach(left, s)))
+  only_left =
+    fence.stretch(ledger.sections_of(left.id).filter(s => not briefing.can_reach(right.id, s)))
+  only_right =
+    fence.stretch(ledger.sections_of(right.id).filter(s => not briefing.can_reach(left.id, s)))
 
   var options = List<Division>()
-  var sections_moved: Int = movable.count(section => ledger.holder(section) == left)
+  var sections_moved: Int = movable.count(section => ledger.holder(section) == left.id)
   for left_count in 0..=movable.size {
     left_stretch = join(only_left, fence.stretch(movable[..left_count]))
     right_stretch = join(only_right, fence.stretch(movable[left_count..]))
-    if briefing.drones[left].fits(left_stretch) and briefing.drones[right].fits(right_stretch) {
-      longer_lap =
-        max(briefing.lap_seconds(left, left_stretch), briefing.lap_seconds(right, right_stretch))
-      options.push(Division { left, right, left_count, longer_lap, sections_moved })
+    left_excess = briefing.drones[left.id].excess(left_stretch)
+    right_excess = briefing.drones[right.id].excess(right_stretch)
+    excess = left_excess + right_excess
+    is_relief = left_excess <= left.excess
+      and right_excess <= right.excess
+      and excess < left.excess + right.excess
+    if excess == 0 or is_relief {
+      longer_lap = max(
+        briefing.lap_seconds(left.id, left_stretch),
+        briefing.lap_seconds(right.id, right_stretch),
+      )
+      options.push(Division { left: left.id, left_count, excess, longer_lap, sections_moved })
     }
 
     if movable.get(left_count) is some(next) {
-      sections_moved += if ledger.holder(next) == left { -1 } else { 1 }
+      sections_moved += if ledger.holder(next) == left.id { -1 } else { 1 }
     }
   }
 

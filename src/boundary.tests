@@ -80,9 +80,16 @@ test "a drone may be given exactly its limit, and no more" {
   expect after_meeting(briefing, each("011111111111", "000000000001")) == after
 }
 
-test "nothing moves if no division keeps both drones within their limits" {
+test "if no division fits both limits, one drone goes as little past its own as it can" {
   briefing = briefing_for([ordinary, ordinary], limits: [6000, 5999])
-  before = each("001111111111", "000000000000", "000111000000")
+  expect after_meeting(briefing, "001111111111") == "000000111111"
+  expect after_meeting(briefing, "000000000000") == "000000011111"
+  expect after_meeting(briefing, "000111000000") == "111110000000"
+}
+
+test "nothing moves if no division would leave less past the limits" {
+  briefing = briefing_for([ordinary, ordinary], limits: [2000, 3000])
+  before = each("001111111111", "000011111111", "111000000000")
   expect after_meeting(briefing, before) == before
 }
 
@@ -176,7 +183,7 @@ test "no other boundary within both limits would shorten the longer lap" (
   after = after_meeting(briefing, before)
   (first, last) = (12 - limits_km[1], limits_km[0])
   if first > last {
-    expect after == before
+    expect after.bytes.is_sorted() and after.count("0") == boundary.clamp(last, first)
     return
   }
 
@@ -196,5 +203,5 @@ test "one of two drones always has room to take its share first" (
   holders = runs.flat_map(((holder, length)) => List.filled(length, Int(holder)))
   briefing = briefing_for([ordinary, ordinary, ordinary], limits: limits_km.map(km => km * 1000))
   var first = Ledger(0, holders[..12]), second = Ledger(1, holders[..12])
-  expect take_share(briefing, edit first, 1) or take_share(briefing, edit second, 0)
+  expect take_share(briefing, edit first, 1, first) or take_share(briefing, edit second, 0, second)
 }

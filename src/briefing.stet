@@ -1,5 +1,5 @@
 // What every drone is told before it launches. A drone's id is its index in `drones`.
-import ./fence { Fence, Span, distance, first_on_way, join }
+import ./fence { Fence, Span, distance, first_on_way }
 import ./flight { Aircraft, Model }
 import ./opening
 import ./pace { Pace }
@@ -30,18 +30,13 @@ pub fn Profile.new(
 }
 
 // Returns how many metres a stretch goes past the drone's limit.
-fn Profile.excess(self, stretch: Span?) -> Int {
+pub fn Profile.excess(self, stretch: Span?) -> Int {
   limit = @max_stretch else return 0
   Span { from, to } = stretch else return 0
   max(to - from - limit, 0)
 }
 
 pub fn Profile.fits(self, stretch: Span?) -> Bool { @excess(stretch) == 0 }
-
-// Whether the drone can add `more` to its stretch without going past its limit, or further past.
-pub fn Profile.has_room(self, stretch: Span?, more: Span?) -> Bool {
-  @excess(join(stretch, more)) == @excess(stretch)
-}
 
 pub type Briefing {
   pub readonly fence: Frozen<Fence>,

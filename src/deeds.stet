@@ -98,6 +98,20 @@ pub fn Ledger.merge(edit self, heard: [Deed]) {
   }
 }
 
+// Returns this ledger with the owner's sections back that `peer` has taken since `earlier`. It
+// leaves out those that the owner only covered for, since the peer may have held them all along.
+pub fn Ledger.before_handover(take self, peer: Int, earlier: Ledger) -> Ledger {
+  claim result.owner == old @owner
+
+  for section, deed in earlier.deeds {
+    if deed.holder == @owner and deed.covers_for is none and @holder(section) == peer {
+      @deeds[section] = deed
+    }
+  }
+
+  self
+}
+
 // Returns the sections that this ledger gives to a drone, in order.
 pub fn Ledger.sections_of(self, drone: Int) -> List<Int> {
   claim every section in result {

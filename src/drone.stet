@@ -7,7 +7,8 @@
 // Any of them may be lost, late or repeated.
 //
 // A drone whose limit leaves it no room to take before it lets go answers a hello with a hello, so
-// that the other takes first. The two keep their order, so they can't both need that.
+// that the other takes first. They can't both need that, since either they keep their order, or
+// one holds both sides of the other and so has room.
 import ./boundary
 import ./briefing { Briefing }
 import ./deeds { Deed, Ledger }
@@ -201,6 +202,7 @@ pub fn Drone.hear(edit self, message: Message, now: Int) -> Message? {
   @logbook.merge(message.logbook)
   @roll.merge(message.roll)
   for id in [@ledger.owner, peer] { @roll.note(id, Word { time: now, is_lost: false }) }
+  earlier = @ledger
   @ledger.merge(message.deeds)
   @ledger.take_over(abandoned_sections(@briefing, @ledger, @roll), is_cover: true)
   spec is_only_bargaining = @knows_of_no_loss() and (old @ledger).knows_own(message.deeds)
@@ -212,7 +214,8 @@ pub fn Drone.hear(edit self, message: Message, now: Int) -> Message? {
   var has_room = true
   if is_bargaining and message.stage is not :confirm {
     @patrol.note_bargaining(now)
-    has_room = boundary.take_share(@briefing, edit @ledger, peer)
+    start = @ledger.before_handover(peer, earlier)
+    has_room = boundary.take_share(@briefing, edit @ledger, peer, start)
   }
 
   prove if is_only_bargaining { @keeps_to_limit(old self) }
