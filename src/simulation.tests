@@ -406,3 +406,15 @@ test "three drones end within their limits, though one gave up on both the other
     expect drone.patrol.stretch.to - drone.patrol.stretch.from <= [10_000, 30_000, 30_000][id]
   }
 }
+
+test "two drones fit their limits again, though one still covers for a third when they meet" {
+  drones = [
+    DroneEntry { ..flyer(19, 90, 100, 60), max_stretch_km: 8 },
+    DroneEntry { ..flyer(19, 60, 60, 0), max_stretch_km: 10 },
+    DroneEntry { ..flyer(19, 30, 150, 60), max_stretch_km: 14 },
+  ]
+  var station = station_of([6, 8, 8, 6, 2], [0, 19, 28], drones, 96)
+  station.missed_meetings = 3
+  station.drones[2].radio_outages = [Outage { from_hour: 30, to_hour: 60 }]
+  expect run(station, 1).section_counts() == [1, 2, 2]
+}
