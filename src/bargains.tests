@@ -1,20 +1,22 @@
 // Whole exchanges between two drones, compared with a plain model of the rules for limits.
 import random { Rng }
 import ./briefing { Briefing, Profile }
+import ./drone { Miss }
 import ./fence { Fence, Span }
 import ./fleet { Fleet }
 import ./flight { Model }
 
 // Drone 1 may have a short reach, so drone 0 often starts on both sides of it.
-fn draw_pair(edit rng: Rng) -> Briefing {
+fn draw_briefing(edit rng: Rng, drones: Int) -> Briefing {
   lengths = List.filled_by(rng.between(1, 9), _ => rng.between(1, 4) * 1000)
   km = lengths.sum() / 1000
-  bases = List.filled_by(2, _ => rng.between(0, km) * 1000)
+  bases = List.filled_by(drones, _ => rng.between(0, km) * 1000)
   fence = Fence(lengths, bases)
-  profiles = List.filled_by(2, id => {
-    range = if id == 0 { 2 * km } else { rng.between(1, 2 * km) }
+  profiles = List.filled_by(drones, id => {
+    range = if id == 1 { rng.between(1, 2 * km) } else { 2 * km }
     model = Model { speed_kmh: rng.between(1, 4) * 30, range: range * 1000, recharge_seconds: 0 }
-    Profile(fence, "", model, bases[id], max_stretch: rng.between(1, km) * 1000)
+    limit = rng.between(1, km.ceil_div(drones - 1))
+    Profile(fence, "", model, bases[id], max_stretch: limit * 1000)
   })
 
   Briefing(fence, profiles, 2)
@@ -98,5 +100,37 @@ fn check_bargain(briefing: Briefing, starter: Int) {
 
 test "a bargain leaves two drones as little past their limits as the rules allow" (seed: u32) {
   var rng = random.new(seed)
-  for _ in 0..200 { check_bargain(draw_pair(edit rng), starter: rng.below(2)) }
+  for _ in 0..200 {
+    check_bargain(draw_briefing(edit rng, drones: 2), starter: rng.below(2))
+  }
+}
+
+fn meet(edit fleet: Fleet, a: Int, b: Int, now: Int) {
+  fleet.deliver_beacon(a, b, now, [0])
+  while not fleet.in_air.is_empty() { fleet.deliver(0, now, [0]) }
+}
+
+fn is_within_limits(briefing: Briefing, fleet: Fleet) -> Bool {
+  every id in 0..fleet.drones.size { metres_past(briefing, holders_known_to(fleet, id), id) == 0 }
+}
+
+test "three drones fit their limits again after one has given up on both the others" (seed: u32) {
+  var rng = random.new(seed)
+  for _ in 0..200 {
+    briefing = draw_briefing(edit rng, drones: 3)
+    var fleet = Fleet(Frozen.of(briefing)), now = 0, misses = List<Miss>()
+    if not is_within_limits(briefing, fleet) { continue }
+    while holders_known_to(fleet, 0).any(id => id != 0) {
+      now = fleet.act(0, now, edit misses).until
+    }
+
+    // The other two have kept in touch. Then all three meet, in any order.
+    meet(edit fleet, 1, 2, now)
+    for day in 1..40 {
+      first = rng.below(3)
+      meet(edit fleet, first, (first + rng.between(1, 2)) % 3, now + day * 86_400)
+    }
+
+    expect is_within_limits(briefing, fleet)
+  }
 }
