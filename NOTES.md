@@ -61,6 +61,8 @@
   the one with the fewest km past the limits in total that takes neither past its own, or further past.
   If none lowers the total, nothing moves. Ties go to the shortest longer lap, then the fewest sections
   moved.
+- A drone takes nothing that would leave it past its limit, or further past, once the drones that it
+  covers for and knows to be alive have their sections back.
 - A drone that has no room for its new sections until it has let go of old ones has the other drone
   take first. If that exchange is interrupted, it can be left with less, or none, until the next.
 - A drone waits by what it last knew of its neighbor's lap, so there are occasional false alarms while

@@ -3,6 +3,7 @@
 import ./briefing { Briefing }
 import ./deeds { Ledger }
 import ./fence { Span, join }
+import ./roll { Roll }
 
 // One way for two drones to divide the sections that both can reach.
 data Division {
@@ -33,21 +34,39 @@ pub spec fn keeps_to_limit(briefing: Briefing, before: Ledger, after: Ledger) ->
 // Takes what falls to the ledger's owner in a bargain with `peer`. A drone holds its old sections
 // until it sees them taken, so it may have no room yet. Then it takes nothing, and this is false.
 // `start` is the ledger without the share that the peer has just taken, if it went first.
-pub fn take_share(briefing: Briefing, edit ledger: Ledger, peer: Int, start: Ledger) -> Bool {
-  require start.owner == ledger.owner
+pub fn take_share(
+  briefing: Briefing,
+  edit ledger: Ledger,
+  peer: Int,
+  start: Ledger,
+  roll: Roll,
+) -> Bool {
   claim ledger.follows(old ledger, [])
-  claim if result { keeps_to_limit(briefing, start, ledger) } else { ledger == old ledger }
+  claim ledger == old ledger or keeps_to_limit(briefing, start, ledger)
 
   // The peer's half of a bargain can lower an excess, which mustn't rule out the other half.
   was_past = [ledger.owner, peer].any(id => Party(briefing, start, id).excess > 0)
   var after = ledger
   after.take_over(sections_to_take(briefing, if was_past { start } else { ledger }, peer))
-  if Party(briefing, after, after.owner).excess > Party(briefing, start, start.owner).excess {
-    return false
+  if is_further_past(briefing, start, after) { return false }
+
+  // Sections that are only held on a false alarm will go back, so they make no room for others.
+  if not is_further_past(
+    briefing,
+    start.without_false_alarms(roll),
+    after.without_false_alarms(roll),
+  ) {
+    ledger = after
   }
 
-  ledger = after
   true
+}
+
+fn is_further_past(briefing: Briefing, before: Ledger, after: Ledger) -> Bool {
+  require after.owner == before.owner
+  claim result or keeps_to_limit(briefing, before, after)
+
+  Party(briefing, after, after.owner).excess > Party(briefing, before, before.owner).excess
 }
 
 // Returns the sections that the ledger's owner should take from `peer`, so that they're as little

@@ -4,6 +4,7 @@
 // gives a section away: it only stops holding one on seeing a higher deed, which the new holder
 // must have written first. So whichever messages are lost, late or repeated, the drone that's named
 // in a section's highest deed still holds it.
+import ./roll { Roll }
 
 pub data Deed {
   edition: Int,
@@ -106,6 +107,17 @@ pub fn Ledger.before_handover(take self, peer: Int, earlier: Ledger) -> Ledger {
   for section, deed in earlier.deeds {
     if deed.holder == @owner and deed.covers_for is none and @holder(section) == peer {
       @deeds[section] = deed
+    }
+  }
+
+  self
+}
+
+// Returns this ledger as it will be once the live drones that are covered for have heard of that.
+pub fn Ledger.without_false_alarms(take self, roll: Roll) -> Ledger {
+  for edit deed in @deeds {
+    if deed.covers_for is some(id) and not roll.is_lost(id) {
+      deed = Deed { edition: deed.edition + 1, holder: id }
     }
   }
 

@@ -215,7 +215,7 @@ pub fn Drone.hear(edit self, message: Message, now: Int) -> Message? {
   if is_bargaining and message.stage is not :confirm {
     @patrol.note_bargaining(now)
     start = @ledger.before_handover(peer, earlier)
-    has_room = boundary.take_share(@briefing, edit @ledger, peer, start)
+    has_room = boundary.take_share(@briefing, edit @ledger, peer, start, @roll)
   }
 
   prove if is_only_bargaining { @keeps_to_limit(old self) }
