@@ -5,6 +5,7 @@ import ./station {
   Damage, Daylight, DroneEntry, Grounding, Hours, Km, Limit, Minutes, Outage, Positive, RadioEntry,
   Section, Thousandths,
 }
+import ./watcher { check_waits_within }
 
 fn km(count: Int) -> Km { Thousandths.units(count * 1000) }
 
@@ -417,4 +418,27 @@ test "two drones fit their limits again, though one still covers for a third whe
   station.missed_meetings = 3
   station.drones[2].radio_outages = [Outage { from_hour: 30, to_hour: 60 }]
   expect run(station, 1).section_counts() == [1, 2, 2]
+}
+
+// The first minute's division stands, and the fence is still covered if drone 0 or 1 or both are
+// lost.
+fn check_spare(station: Station) {
+  entries = run(station, 1).timeline.entries
+  expect entries.all(entry => entry.time <= 60 and entry.events.is_empty())
+
+  for lost in [[0, 0], [1, 1], [0, 1]] {
+    var mishap = Station { ..station, hours: 120 }
+    for id in lost { mishap.drones[id].lost_at_hour = 30 }
+    check_waits_within(2, mishap, 1)
+  }
+}
+
+test "a spare doesn't miss a healthy drone that's inside another's stretch" {
+  drones = [flyer(35, 120, 20, 0), flyer(35, 45, 100, 30), flyer(35, 60, 20, 20)]
+  check_spare(station_of([35, 5, 35], [35], drones, 720))
+}
+
+test "a spare doesn't miss a healthy drone whose stretch has no charger" {
+  drones = [flyer(4, 45, 60, 20), flyer(4, 60, 100, 240), flyer(4, 90, 60, 240)]
+  check_spare(station_of([2, 8], [4], drones, 720))
 }
