@@ -6,7 +6,7 @@ import ./sketch {
   DroneSketch, Sketch, drawn, odd_station, thousandths, with_daylight, with_limits,
   with_repeated_groundings, with_slow_charging, with_stops,
 }
-import ./station { Outage, Station }
+import ./station { DroneEntry, Outage, Station }
 import ./timeline { Territory }
 import ./watcher { Watcher, check_recovery_within, check_waits_within, watch }
 
@@ -108,6 +108,43 @@ test "two drones that fitted their limits before an outage fit them again after 
   entries = simulation.run(station, seed).timeline.entries
   after = entries[entries.partition_point(entry => entry.time <= 36 * 3600) - 1..]
   expect after.any(entry => [0, 1].all(id => stretch_length(entry.territories[id]) <= limits[id]))
+}
+
+// The boundaries are at rest if they stay as the first minute left them, or once a day has passed
+// with no change.
+fn check_spares_raise_no_alarm(station: Station, seed: Int) {
+  entries = simulation.run(station, seed).timeline.entries
+  var moved_at = 0
+  for index in 1..entries.size {
+    before = entries[index - 1]
+    entry = entries[index]
+    if moved_at <= 60 or entry.time > moved_at + 86_400 {
+      expect entry.events.all(event => not before.territories[event.drone].spans.is_empty())
+    }
+
+    if entry.territories != before.territories { moved_at = entry.time }
+  }
+}
+
+test "a spare misses nobody in a healthy fleet, with or without stops" (seed: u32) {
+  set_time_limit(120s)
+  var station = drawn(seed).without_mishaps().station(72)
+  if seed % 2 == 0 { station = with_slow_charging(station, seed) }
+
+  // These drones' limits fit no section, so there's usually a spare at every charger.
+  for n, base_km in station.chargers_km {
+    spare = DroneEntry { ..station.drones[0], name: "spare {n}", base_km, max_stretch_km: 0.001 }
+    station.drones.push(spare)
+  }
+
+  check_spares_raise_no_alarm(
+    match seed % 3 {
+      0 => station
+      1 => with_stops(station, seed)
+      else => with_repeated_groundings(station, seed)
+    },
+    seed,
+  )
 }
 
 test "a drone with a tight timetable still gives up on its lost neighbor" {

@@ -442,3 +442,13 @@ test "a spare doesn't miss a healthy drone whose stretch has no charger" {
   drones = [flyer(4, 45, 60, 20), flyer(4, 60, 100, 240), flyer(4, 90, 60, 240)]
   check_spare(station_of([2, 8], [4], drones, 720))
 }
+
+test "a spare gives up on a drone that groundings keep at another charger only if it's lost" {
+  // Drone 0 gets to km 5, and no gap has room for its trip from there to km 45 and back.
+  spare = DroneEntry { ..flyer(0, 240, 100, 0), max_stretch_km: 1 }
+  var station = grounded_every(1, 0.5, station_of([45], [0, 5], [flyer(0, 30, 100, 0), spare], 240))
+  expect run(station, 1).minutes_of_misses() == []
+
+  station.drones[0].lost_at_hour = 3
+  check_waits_within(2, station, 1)
+}
