@@ -29,6 +29,8 @@
 10. No bargain takes a drone past its limit, `max_stretch_km`, or further past it, however the
     exchange is interrupted. A stretch runs from the start of a drone's first section to the end of its
     last, with any others' sections between. Exactly the limit is allowed.
+11. With no losses or outages, a clear radio of at least 1 km and boundaries at rest, a spare gives up
+    on nobody. A spare is a drone with no sections.
 
 ## Other rules
 - The fence is a line with two ends, with every charger on it.
@@ -73,14 +75,18 @@
   from the base to the section's middle, which is rounded down to a metre. Ties go to the first drone
   in the file, and then to the section nearer the fence's start. The drone gets the section if nobody
   has it yet and it fits the limit.
-- A drone with no sections stands by near its base, and takes over if the drone that works there goes
-  missing.
+- A spare stands by at its base, and takes over if the drone that works there goes missing. If it can't
+  reach that drone's sections, it then moves to the nearest post, to watch the next.
+- A spare counts no miss until that drone has had time for a lap since it was last heard, with its
+  longest wait at each end. If the drone is shut in, a spare that can reach any section goes to look
+  for it, as far as its reach allows, and each search in vain is one missed meeting.
 - A drone may hold sections on both sides of others', if they can't reach those. It flies over theirs.
   Each trip over all of those without hearing their holder is one missed meeting.
 - A lap is timed from a full battery to a full battery. For a stretch with no charger, that's from
   the nearest one, even if the drone could fly several laps on a charge. Bargains count no time that's
   lost to stops.
-- A drone sends a beacon every ten seconds, and is only noticed if one is heard.
+- A drone sends a beacon every ten seconds, and is only noticed if one is heard. The beacon gives the
+  time of the latest meeting that it has booked.
 - A charger serves any number of drones at once, at a steady rate.
 - A meeting lasts three minutes. A drone that has time for a whole extra lap before one flies it.
 - Any signal from a neighbor clears its missed meetings. A live drone can still be given up on, as

@@ -5,13 +5,12 @@ import ./opening
 import ./pace { Pace }
 import ./schedule { Schedule }
 
-// A drone that has no sections waits at `standby`, where it can notice if another goes missing.
 pub data Profile {
   name: Text,
   model: Model,
   base: Int,
   reach: Span,
-  standby: Int,
+  nearest_post: Int,  // To the base, or the base itself if no post is within reach.
   max_stretch: Int?,
 }
 
@@ -25,8 +24,8 @@ pub fn Profile.new(
 ) -> Profile {
   reach = Pace(Frozen.of(fence), model).reach(base, longest_trip)
   posts_in_reach = fence.posts.filter(post => reach.from <= post <= reach.to)
-  standby = posts_in_reach.min_by(post => distance(post, base)) else base
-  Profile { name, model, base, reach, standby, max_stretch }
+  nearest_post = posts_in_reach.min_by(post => distance(post, base)) else base
+  Profile { name, model, base, reach, nearest_post, max_stretch }
 }
 
 // Returns how many metres a stretch goes past the drone's limit.

@@ -9,6 +9,7 @@ pub data Contact {
   was_wait_broken_off: Bool = false,  // Whether the last wait for it gave way to another meeting.
   is_unbookable: Bool = false,        // Whether the stops left no room for a meeting, last time.
   last_heard: Int? = none,
+  busy_until: Int? = none,  // Its last meeting with anyone, by its last beacon.
   last_exchange: Int? = none,
   last_bargain: Int? = none,  // The last exchange that settled their boundary and next meeting.
 }
@@ -37,12 +38,16 @@ pub fn Contact.hear(edit self, now: Int) {
   @was_wait_broken_off = false
 }
 
+pub fn Contact.was_heard_since(self, time: Int) -> Bool {
+  @last_heard is some(last) and last >= time
+}
+
 // Ends a meeting that settled nothing. It counts as missed, and this returns true, only if there
 // has been no sound from the other drone.
 pub fn Contact.stop_waiting(edit self, listening_since: Int) -> Bool {
   @meeting = none
   @was_wait_broken_off = false
-  if @last_heard is some(time) and time >= listening_since { return false }
+  if @was_heard_since(listening_since) { return false }
   @misses += 1
   true
 }

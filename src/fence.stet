@@ -111,6 +111,14 @@ pub fn Fence.far_charger(self, position: Int) -> Int? {
   if @is_charger(place) { place } else { none }
 }
 
+// Widens a stretch to the next charger past each end, which is as far as its drone may stray.
+pub fn Fence.out_to_chargers(self, stretch: Span) -> Span {
+  Span {
+    from: @chargers.last_where(charger => charger <= stretch.from) else stretch.from,
+    to: @chargers.first_where(charger => charger >= stretch.to) else stretch.to,
+  }
+}
+
 pub fn Fence.distance_to_charger(self, position: Int) -> Int {
   distance(position, @nearest_charger(position))
 }

@@ -97,6 +97,18 @@ pub fn Aircraft.parked_near(self, place: Int, is_full: Bool) -> Aircraft {
   }
 }
 
+pub fn Aircraft.can_reach_a_section(self) -> Bool {
+  @fence.posts.count(post => @reach.from <= post <= @reach.to) >= 2
+}
+
+// Returns the first and last of the posts and chargers in `span` that the aircraft can reach.
+pub fn Aircraft.farthest_places(self, span: Span) -> List<Int> {
+  places = (@fence.posts + @fence.chargers).filter(
+    place => max(span.from, @reach.from) <= place <= min(span.to, @reach.to)
+  )
+  [places.min(), places.max()].filter_map(place => place)
+}
+
 // Whether the aircraft can fly this leg from where it is, and then go on to a charger.
 pub spec fn Aircraft.can_afford(self, leg: Leg) -> Bool {
   leg.from == @position and any charger in @fence.chargers {

@@ -1,5 +1,7 @@
 // Where a drone goes next: back and forth along its stretch, to meet a neighbor at each end.
-import ./briefing { Briefing, Profile }
+part spare
+
+import ./briefing { Briefing }
 import ./contact { Contact }
 import ./deeds { Ledger }
 import ./fence { Side, Span, join }
@@ -48,17 +50,25 @@ data Neighbor {
   stretch: Span,
   lap_seconds: Int,
   end_without_it: Int,  // Where this drone's stretch would end after taking over from it.
+  neighbors: List<Neighbor> = [],  // Its own, which only a spare needs to know.
 }
 
 // A drone's stay at the end of a trip along its stretch. It lasts through any stops, which the
 // drone spends at a charger.
-data Stay { place: Int, arrived_at: Int, has_lingered: Bool = false, has_waited: Bool = false }
+data Stay {
+  place: Int,
+  arrived_at: Int,
+  has_lingered: Bool = false,
+  has_searched: Bool = false,
+  has_waited: Bool = false,
+}
 
 type Choice =
   | wait(until: Int)
   | move_on
   | break_off(peer: Int)
   | excuse(peer: Int)
+  | search(Span)
   | stop_waiting_for(peer: Int)
 
 pub type Patrol {
@@ -75,6 +85,9 @@ pub type Patrol {
   set_off_at: Int = 0,
   listening_from: Int,  // Where the drone set off, or has since called the roll.
   stay: Stay? = none,
+  // When a spare began to listen here for these neighbors.
+  watching_since: Int? = none,
+  search: List<Int> = [],  // The places that a spare has yet to look at.
   bargaining_until: Int = 0,
   busy_until: Int = 0,
   leaving_at: Int = 0,  // When its route next fits between stops, unless that route changes.
@@ -88,7 +101,7 @@ pub fn Patrol.new(briefing: Frozen<Briefing>, ledger: Ledger, roll: Roll) -> Pat
   drones_to_left = Set.of(holders[..(holders.find(ledger.owner) else 0)]).size
   var patrol = Patrol {
     aircraft: Aircraft(briefing.fence, profile.model, profile.base, briefing.schedule),
-    stretch: standby_for(profile),
+    stretch: standby_for(briefing, ledger, roll),
     contacts: List.filled(briefing.drones.size, Contact {}),
     miss_limit: briefing.miss_limit,
     heading: if drones_to_left % 2 == 0 { :right } else { :left },
@@ -99,8 +112,6 @@ pub fn Patrol.new(briefing: Frozen<Briefing>, ledger: Ledger, roll: Roll) -> Pat
   patrol.goal = patrol.stretch.end(patrol.heading)
   patrol
 }
-
-fn standby_for(profile: Profile) -> Span { Span { from: profile.standby, to: profile.standby } }
 
 // Whether the drone's stretch, and the territory that's charted for it, take in every section
 // that it holds.
@@ -122,11 +133,16 @@ pub fn Patrol.follow(edit self, briefing: Briefing, ledger: Ledger, roll: Roll) 
   claim identical(@aircraft, old @aircraft)
   claim @covers(ledger, briefing.fence.posts)
 
+  watched = @surroundings()
   sections = ledger.sections_of(ledger.owner)
   @territory = briefing.fence.runs(sections)
-  @stretch = briefing.fence.stretch(sections) else standby_for(briefing.drones[ledger.owner])
+  @stretch = briefing.fence.stretch(sections) else standby_for(briefing, ledger, roll)
   @left = @find_neighbor(briefing, ledger, roll, :left)
   @right = @find_neighbor(briefing, ledger, roll, :right)
+  if @surroundings() != watched {
+    @watching_since = none
+    @search = []
+  }
 
   var holders = Map<Int, Span>()
   for section, deed in ledger.deeds {
@@ -142,6 +158,8 @@ pub fn Patrol.follow(edit self, briefing: Briefing, ledger: Ledger, roll: Roll) 
   @leaving_at = 0
 }
 
+fn Patrol.surroundings(self) -> (Span, Int?, Int?) { (@stretch, @left?.id, @right?.id) }
+
 fn Patrol.find_neighbor(
   self,
   briefing: Briefing,
@@ -149,8 +167,25 @@ fn Patrol.find_neighbor(
   roll: Roll,
   side: Side,
 ) -> Neighbor? {
+  var neighbor = try @drone_beside(briefing, ledger, roll, @stretch, side)
+  if @is_standing_by() {
+    neighbor.neighbors =
+      Side.all.filter_map(end => @drone_beside(briefing, ledger, roll, neighbor.stretch, end))
+  }
+
+  neighbor
+}
+
+fn Patrol.drone_beside(
+  self,
+  briefing: Briefing,
+  ledger: Ledger,
+  roll: Roll,
+  span: Span,
+  side: Side,
+) -> Neighbor? {
   fence = briefing.fence
-  id = ledger.holder(try fence.section_beside(@stretch.end(side), side))
+  id = ledger.holder(try fence.section_beside(span.end(side), side))
   if roll.is_lost(id) { return none }
 
   theirs = ledger.sections_of(id)
@@ -166,11 +201,14 @@ fn Patrol.find_neighbor(
   }
 }
 
-fn Patrol.neighbor(self, side: Side) -> Neighbor? {
+fn Patrol.neighbor(self, side: Side) -> read Neighbor? {
   if side is :left { @left } else { @right }
 }
 
 fn Patrol.meeting(self, side: Side) -> Int? { @contacts[(try @neighbor(side)).id].meeting }
+
+// The drone's beacon gives this, so that a spare knows how long it may be kept at a boundary.
+pub fn Patrol.last_meeting(self) -> Int? { Side.all.filter_map(side => @meeting(side)).max() }
 
 fn Patrol.is_standing_by(self) -> Bool { @territory.is_empty() }
 
@@ -200,6 +238,7 @@ pub fn Patrol.decide(edit self, now: Int) -> Decision {
     here = @aircraft.position
     @goal = if @heading is :left { max(min(@goal, here), end) } else { min(max(@goal, here), end) }
     if @stay?.place != @goal { @stay = none }
+    @search.retain(place => place != here)
 
     // A message may change the route, so in flying time it waits a second at a time.
     if now >= @leaving_at { @leaving_at = @departure(now) }
@@ -207,7 +246,10 @@ pub fn Patrol.decide(edit self, now: Int) -> Decision {
       return @wait(@aircraft.schedule.next_flying_time(now + 1), now)
     }
 
-    if step_toward(edit @aircraft, @goal, now) is some(action) { return @start(action) }
+    if step_toward(edit @aircraft, @search.first() else @goal, now) is some(action) {
+      return @start(action)
+    }
+
     if @reason_to_stay(now) is some(decision) { return decision }
 
     // If the stretch has grown and there's no time for the new part, it waits for the next lap.
@@ -223,6 +265,8 @@ pub fn Patrol.decide(edit self, now: Int) -> Decision {
 
 // Returns when the drone may take its next step, which depends on where it will go after its goal.
 fn Patrol.departure(self, now: Int) -> Int {
+  if @search.first() is some(place) { return @aircraft.departure(place, place, now) }
+
   end = @stretch.end(@heading)
   other_end = @stretch.end(@heading.other())
   to_turn = @aircraft.departure(@goal, other_end, now)
@@ -241,6 +285,7 @@ fn Patrol.departure(self, now: Int) -> Int {
 fn Patrol.reason_to_stay(edit self, now: Int) -> Decision? {
   stay = @stay else Stay { place: @goal, arrived_at: now }
   @stay = stay
+  @watching_since = @watching_since else now
 
   // Nobody is missed during a stop.
   resumes = @aircraft.schedule.next_flying_time(now)
@@ -254,11 +299,19 @@ fn Patrol.reason_to_stay(edit self, now: Int) -> Decision? {
   if stay.has_waited or @goal != @stretch.end(@heading) { return none }
 
   var expected = @flown_over()
-  match @choose_at_end(now, stay.arrived_at) {
+  var choice = @choose_at_end(now, stay.arrived_at)
+  if @is_standing_by() and choice is :stop_waiting_for(_) { choice = @choose_as_spare(now, stay) }
+  match choice {
     :wait(until) => return @wait(until, now)
     :move_on => {}
     :break_off(peer) => @contacts[peer].was_wait_broken_off = true
     :excuse(peer) => @contacts[peer].meeting = none
+    :search(span) => {
+      @search = @aircraft.farthest_places(span)
+      @stay = Stay { ..stay, has_searched: true }
+      @watching_since = none
+      return @wait(now + 1, now)
+    }
     :stop_waiting_for(peer) => expected.push(peer)
   }
 

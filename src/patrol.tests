@@ -1,4 +1,5 @@
 import random { Rng }
+import ./briefing { Profile }
 import ./fence { Fence }
 import ./flight { Model }
 import ./meeting { first_time_for }

@@ -246,7 +246,7 @@ fn World.talk(edit self, now: Int) {
     (old self).are_in_earshot(message.from, drone.ledger.owner, now)
   }
 
-  claim before Drone.hear_beacon(drone, peer, _) {
+  claim before Drone.hear_beacon(drone, peer, _, _) {
     (old self).are_in_earshot(peer, drone.ledger.owner, now)
   }
 

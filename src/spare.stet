@@ -1,0 +1,62 @@
+// How a drone with no sections watches the one that works where it stands by. They book no
+// meetings, so the spare has to work out how long that drone could stay away.
+part of patrol
+
+// A spare waits at its base, where no stop calls it away, and the drone that works there has to
+// pass on every lap. If that one is lost, it moves to where it can watch the next.
+fn standby_for(briefing: Briefing, ledger: Ledger, roll: Roll) -> Span {
+  profile = briefing.drones[ledger.owner]
+  is_deserted = briefing.fence.section_beside(profile.base, :left) is some(section)
+    and roll.is_lost(ledger.holder(section))
+  place = if is_deserted { profile.nearest_post } else { profile.base }
+  Span { from: place, to: place }
+}
+
+// Decides what a spare makes of a wait that has run out.
+fn Patrol.choose_as_spare(self, now: Int, stay: Stay) -> Choice {
+  neighbor = @neighbor(@heading) else panic("it has waited for a neighbor")
+  if stay.has_searched or @contacts[neighbor.id].was_heard_since(@set_off_at) {
+    return :stop_waiting_for(neighbor.id)
+  }
+
+  start = @last_seen(neighbor)
+  var back = start
+  for heading in Side.all {
+    lap = @slowest_lap(neighbor, start, heading)
+    if lap.time > back.time { back = lap }
+  }
+
+  if now >= back.time { return :stop_waiting_for(neighbor.id) }
+
+  // One that's shut in may not be due for weeks, so the only way to tell if it's lost is to look.
+  if not back.is_shut_in(start.time) or not @aircraft.can_reach_a_section() {
+    return :excuse(neighbor.id)
+  }
+
+  :search(@aircraft.fence.out_to_chargers(neighbor.stretch))
+}
+
+// A neighbor that hasn't been by yet may still be on its way from its base.
+fn Patrol.last_seen(self, neighbor: Neighbor) -> Forecast {
+  since = @watching_since else panic("the spare has arrived")
+  var seen = Forecast { aircraft: neighbor.aircraft, time: since, stretch: neighbor.stretch }
+  if @contacts[neighbor.id].last_heard is some(time) and time >= since {
+    seen.aircraft = neighbor.aircraft.parked_near(@goal, is_full: @aircraft.fence.is_charger(@goal))
+    seen.time = time
+  }
+
+  seen
+}
+
+// Forecasts a neighbor's way round and back to the spare, with its longest wait at each end.
+fn Patrol.slowest_lap(self, neighbor: Neighbor, take trip: Forecast, heading: Side) -> Forecast {
+  for side in [heading, heading.other()] {
+    trip = trip.after_flying_to(neighbor.stretch.end(side))
+    if neighbor.neighbors.first_where(next => next.side == side) is some(next) {
+      begins = max(@expected_by(next, trip.time), @contacts[neighbor.id].busy_until else trip.time)
+      trip = trip.after_waiting_until(@end_of_meeting(begins))
+    }
+  }
+
+  trip.after_flying_to(@goal)
+}
