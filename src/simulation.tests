@@ -452,3 +452,14 @@ test "a spare gives up on a drone that groundings keep at another charger only i
   station.drones[0].lost_at_hour = 3
   check_waits_within(2, station, 1)
 }
+
+test "a drone that can book no meetings isn't missed while it waits at its other end" {
+  drones = [
+    DroneEntry { ..flyer(0, 120, 30, 20), max_stretch_km: 14 },
+    DroneEntry { ..flyer(29, 90, 60, 0), max_stretch_km: 20 },
+    flyer(29, 120, 60, 180),
+  ]
+  var station = grounded_every(3, 0.25, station_of([14, 12, 20], [0, 29], drones, 96))
+  station.missed_meetings = 1
+  expect run(station, 1).minutes_of_misses() == []
+}
