@@ -47,7 +47,8 @@
 - Neighbors book meetings that both can keep, allowing for stops and for a full charge after one. At
   a charger, that may be during a stop. They book none, and find each other by waiting, if either is
   shut in, if a hundred tries find no room, or if stops would put it off by more flying time than six
-  hours and a full charge.
+  hours and a full charge. Each then waits an extra lap if the other has a second boundary, and allows
+  for a full charge if its stretch has no charger.
 - A drone is *shut in* if gaps that are too short for its trips would make its way back take over two
   days, and have it pass up over three times as much flying time as it uses.
 - A drone that a stop calls away from a wait comes back to finish it. The flying time that it spends

@@ -424,6 +424,8 @@ fn Patrol.choose_at_end(self, now: Int, arrived_at: Int) -> Choice {
 fn Patrol.expected_by(self, neighbor: Neighbor, since: Int) -> Int {
   (laps, idle_seconds) = if @meeting_side(neighbor.id) is none {
     (2, 2 * meeting_seconds)
+  } else if @contacts[neighbor.id].is_unbookable {
+    (1, neighbor.seconds_held_up())
   } else {
     (1, 0)
   }
@@ -436,6 +438,17 @@ fn Patrol.expected_by(self, neighbor: Neighbor, since: Int) -> Int {
   // One that's shut in gets no longer for that, or its loss could go unnoticed for weeks.
   back = neighbor.after_laps(laps, since)
   if stop < back.time and not back.is_shut_in(since) { max(usual, back.time) } else { usual }
+}
+
+// Allows for what a meeting's time would have: a wait at the neighbor's other end, and a battery
+// that it runs flat over several laps, if its stretch has no charger.
+fn Neighbor.seconds_held_up(self) -> Int {
+  fence = @aircraft.fence
+  is_last = fence.section_beside(@stretch.end(@side), @side) is none
+  has_charger = fence.chargers.any(charger => @stretch.from <= charger <= @stretch.to)
+  waiting = if is_last { 0 } else { @lap_seconds }
+  charging = if has_charger { 0 } else { max(@aircraft.model.recharge_seconds - @lap_seconds, 0) }
+  waiting + charging
 }
 
 // Forecasts these laps for a neighbor that's now fully charged, near the boundary.
