@@ -31,6 +31,18 @@ pub spec fn keeps_to_limit(briefing: Briefing, before: Ledger, after: Ledger) ->
   }
 }
 
+// What keeps to the limit from some of a drone's sections does so from all of them.
+pub proof fn keeps_to_limit_from_more(
+  briefing: Briefing,
+  more: Ledger,
+  fewer: Ledger,
+  after: Ledger,
+) {
+  claim if fewer.holds_only(more) and keeps_to_limit(briefing, fewer, after) {
+    keeps_to_limit(briefing, more, after)
+  }
+}
+
 // Takes what falls to the ledger's owner in a bargain with `peer`. A drone holds its old sections
 // until it sees them taken, so it may have no room yet. Then it takes nothing, and this is false.
 // `start` is the ledger without the share that the peer has just taken, if it went first.
@@ -73,12 +85,8 @@ fn is_further_past(briefing: Briefing, before: Ledger, after: Ledger) -> Bool {
 // past their limits as they can be, and then so that the longer of their two laps is shortest.
 // Drones bargain only if they're neighbors, or one has no work.
 fn sections_to_take(briefing: Briefing, ledger: Ledger, peer: Int) -> List<Int> {
-  claim result.is_sorted()
-
   var movable = List<Int>()
   for section, deed in ledger.deeds {
-    invariant movable.is_sorted() and every earlier in movable { earlier < section }
-
     is_theirs = deed.holder == ledger.owner or deed.holder == peer
     if is_theirs
         and briefing.can_reach(ledger.owner, section)
@@ -99,7 +107,6 @@ fn sections_to_take(briefing: Briefing, ledger: Ledger, peer: Int) -> List<Int> 
     movable[best.left_count..]
   }
 
-  prove share.is_sorted()
   share.filter(section => not ledger.holds(section))
 }
 

@@ -50,6 +50,13 @@ pub spec fn Ledger.is_within(self, length: Int, posts: [Int]) -> Bool {
   }
 }
 
+// Whether the owner holds no section that it doesn't hold in `other`.
+pub spec fn Ledger.holds_only(self, other: Ledger) -> Bool {
+  @owner == other.owner and @deeds.size == other.deeds.size and every section, deed in @deeds {
+    if deed.holder == @owner { other.deeds[section].holder == @owner }
+  }
+}
+
 // The only way that a ledger may change: each deed stays, or gives way to a higher one that either
 // was heard or names the ledger's owner.
 pub spec fn Ledger.follows(self, before: Ledger, heard: [Deed]) -> Bool {
@@ -87,6 +94,11 @@ pub fn Ledger.merge(edit self, heard: [Deed]) {
   require heard.size == @deeds.size
   claim @follows(old self, heard)
   claim every section, deed in heard { not deed.outranks(@deeds[section]) }
+  claim every section, deed in heard {
+    if (old self).holds(section) and deed.covers_for == @owner { @holds(section) }
+  }
+
+  claim if (old self).knows_own(heard) { @holds_only(old self) }
 
   for section, deed in heard {
     if not deed.outranks(@deeds[section]) { continue }
@@ -102,7 +114,10 @@ pub fn Ledger.merge(edit self, heard: [Deed]) {
 // Returns this ledger with the owner's sections back that `peer` has taken since `earlier`. It
 // leaves out those that the owner only covered for, since the peer may have held them all along.
 pub fn Ledger.before_handover(take self, peer: Int, earlier: Ledger) -> Ledger {
-  claim result.owner == old @owner
+  claim result.owner == old @owner and result.deeds.size == old @deeds.size
+  claim every section, deed in result.deeds {
+    deed == (old @deeds)[section] or earlier.deeds.get(section) == deed
+  }
 
   for section, deed in earlier.deeds {
     if deed.holder == @owner and deed.covers_for is none and @holder(section) == peer {

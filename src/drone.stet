@@ -207,16 +207,15 @@ pub fn Drone.hear(edit self, message: Message, now: Int) -> Message? {
   @ledger.merge(message.deeds)
   @ledger.take_over(abandoned_sections(@briefing, @ledger, @roll), is_cover: true)
   spec is_only_bargaining = @knows_of_no_loss() and (old @ledger).knows_own(message.deeds)
-  prove every section, deed in @ledger.deeds {
-    if is_only_bargaining and deed.holder == @ledger.owner { (old @ledger).holds(section) }
-  }
-
+  prove if is_only_bargaining { @ledger.holds_only(earlier) }
   prove if is_only_bargaining { @keeps_to_limit(old self) }
   var has_room = true
   if is_bargaining and message.stage is not :confirm {
     @patrol.note_bargaining(now)
     start = @ledger.before_handover(peer, earlier)
     has_room = boundary.take_share(@briefing, edit @ledger, peer, start, @roll)
+    prove if is_only_bargaining { start.holds_only(earlier) }
+    proof boundary.keeps_to_limit_from_more(@briefing, earlier, start, @ledger)
   }
 
   prove if is_only_bargaining { @keeps_to_limit(old self) }

@@ -137,12 +137,20 @@ pub fn Patrol.follow(edit self, briefing: Briefing, ledger: Ledger, roll: Roll) 
   sections = ledger.sections_of(ledger.owner)
   @territory = briefing.fence.runs(sections)
   @stretch = briefing.fence.stretch(sections) else standby_for(briefing, ledger, roll)
-  @left = @find_neighbor(briefing, ledger, roll, :left)
-  @right = @find_neighbor(briefing, ledger, roll, :right)
+  @find_others(briefing, ledger, roll)
+  @leaving_at = 0
   if @surroundings() != watched {
     @watching_since = none
     @search = []
   }
+}
+
+fn Patrol.find_others(edit self, briefing: Briefing, ledger: Ledger, roll: Roll) {
+  claim identical(@aircraft, old @aircraft)
+  claim @stretch == old @stretch and identical(@territory, old @territory)
+
+  @left = @find_neighbor(briefing, ledger, roll, :left)
+  @right = @find_neighbor(briefing, ledger, roll, :right)
 
   var holders = Map<Int, Span>()
   for section, deed in ledger.deeds {
@@ -155,7 +163,6 @@ pub fn Patrol.follow(edit self, briefing: Briefing, ledger: Ledger, roll: Roll) 
   })
 
   @enclosed = holders
-  @leaving_at = 0
 }
 
 fn Patrol.surroundings(self) -> (Span, Int?, Int?) { (@stretch, @left?.id, @right?.id) }
