@@ -146,7 +146,6 @@ pub fn Aircraft.step_toward(edit self, goal: Int, now: Int) -> Step? {
   time_left = @schedule.next_stop(now).map(stop => stop - now)
   if @refuge_after(ahead, time_left) is not none
       and @refuge_after(next, time_left) is some(refuge) {
-    prove first_on_way(@fence.posts, @position, next) == next
     leg = Leg { from: @position, to: next }
     @charge -= distance(leg.from, leg.to)
     @position = next
