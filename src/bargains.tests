@@ -1,4 +1,4 @@
-// Whole exchanges between two drones, compared with a plain model of the rules for limits.
+// Whole exchanges between drones that have limits, and a plain model of the rules for those.
 import random { Rng }
 import ./briefing { Briefing, Profile }
 import ./drone { Miss }

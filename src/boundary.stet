@@ -58,19 +58,16 @@ pub fn take_share(
 
   // The peer's half of a bargain can lower an excess, which mustn't rule out the other half.
   was_past = [ledger.owner, peer].any(id => Party(briefing, start, id).excess > 0)
+  share = sections_to_take(briefing, if was_past { start } else { ledger }, peer)
+  if share.is_empty() { return true }
+
   var after = ledger
-  after.take_over(sections_to_take(briefing, if was_past { start } else { ledger }, peer))
+  after.take_over(share)
   if is_further_past(briefing, start, after) { return false }
 
   // Sections that are only held on a false alarm will go back, so they make no room for others.
-  if not is_further_past(
-    briefing,
-    start.without_false_alarms(roll),
-    after.without_false_alarms(roll),
-  ) {
-    ledger = after
-  }
-
+  kept = start.without_false_alarms(roll)
+  if not is_further_past(briefing, kept, after.without_false_alarms(roll)) { ledger = after }
   true
 }
 
