@@ -1,13 +1,14 @@
 # Notes
 
 ## Open questions
-- **Should a drone go past its limit to cover for a lost one?** It does, since rule 5 outranks the
-  limit. It can't leave the rest to a drone with more room, which may be lost too. So a false alarm
-  can also take it past. It stays there until a bargain has a division within both drones' limits.
-- **What if the limits leave a section with nobody at the opening?** Rule 1 outranks the limit, and
-  the station isn't refused, since a bargain may yet fit everyone. Each such section goes to the
-  drone, among those that can reach it, whose stretch from the pairings is nearest to its middle. A
-  drone with no stretch counts from its base, and the first in the file wins a tie.
+- **Should a spare give up on a drone that groundings shut in beyond its reach?** It can't tell that
+  from a loss, so rules 5 and 11 clash. Rule 5 wins, and it gives up after searching in vain.
+- **Should drones change sides while they think that another is lost?** They may, by the rule for a
+  drone on both sides of another. If the loss was only an outage, a fleet of three or more can then, very
+  rarely, be left in an order that keeps one past its limit, against rule 9. Forbidding it would leave
+  worn drones further past their limits after real losses.
+- **When are boundaries at rest, for rule 11?** Once the spare has heard of the last move. Until the
+  drone that it watches comes by to tell it, it waits by the old boundaries.
 
 ## Rules that must always hold
 1. Every section is some drone's job, however a boundary exchange is interrupted. Overlap is allowed.
@@ -60,6 +61,10 @@
   survivor can reach stays so for good.
 - Drones bargain in pairs, until no two neighbors can shorten their longer lap. That can fall short of
   the best division for the fleet, and can leave a drone standing by for good.
+- A drone goes past its limit to cover for a lost one. The owner has settled that.
+- A section that fits nobody's limit at the opening is assigned anyway. The owner has settled that too.
+  It goes to the drone, among those that can reach it, whose stretch from the pairings is nearest to its
+  middle. A drone with no stretch counts from its base, and the first in the file wins a tie.
 - Two drones choose among the divisions that keep both within their limits. If there's none, they choose
   the one with the fewest km past the limits in total that takes neither past its own, or further past.
   If none lowers the total, nothing moves. Ties go to the shortest longer lap, then the fewest sections
