@@ -1,15 +1,5 @@
 # Notes
 
-## Open questions
-- **Should a spare give up on a drone that groundings shut in beyond its reach?** It can't tell that
-  from a loss, so rules 5 and 11 clash. Rule 5 wins, and it gives up after searching in vain.
-- **Should drones change sides while they think that another is lost?** They may, by the rule for a
-  drone on both sides of another. If the loss was only an outage, a fleet of three or more can then, very
-  rarely, be left in an order that keeps one past its limit, against rule 9. Forbidding it would leave
-  worn drones further past their limits after real losses.
-- **When are boundaries at rest, for rule 11?** Once the spare has heard of the last move. Until the
-  drone that it watches comes by to tell it, it waits by the old boundaries.
-
 ## Rules that must always hold
 1. Every section is some drone's job, however a boundary exchange is interrupted. Overlap is allowed.
 2. No drone sets off on a leg without the charge to reach a charger afterward.
@@ -26,12 +16,15 @@
 8. A stop never counts as a missed meeting. Nobody counts a miss or gives up on a drone during one,
    and it isn't time spent waiting.
 9. Two drones that fitted their limits before giving up on each other fit them again once they're
-   back in touch.
+   back in touch. The exception is that drones may change sides while they think that another is
+   lost. So after an outage, a fleet of three or more may rarely leave one past its limit.
 10. No bargain takes a drone past its limit, `max_stretch_km`, or further past it, however the
     exchange is interrupted. A stretch runs from the start of a drone's first section to the end of its
     last, with any others' sections between. Exactly the limit is allowed.
 11. With no losses or outages, a clear radio of at least 1 km and boundaries at rest, a spare gives up
-    on nobody. A spare is a drone with no sections.
+    on nobody. A spare is a drone with no sections, and boundaries are at rest once it has heard of
+    the last move. The exception is a drone that groundings shut in beyond the spare's reach. The
+    spare may give up on that one, since covering the fence comes first.
 
 ## Other rules
 - The fence is a line with two ends, with every charger on it.
