@@ -443,6 +443,12 @@ test "a spare doesn't miss a healthy drone whose stretch has no charger" {
   check_spare(station_of([2, 8], [4], drones, 720))
 }
 
+test "a spare doesn't miss a drone that's waiting for a meeting with a slow neighbor" {
+  spare = DroneEntry { ..flyer(40, 60, 100, 0), max_stretch_km: 1 }
+  drones = [flyer(0, 10, 60, 0), flyer(45, 120, 100, 0), flyer(40, 30, 100, 240), spare]
+  expect run(station_of([40, 5], [0, 40, 45], drones, 72), 1).minutes_of_misses() == []
+}
+
 test "a spare gives up on a drone that groundings keep at another charger only if it's lost" {
   // Drone 0 gets to km 5, and no gap has room for its trip from there to km 45 and back.
   spare = DroneEntry { ..flyer(0, 240, 100, 0), max_stretch_km: 1 }
