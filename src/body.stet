@@ -1,7 +1,7 @@
 // What a drone is physically doing, whatever it believes.
+import ./action { Action }
 import ./fence { Fence, distance }
 import ./flight { Aircraft, Landing, Leg, Model }
-import ./patrol { Action }
 
 // On the ground, a body's leg starts and ends at the same place.
 pub type Body {

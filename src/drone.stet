@@ -9,6 +9,7 @@
 // A drone whose limit leaves it no room to take before it lets go answers a hello with a hello, so
 // that the other takes first. They can't both need that, since either they keep their order, or
 // one holds both sides of the other and so has room.
+import ./action { Action }
 import ./boundary
 import ./briefing { Briefing }
 import ./deeds { Deed, Ledger }
@@ -16,7 +17,7 @@ import ./flight { Forecast, Landing }
 import ./inspection { Pass }
 import ./logbook { Finding, Logbook }
 import ./meeting { first_time_for }
-import ./patrol { Action, Patrol }
+import ./patrol { Patrol }
 import ./roll { Roll, Word }
 
 pub type Stage = hello | reply | confirm

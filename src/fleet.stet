@@ -1,11 +1,11 @@
 // All the drones, and the messages between them that haven't arrived yet. The caller decides which
 // messages arrive, when and how often, so what's proved here holds on any network.
+import ./action { Action }
 import ./briefing { Briefing }
 import ./deeds { Deed }
 import ./drone { Drone, Message, Miss }
 import ./flight { Landing }
 import ./logbook { Finding, Logbook }
-import ./patrol { Action }
 
 pub data Packet { to: Int, arrives: Int, message: Message }
 
