@@ -8,23 +8,13 @@ import ./deeds { Ledger }
 import ./fence { Side, Span, join }
 import ./flight { Aircraft, Forecast }
 import ./meeting { meeting_seconds }
+import ./neighbor { Neighbor, Patience, one_lap, two_laps }
 import ./roll { Roll }
 
 // A drone that's about to leave stays this long for the rest of a bargain that it has begun.
 const linger_seconds = 30
 
 pub type Decision = act(Action) | report_missing(peers: List<Int>)
-
-// The holder of the section just past one end of the stretch, unless it's thought to be lost.
-data Neighbor {
-  id: Int,
-  side: Side,
-  aircraft: Aircraft,
-  stretch: Span,
-  lap_seconds: Int,
-  end_without_it: Int,  // Where this drone's stretch would end after taking over from it.
-  neighbors: List<Neighbor> = [],  // Its own, which only a spare needs to know.
-}
 
 // A drone's stay at the end of a trip along its stretch. It lasts through any stops, which the
 // drone spends at a charger.
@@ -375,49 +365,14 @@ fn Patrol.choose_at_end(self, now: Int, arrived_at: Int) -> Choice {
   :break_off(neighbor.id)
 }
 
-// With no meeting booked, the way to find a neighbor is to sit out one of its laps. It may also
-// idle for most of a lap, so a drone that never books meetings with it allows two. That drone is on
-// standby or inside the neighbor's stretch, so no section suffers while it sits.
+// Returns when a neighbor should have come by, if no meeting is booked with it.
 fn Patrol.expected_by(self, neighbor: Neighbor, since: Int) -> Int {
-  (laps, idle_seconds) = if @meeting_side(neighbor.id) is none {
-    (2, 2 * meeting_seconds)
-  } else if @contacts[neighbor.id].is_unbookable {
-    (1, neighbor.seconds_held_up())
-  } else {
-    (1, 0)
-  }
-
-  schedule = @aircraft.schedule
-  usual = schedule.after_flying_time(since, laps * (neighbor.lap_seconds + idle_seconds))
-  stop = schedule.next_stop(since) else return usual
-
-  // A stop also keeps the neighbor at a charger beforehand, once its next trip no longer fits.
-  // One that's shut in gets no longer for that, or its loss could go unnoticed for weeks.
-  back = neighbor.after_laps(laps, since)
-  if stop < back.time and not back.is_shut_in(since) { max(usual, back.time) } else { usual }
+  neighbor.back_by(@patience_with(neighbor), since)
 }
 
-// Allows for what a meeting's time would have: a wait at the neighbor's other end, and a battery
-// that it runs flat over several laps, if its stretch has no charger.
-fn Neighbor.seconds_held_up(self) -> Int {
-  fence = @aircraft.fence
-  is_last = fence.section_beside(@stretch.end(@side), @side) is none
-  has_charger = fence.chargers.any(charger => @stretch.from <= charger <= @stretch.to)
-  waiting = if is_last { 0 } else { @lap_seconds }
-  charging = if has_charger { 0 } else { max(@aircraft.model.recharge_seconds - @lap_seconds, 0) }
-  waiting + charging
-}
-
-// Forecasts these laps for a neighbor that's now fully charged, near the boundary.
-fn Neighbor.after_laps(self, laps: Int, now: Int) -> Forecast {
-  (near_end, far_end) = (@stretch.end(@side.other()), @stretch.end(@side))
-  aircraft = @aircraft.parked_near(near_end, is_full: true)
-  var trip = Forecast { aircraft, time: now, stretch: @stretch }
-  for _ in 0..laps {
-    trip = trip.after_flying_to(far_end).after_flying_to(near_end)
-  }
-
-  trip
+fn Patrol.patience_with(self, neighbor: Neighbor) -> Patience {
+  if @meeting_side(neighbor.id) is none { return two_laps }
+  if @contacts[neighbor.id].is_unbookable { neighbor.one_slow_lap() } else { one_lap }
 }
 
 fn Patrol.end_of_meeting(self, begins: Int) -> Int {

@@ -49,11 +49,17 @@ fn Patrol.last_seen(self, neighbor: Neighbor) -> Forecast {
 }
 
 // Forecasts a neighbor's way round and back to the spare, with its longest wait at each end.
+//
+// The spare can't tell what the neighbor has arranged with the drone at either end, so it allows
+// for both kinds of wait. A booked meeting is no later than the one that the beacon gives. Any
+// other wait goes by that next drone's lap, and not by who is waiting, so the spare can work it out
+// too. It takes two laps, which only the full charge in `one_slow_lap` can outlast.
 fn Patrol.slowest_lap(self, neighbor: Neighbor, take trip: Forecast, heading: Side) -> Forecast {
   for side in [heading, heading.other()] {
     trip = trip.after_flying_to(neighbor.stretch.end(side))
     if neighbor.neighbors.first_where(next => next.side == side) is some(next) {
-      begins = max(@expected_by(next, trip.time), @contacts[neighbor.id].busy_until else trip.time)
+      begins =
+        max(next.back_by(two_laps, trip.time), @contacts[neighbor.id].busy_until else trip.time)
       trip = trip.after_waiting_until(@end_of_meeting(begins))
     }
   }
