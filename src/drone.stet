@@ -48,7 +48,7 @@ pub type Drone {
   briefing: Frozen<Briefing>,
   roll: Roll,
 }
-  claim @patrol.covers(@ledger, @briefing.fence.posts)
+  claim @patrol.assignment.covers(@ledger, @briefing.fence.posts)
 
 pub spec fn Drone.is_at_launch(self, briefing: Briefing, id: Int) -> Bool {
   profile = briefing.drones.get(id) else return false
@@ -168,8 +168,9 @@ pub fn Drone.hear_beacon(edit self, peer: Int, busy_until: Int?, now: Int) -> Me
   @patrol.contacts[peer].hear(now)
   @patrol.contacts[peer].busy_until = busy_until
   contact = @patrol.contacts[peer]
-  needs_meeting =
-    contact.meeting is none and not contact.is_unbookable and @patrol.meeting_side(peer) is not none
+  needs_meeting = contact.meeting is none
+    and not contact.is_unbookable
+    and @patrol.assignment.meeting_side(peer) is not none
   if needs_meeting or contact.is_due_for_exchange(now) { @message(:hello, peer, now) } else { none }
 }
 

@@ -73,7 +73,7 @@ fn worn_fleet(drones: [Worn]) -> Fleet {
 }
 
 fn Fleet.stretch_km(self, id: Int) -> Int {
-  stretch = @drones[id].patrol.stretch
+  stretch = @drones[id].patrol.assignment.stretch
   (stretch.to - stretch.from) / 1000
 }
 

@@ -1,7 +1,10 @@
 // What a drone knows of the one beside it, and how long that one could stay away.
-import ./fence { Side, Span }
+import ./briefing { Briefing }
+import ./deeds { Ledger }
+import ./fence { Side, Span, join }
 import ./flight { Aircraft, Forecast }
 import ./meeting { meeting_seconds }
+import ./roll { Roll }
 
 // The holder of the section just past one end of the stretch, unless it's thought to be lost.
 pub data Neighbor {
@@ -11,7 +14,55 @@ pub data Neighbor {
   stretch: Span,
   lap_seconds: Int,
   end_without_it: Int,  // Where this drone's stretch would end after taking over from it.
-  neighbors: List<Neighbor> = [],  // Its own, which only a spare needs to know.
+}
+
+pub data Neighbors { left: Neighbor?, right: Neighbor? }
+
+// Returns the neighbors of a drone that has this stretch.
+pub fn Neighbors.new(
+  briefing: Briefing,
+  ledger: Ledger,
+  roll: Roll,
+  drone: Int,
+  stretch: Span,
+) -> Neighbors {
+  Neighbors {
+    left: find_neighbor(briefing, ledger, roll, drone, stretch, :left),
+    right: find_neighbor(briefing, ledger, roll, drone, stretch, :right),
+  }
+}
+
+fn find_neighbor(
+  briefing: Briefing,
+  ledger: Ledger,
+  roll: Roll,
+  drone: Int,
+  ours: Span,
+  side: Side,
+) -> Neighbor? {
+  fence = briefing.fence
+  id = ledger.holder(try fence.section_beside(ours.end(side), side))
+  if roll.is_lost(id) { return none }
+
+  theirs = ledger.sections_of(id)
+  stretch = fence.stretch(theirs) else panic("a neighbor holds a section")
+  in_reach = fence.stretch(theirs.filter(section => briefing.can_reach(drone, section)))
+  Neighbor {
+    id,
+    side,
+    aircraft: briefing.aircraft[id],
+    stretch,
+    lap_seconds: briefing.lap_seconds(id, stretch),
+    end_without_it: (join(ours, in_reach) else ours).end(side),
+  }
+}
+
+pub fn Neighbors.on(self, side: Side) -> read Neighbor? {
+  if side is :left { @left } else { @right }
+}
+
+pub fn Neighbors.side_of(self, id: Int) -> Side? {
+  Side.all.first_where(side => @on(side)?.id == id)
 }
 
 // With no meeting booked, the way to find a neighbor is to sit out some of its laps. Each of those

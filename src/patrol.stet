@@ -2,13 +2,14 @@
 part spare
 
 import ./action { Action, step_toward, wait_or_retreat }
+import ./assignment { Assignment }
 import ./briefing { Briefing }
 import ./contact { Contact }
 import ./deeds { Ledger }
-import ./fence { Side, Span, join }
+import ./fence { Side, Span }
 import ./flight { Aircraft, Forecast }
 import ./meeting { meeting_seconds }
-import ./neighbor { Neighbor, Patience, one_lap, two_laps }
+import ./neighbor { Neighbor, Neighbors, Patience, one_lap, two_laps }
 import ./roll { Roll }
 
 // A drone that's about to leave stays this long for the rest of a bargain that it has begun.
@@ -36,12 +37,8 @@ type Choice =
 
 pub type Patrol {
   pub readonly aircraft: Aircraft,
-  pub readonly territory: List<Span> = [],
-  pub readonly stretch: Span,  // This is a single point for a drone on standby.
+  pub readonly assignment: Assignment,
   pub contacts: List<Contact>,
-  left: Neighbor? = none,
-  right: Neighbor? = none,
-  enclosed: Map<Int, Span> = Map(),  // Where other drones' sections lie between this one's.
   miss_limit: Int,
   heading: Side,
   goal: Int = 0,  // Where the stretch ended when the drone set off, unless it has shrunk since.
@@ -50,7 +47,8 @@ pub type Patrol {
   stay: Stay? = none,
   // When a spare began to listen here for these neighbors.
   watching_since: Int? = none,
-  search: List<Int> = [],  // The places that a spare has yet to look at.
+  search: List<Int> = [],                    // The places that a spare has yet to look at.
+  next_drones: Map<Int, Neighbors> = Map(),  // The neighbors of each drone that a spare watches.
   bargaining_until: Int = 0,
   busy_until: Int = 0,
   leaving_at: Int = 0,  // When its route next fits between stops, unless that route changes.
@@ -64,7 +62,7 @@ pub fn Patrol.new(briefing: Frozen<Briefing>, ledger: Ledger, roll: Roll) -> Pat
   drones_to_left = Set.of(holders[..(holders.find(ledger.owner) else 0)]).size
   var patrol = Patrol {
     aircraft: Aircraft(briefing.fence, profile.model, profile.base, briefing.schedule),
-    stretch: standby_for(briefing, ledger, roll),
+    assignment: Assignment(briefing, ledger, roll),
     contacts: List.filled(briefing.drones.size, Contact {}),
     miss_limit: briefing.miss_limit,
     heading: if drones_to_left % 2 == 0 { :right } else { :left },
@@ -72,127 +70,36 @@ pub fn Patrol.new(briefing: Frozen<Briefing>, ledger: Ledger, roll: Roll) -> Pat
   }
 
   patrol.follow(briefing, ledger, roll)
-  patrol.goal = patrol.stretch.end(patrol.heading)
+  patrol.goal = patrol.assignment.stretch.end(patrol.heading)
   patrol
-}
-
-// Whether the drone's stretch, and the territory that's charted for it, take in every section
-// that it holds.
-pub spec fn Patrol.covers(self, ledger: Ledger, posts: [Int]) -> Bool {
-  every section, deed in ledger.deeds {
-    if deed.holder == ledger.owner {
-      section + 1 < posts.size
-        and @stretch.from <= posts[section]
-        and posts[section + 1] <= @stretch.to
-        and any span in @territory {
-          span.from <= posts[section] and posts[section + 1] <= span.to
-        }
-    }
-  }
 }
 
 // Fits the patrol to the sections that the drone now holds.
 pub fn Patrol.follow(edit self, briefing: Briefing, ledger: Ledger, roll: Roll) {
   claim identical(@aircraft, old @aircraft)
-  claim @covers(ledger, briefing.fence.posts)
+  claim @assignment.covers(ledger, briefing.fence.posts)
 
-  watched = @surroundings()
-  sections = ledger.sections_of(ledger.owner)
-  @territory = briefing.fence.runs(sections)
-  @stretch = briefing.fence.stretch(sections) else standby_for(briefing, ledger, roll)
-  @find_others(briefing, ledger, roll)
+  before = replace(edit @assignment, Assignment(briefing, ledger, roll))
   @leaving_at = 0
-  if @surroundings() != watched {
+  @next_drones = next_drones(briefing, ledger, roll, @assignment)
+  if not @assignment.has_same_surroundings(before) {
     @watching_since = none
     @search = []
   }
 }
 
-fn Patrol.find_others(edit self, briefing: Briefing, ledger: Ledger, roll: Roll) {
-  claim identical(@aircraft, old @aircraft)
-  claim @stretch == old @stretch and identical(@territory, old @territory)
-
-  @left = @find_neighbor(briefing, ledger, roll, :left)
-  @right = @find_neighbor(briefing, ledger, roll, :right)
-
-  var holders = Map<Int, Span>()
-  for section, deed in ledger.deeds {
-    span = briefing.fence.section(section)
-    if @stretch.covers(span) { holders.get_or_insert(deed.holder, span).to = span.to }
-  }
-
-  holders.retain((id, _) => {
-    id != ledger.owner and id != @left?.id and id != @right?.id and not roll.is_lost(id)
-  })
-
-  @enclosed = holders
-}
-
-fn Patrol.surroundings(self) -> (Span, Int?, Int?) { (@stretch, @left?.id, @right?.id) }
-
-fn Patrol.find_neighbor(
-  self,
-  briefing: Briefing,
-  ledger: Ledger,
-  roll: Roll,
-  side: Side,
-) -> Neighbor? {
-  var neighbor = try @drone_beside(briefing, ledger, roll, @stretch, side)
-  if @is_standing_by() {
-    neighbor.neighbors =
-      Side.all.filter_map(end => @drone_beside(briefing, ledger, roll, neighbor.stretch, end))
-  }
-
-  neighbor
-}
-
-fn Patrol.drone_beside(
-  self,
-  briefing: Briefing,
-  ledger: Ledger,
-  roll: Roll,
-  span: Span,
-  side: Side,
-) -> Neighbor? {
-  fence = briefing.fence
-  id = ledger.holder(try fence.section_beside(span.end(side), side))
-  if roll.is_lost(id) { return none }
-
-  theirs = ledger.sections_of(id)
-  stretch = fence.stretch(theirs) else panic("a neighbor holds a section")
-  in_reach = fence.stretch(theirs.filter(section => briefing.can_reach(ledger.owner, section)))
-  Neighbor {
-    id,
-    side,
-    aircraft: briefing.aircraft[id],
-    stretch,
-    lap_seconds: briefing.lap_seconds(id, stretch),
-    end_without_it: (join(@stretch, in_reach) else @stretch).end(side),
-  }
-}
-
-fn Patrol.neighbor(self, side: Side) -> read Neighbor? {
-  if side is :left { @left } else { @right }
-}
+fn Patrol.neighbor(self, side: Side) -> read Neighbor? { @assignment.neighbors.on(side) }
 
 fn Patrol.meeting(self, side: Side) -> Int? { @contacts[(try @neighbor(side)).id].meeting }
 
 // The drone's beacon gives this, so that a spare knows how long it may be kept at a boundary.
 pub fn Patrol.last_meeting(self) -> Int? { Side.all.filter_map(side => @meeting(side)).max() }
 
-fn Patrol.is_standing_by(self) -> Bool { @territory.is_empty() }
-
-// Returns the end at which the drone can book meetings with `peer`.
-pub fn Patrol.meeting_side(self, peer: Int) -> Side? {
-  if @is_standing_by() or @left?.id == @right?.id { return none }
-  Side.all.first_where(side => @neighbor(side)?.id == peer)
-}
-
 pub fn Patrol.note_bargaining(edit self, now: Int) { @bargaining_until = now + linger_seconds }
 
 // After a report of missing drones, call this again for the action.
 pub fn Patrol.decide(edit self, now: Int) -> Decision {
-  claim @stretch == old @stretch
+  claim @assignment.stretch == old @assignment.stretch
   claim if result is :act(action) { action.accounts_for(old @aircraft, @aircraft, now) }
   claim if result is :act(action) { action.keeps_to_schedule(old @aircraft, @aircraft, now) }
   claim match result {
@@ -204,7 +111,7 @@ pub fn Patrol.decide(edit self, now: Int) -> Decision {
     invariant identical(@aircraft, old @aircraft)
 
     // A drone never doubles back to where its stretch used to end.
-    end = @stretch.end(@heading)
+    end = @assignment.stretch.end(@heading)
     here = @aircraft.position
     @goal = if @heading is :left { max(min(@goal, here), end) } else { min(max(@goal, here), end) }
     if @stay?.place != @goal { @stay = none }
@@ -229,7 +136,7 @@ pub fn Patrol.decide(edit self, now: Int) -> Decision {
     }
 
     @turn_around(now)
-    if @is_standing_by() { return @wait(now + meeting_seconds, now) }
+    if @assignment.is_spare() { return @wait(now + meeting_seconds, now) }
   }
 }
 
@@ -237,8 +144,8 @@ pub fn Patrol.decide(edit self, now: Int) -> Decision {
 fn Patrol.departure(self, now: Int) -> Int {
   if @search.first() is some(place) { return @aircraft.departure(place, place, now) }
 
-  end = @stretch.end(@heading)
-  other_end = @stretch.end(@heading.other())
+  end = @assignment.stretch.end(@heading)
+  other_end = @assignment.stretch.end(@heading.other())
   to_turn = @aircraft.departure(@goal, other_end, now)
   to_end = @aircraft.departure(end, other_end, now)
   if @goal == @aircraft.position or to_turn == to_end == now { return now }
@@ -266,11 +173,14 @@ fn Patrol.reason_to_stay(edit self, now: Int) -> Decision? {
     if @has_time_to_linger(now) { return @wait(@bargaining_until, now) }
   }
 
-  if stay.has_waited or @goal != @stretch.end(@heading) { return none }
+  if stay.has_waited or @goal != @assignment.stretch.end(@heading) { return none }
 
   var expected = @flown_over()
   var choice = @choose_at_end(now, stay.arrived_at)
-  if @is_standing_by() and choice is :stop_waiting_for(_) { choice = @choose_as_spare(now, stay) }
+  if @assignment.is_spare() and choice is :stop_waiting_for(_) {
+    choice = @choose_as_spare(now, stay)
+  }
+
   match choice {
     :wait(until) => return @wait(until, now)
     :move_on => {}
@@ -293,7 +203,7 @@ fn Patrol.reason_to_stay(edit self, now: Int) -> Decision? {
 
 // A pause on the way can lose a drone the gap between stops that its meeting was booked on.
 fn Patrol.has_time_to_linger(self, now: Int) -> Bool {
-  end = @stretch.end(@heading)
+  end = @assignment.stretch.end(@heading)
   if @goal == end or @meeting(@heading) is none { return true }
   arrival = @forecast(now).after_waiting_until(@bargaining_until).after_flying_to(end)
   arrival.time <= @forecast(now).after_flying_to(end).time + linger_seconds
@@ -303,7 +213,7 @@ fn Patrol.has_time_to_linger(self, now: Int) -> Bool {
 // partway along the stretch, as at launch, may have gone nowhere near them.
 fn Patrol.flown_over(self) -> List<Int> {
   trip = Span { from: min(@listening_from, @goal), to: max(@listening_from, @goal) }
-  @enclosed.filter_map((id, span) => if trip.covers(span) { id } else { none })
+  @assignment.drones_within(trip)
 }
 
 fn Patrol.wait(edit self, until: Int, now: Int) -> Decision {
@@ -328,7 +238,7 @@ fn Patrol.call_roll(edit self, expected: [Int]) -> List<Int> {
 
 fn Patrol.turn_around(edit self, now: Int) {
   @heading = @heading.other()
-  @goal = @stretch.end(@heading)
+  @goal = @assignment.stretch.end(@heading)
   @set_off_at = now
   @listening_from = @aircraft.position
   @stay = none
@@ -371,7 +281,7 @@ fn Patrol.expected_by(self, neighbor: Neighbor, since: Int) -> Int {
 }
 
 fn Patrol.patience_with(self, neighbor: Neighbor) -> Patience {
-  if @meeting_side(neighbor.id) is none { return two_laps }
+  if @assignment.meeting_side(neighbor.id) is none { return two_laps }
   if @contacts[neighbor.id].is_unbookable { neighbor.one_slow_lap() } else { one_lap }
 }
 
@@ -389,32 +299,33 @@ fn Patrol.can_leave_before(self, meeting: Int, now: Int) -> Bool {
     return false
   }
 
-  back = @forecast(now).after_flying_to(@stretch.end(@heading.other())).after_flying_to(@goal)
+  back =
+    @forecast(now).after_flying_to(@assignment.stretch.end(@heading.other())).after_flying_to(@goal)
   back.time <= meeting
     and @can_keep_other_meeting(back.after_waiting_until(@end_of_meeting(meeting)))
 }
 
 fn Patrol.can_keep_other_meeting(self, leaving: Forecast) -> Bool {
   meeting = @meeting(@heading.other()) else return true
-  leaving.after_flying_to(@stretch.end(@heading.other())).time <= meeting
+  leaving.after_flying_to(@assignment.stretch.end(@heading.other())).time <= meeting
 }
 
 fn Patrol.forecast(self, time: Int) -> Forecast {
-  Forecast { aircraft: @aircraft, time, stretch: @stretch }
+  Forecast { aircraft: @aircraft, time, stretch: @assignment.stretch }
 }
 
 // Returns how soon the drone could be back to meet `peer`, allowing for the meeting at the other
 // end.
 pub fn Patrol.next_return(self, peer: Int, now: Int) -> Forecast? {
-  side = try @meeting_side(peer)
+  side = try @assignment.meeting_side(peer)
   var trip = @forecast(max(now, @busy_until))
   if @heading == side {
     // A drone that's still on its way may yet sit through the meeting that this one replaces.
-    trip = trip.after_flying_to(@stretch.end(side))
+    trip = trip.after_flying_to(@assignment.stretch.end(side))
     if @stay is none { trip = trip.after_waiting_until(@end_of_meeting(trip.time)) }
   }
 
-  trip = trip.after_flying_to(@stretch.end(side.other()))
+  trip = trip.after_flying_to(@assignment.stretch.end(side.other()))
   if @neighbor(side.other()) is some(neighbor) {
     begins = @meeting(side.other()) else @expected_by(neighbor, trip.time)
     trip = trip.after_waiting_until(@end_of_meeting(max(trip.time, begins)))
@@ -425,5 +336,5 @@ pub fn Patrol.next_return(self, peer: Int, now: Int) -> Forecast? {
     }
   }
 
-  trip.after_flying_to(@stretch.end(side))
+  trip.after_flying_to(@assignment.stretch.end(side))
 }

@@ -57,14 +57,14 @@ fn Patrol.run_until(edit self, time: Int) {
 // Books a meeting, which the neighbor puts off by `delay`, and returns whether the drone is still
 // waiting at the boundary when that meeting ends.
 fn Patrol.keeps_meeting(edit self, peer: Int, now: Int, delay: Int) -> Bool {
-  side = @meeting_side(peer) else panic("it's a neighbor")
+  side = @assignment.meeting_side(peer) else panic("it's a neighbor")
   offer = @next_return(peer, now) else panic("it's a neighbor")
   meeting = first_time_for(offer, Forecast { ..offer, time: offer.time + delay }, now)
     else panic("the days have room for a meeting")
   @note_bargaining(now)
   @contacts[peer].settle([meeting], now)
   @run_until(meeting + meeting_seconds)
-  @aircraft.position == @stretch.end(side) and @stay is not none
+  @aircraft.position == @assignment.stretch.end(side) and @stay is not none
 }
 
 // The first third of the rounds have no stops.

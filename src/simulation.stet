@@ -157,7 +157,7 @@ pub fn World.tick(edit self, now: Int) {
 
 fn World.observe(edit self, now: Int) {
   territories = List.filled_by(@bodies.size, id => {
-    Territory { spans: @fleet.drones[id].patrol.territory, is_lost: @bodies[id].is_lost }
+    Territory { spans: @fleet.drones[id].patrol.assignment.territory, is_lost: @bodies[id].is_lost }
   })
 
   @timeline.observe(now, territories)

@@ -138,7 +138,7 @@ test "a drone takes over from one that was lost inside its stretch" {
   expect run(station, 1).section_counts() == [12, 2]
 }
 
-test "a drone on standby takes over from the one that was doing the work" {
+test "a spare takes over from the one that was doing the work" {
   var station = station_with([drone_at(0).lost_at(2), drone_at(0, 1)])
   station.sections = [Section { name: "only", km: 5 }]
   station.chargers_km = [0]
@@ -191,7 +191,7 @@ test "a drone whose stretch grows toward it is on time for the meeting that it b
   expect world.misses_seen_by(0) + world.misses_seen_by(1) == []
 }
 
-test "a drone on standby raises no alarm about a neighbor that idles between laps" {
+test "a spare raises no alarm about a neighbor that idles between laps" {
   var station = station_with([drone_at(0), drone_at(0, 1), drone_at(60, 35)])
   station.sections = [Section { name: "near", km: 30 }, Section { name: "far", km: 30 }]
   station.chargers_km = [0, 30, 60]
@@ -404,7 +404,8 @@ test "three drones end within their limits, though one gave up on both the other
   var station = station_of(List.filled(6, km(10)), [0, 30, 60], drones, 72)
   station.drones[0].radio_outages = [Outage { from_hour: 10, to_hour: 18 }]
   for id, drone in run(station, each(1..9)).fleet.drones {
-    expect drone.patrol.stretch.to - drone.patrol.stretch.from <= [10_000, 30_000, 30_000][id]
+    expect drone.patrol.assignment.stretch.to - drone.patrol.assignment.stretch.from
+      <= [10_000, 30_000, 30_000][id]
   }
 }
 

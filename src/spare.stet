@@ -2,14 +2,21 @@
 // meetings, so the spare has to work out how long that drone could stay away.
 part of patrol
 
-// A spare waits at its base, where no stop calls it away, and the drone that works there has to
-// pass on every lap. If that one is lost, it moves to where it can watch the next.
-fn standby_for(briefing: Briefing, ledger: Ledger, roll: Roll) -> Span {
-  profile = briefing.drones[ledger.owner]
-  is_deserted = briefing.fence.section_beside(profile.base, :left) is some(section)
-    and roll.is_lost(ledger.holder(section))
-  place = if is_deserted { profile.nearest_post } else { profile.base }
-  Span { from: place, to: place }
+// Returns the neighbors of each drone that a spare watches, by that drone's id.
+fn next_drones(
+  briefing: Briefing,
+  ledger: Ledger,
+  roll: Roll,
+  assignment: Assignment,
+) -> Map<Int, Neighbors> {
+  var drones = Map<Int, Neighbors>()
+  for side in Side.all {
+    if assignment.is_spare() and assignment.neighbors.on(side) is some(watched) {
+      drones[watched.id] = Neighbors(briefing, ledger, roll, watched.id, watched.stretch)
+    }
+  }
+
+  drones
 }
 
 // Decides what a spare makes of a wait that has run out.
@@ -57,7 +64,7 @@ fn Patrol.last_seen(self, neighbor: Neighbor) -> Forecast {
 fn Patrol.slowest_lap(self, neighbor: Neighbor, take trip: Forecast, heading: Side) -> Forecast {
   for side in [heading, heading.other()] {
     trip = trip.after_flying_to(neighbor.stretch.end(side))
-    if neighbor.neighbors.first_where(next => next.side == side) is some(next) {
+    if @next_drones[neighbor.id].on(side) is some(next) {
       begins =
         max(next.back_by(two_laps, trip.time), @contacts[neighbor.id].busy_until else trip.time)
       trip = trip.after_waiting_until(@end_of_meeting(begins))

@@ -347,7 +347,7 @@ fn Track.has_news_for(self, logbook: Logbook) -> Bool {
 fn Watcher.holds(self, id: Int, section: Int) -> Bool { @tracks[id].deeds[section].holder == id }
 
 fn Watcher.is_patrolled_by(self, world: World, id: Int, section: Int) -> Bool {
-  world.fleet.drones[id].patrol.territory.any(span => {
+  world.fleet.drones[id].patrol.assignment.territory.any(span => {
     span.from <= @posts[section] and @posts[section + 1] <= span.to
   })
 }
