@@ -29,11 +29,17 @@ pub spec fn Action.keeps_to_schedule(self, before: Aircraft, after: Aircraft, no
     }
 }
 
-pub fn step_toward(edit aircraft: Aircraft, goal: Int, now: Int) -> Action? {
+// Waits until `leaving_at`, and from then on steps toward the goal. Returns none once it's there.
+pub fn step_or_wait(edit aircraft: Aircraft, goal: Int, leaving_at: Int, now: Int) -> Action? {
   claim match result {
     some(action) => action.accounts_for(old aircraft, aircraft, now)
       and action.keeps_to_schedule(old aircraft, aircraft, now)
     none => identical(aircraft, old aircraft)
+  }
+
+  // A message may change the route, so in flying time it waits a second at a time.
+  if now < leaving_at {
+    return wait_or_retreat(edit aircraft, aircraft.schedule.next_flying_time(now + 1), now)
   }
 
   step = try aircraft.step_toward(goal, now)

@@ -1,5 +1,6 @@
 // When two neighbors can both be at their boundary.
 import ./flight { Forecast }
+import ./schedule { Schedule }
 
 // A drone stays this long at a meeting, which leaves time to repeat an interrupted exchange.
 pub const meeting_seconds = 180
@@ -9,6 +10,16 @@ const max_tries = 100
 
 // Stops may put a meeting off by this much flying time, beyond the time for a full charge.
 const max_delay_seconds = 6 * 3600
+
+// A stop draws a meeting out, since only flying time counts.
+pub fn end_of_meeting(schedule: Schedule, begins: Int) -> Int {
+  schedule.after_flying_time(begins, meeting_seconds)
+}
+
+pub fn after_meeting(take trip: Forecast, begins: Int) -> Forecast {
+  end = end_of_meeting(trip.aircraft.schedule, begins)
+  trip.after_waiting_until(end)
+}
 
 // Returns the first time for a meeting that both drones can be sure of keeping, given how soon each
 // can be back at the boundary. Neither can miss the other before a meeting, and one may sit until

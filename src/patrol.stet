@@ -1,16 +1,15 @@
 // Where a drone goes next: back and forth along its stretch, to meet a neighbor at each end.
-part spare
-
-import ./action { Action, step_toward, wait_or_retreat }
+import ./action { Action, step_or_wait, wait_or_retreat }
 import ./assignment { Assignment }
 import ./briefing { Briefing }
 import ./contact { Contact }
 import ./deeds { Ledger }
 import ./fence { Side, Span }
 import ./flight { Aircraft, Forecast }
-import ./meeting { meeting_seconds }
-import ./neighbor { Neighbor, Neighbors, Patience, one_lap, two_laps }
+import ./meeting { after_meeting, end_of_meeting, meeting_seconds }
+import ./neighbor { Neighbor, Patience, one_lap, two_laps }
 import ./roll { Roll }
+import ./spare { Watch }
 
 // A drone that's about to leave stays this long for the rest of a bargain that it has begun.
 const linger_seconds = 30
@@ -19,21 +18,17 @@ pub type Decision = act(Action) | report_missing(peers: List<Int>)
 
 // A drone's stay at the end of a trip along its stretch. It lasts through any stops, which the
 // drone spends at a charger.
-data Stay {
-  place: Int,
-  arrived_at: Int,
-  has_lingered: Bool = false,
-  has_searched: Bool = false,
-  has_waited: Bool = false,
-}
+data Stay { place: Int, arrived_at: Int, has_lingered: Bool = false, has_waited: Bool = false }
 
+// What a drone does about the neighbor at the end that it has reached.
 type Choice =
   | wait(until: Int)
-  | move_on
-  | break_off(peer: Int)
-  | excuse(peer: Int)
-  | search(Span)
-  | stop_waiting_for(peer: Int)
+  | move_on                      // They've met, or the drone will be back for their meeting.
+  | break_off(peer: Int)         // It has to leave for its other meeting.
+  | came_late(peer: Int)         // A stop may have made it late, so the neighbor isn't to blame.
+  | not_due(peer: Int)           // It's a spare, and the neighbor may still be on its way.
+  | search(places: List<Int>)    // It's a spare, and has to go and look.
+  | stop_waiting_for(peer: Int)  // That's a missed meeting, unless the neighbor was heard.
 
 pub type Patrol {
   pub readonly aircraft: Aircraft,
@@ -45,10 +40,7 @@ pub type Patrol {
   set_off_at: Int = 0,
   listening_from: Int,  // Where the drone set off, or has since called the roll.
   stay: Stay? = none,
-  // When a spare began to listen here for these neighbors.
-  watching_since: Int? = none,
-  search: List<Int> = [],                    // The places that a spare has yet to look at.
-  next_drones: Map<Int, Neighbors> = Map(),  // The neighbors of each drone that a spare watches.
+  watch: Watch,
   bargaining_until: Int = 0,
   busy_until: Int = 0,
   leaving_at: Int = 0,  // When its route next fits between stops, unless that route changes.
@@ -60,18 +52,18 @@ pub fn Patrol.new(briefing: Frozen<Briefing>, ledger: Ledger, roll: Roll) -> Pat
   // Drones set off in alternate directions, so that they meet in pairs.
   holders = briefing.opening_holders
   drones_to_left = Set.of(holders[..(holders.find(ledger.owner) else 0)]).size
-  var patrol = Patrol {
+  heading: Side = if drones_to_left % 2 == 0 { :right } else { :left }
+  assignment = Assignment(briefing, ledger, roll)
+  Patrol {
     aircraft: Aircraft(briefing.fence, profile.model, profile.base, briefing.schedule),
-    assignment: Assignment(briefing, ledger, roll),
+    assignment,
     contacts: List.filled(briefing.drones.size, Contact {}),
     miss_limit: briefing.miss_limit,
-    heading: if drones_to_left % 2 == 0 { :right } else { :left },
+    heading,
+    goal: assignment.stretch.end(heading),
     listening_from: profile.base,
+    watch: Watch(briefing, ledger, roll, assignment),
   }
-
-  patrol.follow(briefing, ledger, roll)
-  patrol.goal = patrol.assignment.stretch.end(patrol.heading)
-  patrol
 }
 
 // Fits the patrol to the sections that the drone now holds.
@@ -81,11 +73,7 @@ pub fn Patrol.follow(edit self, briefing: Briefing, ledger: Ledger, roll: Roll) 
 
   before = replace(edit @assignment, Assignment(briefing, ledger, roll))
   @leaving_at = 0
-  @next_drones = next_drones(briefing, ledger, roll, @assignment)
-  if not @assignment.has_same_surroundings(before) {
-    @watching_since = none
-    @search = []
-  }
+  @watch.follow(briefing, ledger, roll, before, @assignment)
 }
 
 fn Patrol.neighbor(self, side: Side) -> read Neighbor? { @assignment.neighbors.on(side) }
@@ -107,6 +95,8 @@ pub fn Patrol.decide(edit self, now: Int) -> Decision {
     :report_missing(_) => identical(@aircraft, old @aircraft)
   }
 
+  if @watch.search(edit @aircraft, now) is some(action) { return @start(action) }
+
   loop {
     invariant identical(@aircraft, old @aircraft)
 
@@ -115,15 +105,9 @@ pub fn Patrol.decide(edit self, now: Int) -> Decision {
     here = @aircraft.position
     @goal = if @heading is :left { max(min(@goal, here), end) } else { min(max(@goal, here), end) }
     if @stay?.place != @goal { @stay = none }
-    @search.retain(place => place != here)
 
-    // A message may change the route, so in flying time it waits a second at a time.
     if now >= @leaving_at { @leaving_at = @departure(now) }
-    if now < @leaving_at {
-      return @wait(@aircraft.schedule.next_flying_time(now + 1), now)
-    }
-
-    if step_toward(edit @aircraft, @search.first() else @goal, now) is some(action) {
+    if step_or_wait(edit @aircraft, @goal, @leaving_at, now) is some(action) {
       return @start(action)
     }
 
@@ -142,8 +126,6 @@ pub fn Patrol.decide(edit self, now: Int) -> Decision {
 
 // Returns when the drone may take its next step, which depends on where it will go after its goal.
 fn Patrol.departure(self, now: Int) -> Int {
-  if @search.first() is some(place) { return @aircraft.departure(place, place, now) }
-
   end = @assignment.stretch.end(@heading)
   other_end = @assignment.stretch.end(@heading.other())
   to_turn = @aircraft.departure(@goal, other_end, now)
@@ -162,7 +144,7 @@ fn Patrol.departure(self, now: Int) -> Int {
 fn Patrol.reason_to_stay(edit self, now: Int) -> Decision? {
   stay = @stay else Stay { place: @goal, arrived_at: now }
   @stay = stay
-  @watching_since = @watching_since else now
+  if @assignment.is_spare() { @watch.listen(now) }
 
   // Nobody is missed during a stop.
   resumes = @aircraft.schedule.next_flying_time(now)
@@ -176,20 +158,13 @@ fn Patrol.reason_to_stay(edit self, now: Int) -> Decision? {
   if stay.has_waited or @goal != @assignment.stretch.end(@heading) { return none }
 
   var expected = @flown_over()
-  var choice = @choose_at_end(now, stay.arrived_at)
-  if @assignment.is_spare() and choice is :stop_waiting_for(_) {
-    choice = @choose_as_spare(now, stay)
-  }
-
-  match choice {
+  match @choose_at_end(now, stay.arrived_at) {
     :wait(until) => return @wait(until, now)
     :move_on => {}
     :break_off(peer) => @contacts[peer].was_wait_broken_off = true
-    :excuse(peer) => @contacts[peer].meeting = none
-    :search(span) => {
-      @search = @aircraft.farthest_places(span)
-      @stay = Stay { ..stay, has_searched: true }
-      @watching_since = none
+    :came_late(peer) | :not_due(peer) => @contacts[peer].meeting = none
+    :search(places) => {
+      @watch.begin_search(places, now)
       return @wait(now + 1, now)
     }
     :stop_waiting_for(peer) => expected.push(peer)
@@ -254,15 +229,17 @@ fn Patrol.choose_at_end(self, now: Int, arrived_at: Int) -> Choice {
     deadline = @end_of_meeting(max(meeting, arrived_at))
     if now < deadline { return :wait(deadline) }
 
-    // If a stop may have made this drone late, the neighbor isn't to blame.
     booked_at = contact.last_bargain else panic("a meeting is booked by a bargain")
-    is_excused =
-      now > @end_of_meeting(meeting) and not @aircraft.schedule.has_room(booked_at, now - booked_at)
-    return if is_excused { :excuse(neighbor.id) } else { :stop_waiting_for(neighbor.id) }
+    is_late = now > @end_of_meeting(meeting)
+    if is_late and not @aircraft.schedule.has_room(booked_at, now - booked_at) {
+      return :came_late(neighbor.id)
+    }
+
+    return @choose_after_wait(neighbor, arrived_at, now)
   }
 
   deadline = @end_of_meeting(@expected_by(neighbor, arrived_at))
-  if now >= deadline { return :stop_waiting_for(neighbor.id) }
+  if now >= deadline { return @choose_after_wait(neighbor, arrived_at, now) }
   until = min(now + meeting_seconds, deadline)
 
   // A broken-off wait isn't a missed meeting. So it can't happen twice in a row, or a lost neighbor
@@ -275,6 +252,22 @@ fn Patrol.choose_at_end(self, now: Int, arrived_at: Int) -> Choice {
   :break_off(neighbor.id)
 }
 
+// Only a spare thinks again when its wait has run out, and not once it has been to look.
+fn Patrol.choose_after_wait(self, neighbor: Neighbor, arrived_at: Int, now: Int) -> Choice {
+  contact = @contacts[neighbor.id]
+  if not @assignment.is_spare()
+      or contact.was_heard_since(@set_off_at)
+      or @watch.has_searched_since(arrived_at) {
+    return :stop_waiting_for(neighbor.id)
+  }
+
+  match @watch.verdict(@aircraft, neighbor, contact, now) {
+    :overdue => :stop_waiting_for(neighbor.id)
+    :not_due => :not_due(neighbor.id)
+    :search(places) => :search(places)
+  }
+}
+
 // Returns when a neighbor should have come by, if no meeting is booked with it.
 fn Patrol.expected_by(self, neighbor: Neighbor, since: Int) -> Int {
   neighbor.back_by(@patience_with(neighbor), since)
@@ -285,9 +278,7 @@ fn Patrol.patience_with(self, neighbor: Neighbor) -> Patience {
   if @contacts[neighbor.id].is_unbookable { neighbor.one_slow_lap() } else { one_lap }
 }
 
-fn Patrol.end_of_meeting(self, begins: Int) -> Int {
-  @aircraft.schedule.after_flying_time(begins, meeting_seconds)
-}
+fn Patrol.end_of_meeting(self, begins: Int) -> Int { end_of_meeting(@aircraft.schedule, begins) }
 
 // A drone that's early for a meeting flies on if its other meeting comes first, or if it has time
 // for a whole extra lap.
@@ -301,8 +292,7 @@ fn Patrol.can_leave_before(self, meeting: Int, now: Int) -> Bool {
 
   back =
     @forecast(now).after_flying_to(@assignment.stretch.end(@heading.other())).after_flying_to(@goal)
-  back.time <= meeting
-    and @can_keep_other_meeting(back.after_waiting_until(@end_of_meeting(meeting)))
+  back.time <= meeting and @can_keep_other_meeting(after_meeting(back, meeting))
 }
 
 fn Patrol.can_keep_other_meeting(self, leaving: Forecast) -> Bool {
@@ -322,13 +312,13 @@ pub fn Patrol.next_return(self, peer: Int, now: Int) -> Forecast? {
   if @heading == side {
     // A drone that's still on its way may yet sit through the meeting that this one replaces.
     trip = trip.after_flying_to(@assignment.stretch.end(side))
-    if @stay is none { trip = trip.after_waiting_until(@end_of_meeting(trip.time)) }
+    if @stay is none { trip = after_meeting(trip, trip.time) }
   }
 
   trip = trip.after_flying_to(@assignment.stretch.end(side.other()))
   if @neighbor(side.other()) is some(neighbor) {
     begins = @meeting(side.other()) else @expected_by(neighbor, trip.time)
-    trip = trip.after_waiting_until(@end_of_meeting(max(trip.time, begins)))
+    trip = after_meeting(trip, max(trip.time, begins))
 
     // If that neighbor is on its last chance, leave time to go straight on and cover for it.
     if @contacts[neighbor.id].misses + 1 >= @miss_limit {

@@ -1,6 +1,47 @@
-// How a drone with no sections watches the one that works where it stands by. They book no
-// meetings, so the spare has to work out how long that drone could stay away.
-part of patrol
+// How a spare, which is a drone with no sections, watches the one that works where it waits. They
+// book no meetings, so the spare has to work out how long that drone could stay away.
+import ./action { Action, step_or_wait }
+import ./assignment { Assignment }
+import ./briefing { Briefing }
+import ./contact { Contact }
+import ./deeds { Ledger }
+import ./fence { Side }
+import ./flight { Aircraft, Forecast }
+import ./meeting { after_meeting }
+import ./neighbor { Neighbor, Neighbors, two_laps }
+import ./roll { Roll }
+
+// A drone that has sections watches nobody, and never searches.
+pub type Watch {
+  next_drones: Map<Int, Neighbors>,  // The neighbors of each drone that it watches.
+  since: Int? = none,                // When the spare began to listen here for these drones.
+  to_search: List<Int> = [],         // The places that it has yet to look at.
+  leaving_at: Int = 0,               // When the way to the next of those fits between stops.
+  last_search: Int? = none,          // When it last set out to look, for any drone.
+}
+
+pub fn Watch.new(briefing: Briefing, ledger: Ledger, roll: Roll, assignment: Assignment) -> Watch {
+  Watch { next_drones: next_drones(briefing, ledger, roll, assignment) }
+}
+
+// What a spare makes of a drone that it has waited for and not heard.
+pub type Verdict = overdue | not_due | search(places: List<Int>)
+
+// Starts again if the drone now waits elsewhere, or for other drones.
+pub fn Watch.follow(
+  edit self,
+  briefing: Briefing,
+  ledger: Ledger,
+  roll: Roll,
+  before: Assignment,
+  after: Assignment,
+) {
+  @next_drones = next_drones(briefing, ledger, roll, after)
+  if not after.has_same_surroundings(before) {
+    @since = none
+    @to_search = []
+  }
+}
 
 // Returns the neighbors of each drone that a spare watches, by that drone's id.
 fn next_drones(
@@ -19,57 +60,88 @@ fn next_drones(
   drones
 }
 
-// Decides what a spare makes of a wait that has run out.
-fn Patrol.choose_as_spare(self, now: Int, stay: Stay) -> Choice {
-  neighbor = @neighbor(@heading) else panic("it has waited for a neighbor")
-  if stay.has_searched or @contacts[neighbor.id].was_heard_since(@set_off_at) {
-    return :stop_waiting_for(neighbor.id)
-  }
+// Notes that the spare is where it waits.
+pub fn Watch.listen(edit self, now: Int) { @since = @since else now }
 
-  start = @last_seen(neighbor)
+pub fn Watch.verdict(
+  self,
+  spare: Aircraft,
+  neighbor: Neighbor,
+  contact: Contact,
+  now: Int,
+) -> Verdict {
+  start = @last_seen(spare, neighbor, contact)
   var back = start
   for heading in Side.all {
-    lap = @slowest_lap(neighbor, start, heading)
+    lap = @slowest_lap(neighbor, contact, start, heading).after_flying_to(spare.position)
     if lap.time > back.time { back = lap }
   }
 
-  if now >= back.time { return :stop_waiting_for(neighbor.id) }
+  if now >= back.time { return :overdue }
 
   // One that's shut in may not be due for weeks, so the only way to tell if it's lost is to look.
-  if not back.is_shut_in(start.time) or not @aircraft.can_reach_a_section() {
-    return :excuse(neighbor.id)
-  }
-
-  :search(@aircraft.fence.out_to_chargers(neighbor.stretch))
+  if not back.is_shut_in(start.time) or not spare.can_reach_a_section() { return :not_due }
+  :search(spare.farthest_places(spare.fence.out_to_chargers(neighbor.stretch)))
 }
 
 // A neighbor that hasn't been by yet may still be on its way from its base.
-fn Patrol.last_seen(self, neighbor: Neighbor) -> Forecast {
-  since = @watching_since else panic("the spare has arrived")
+fn Watch.last_seen(self, spare: Aircraft, neighbor: Neighbor, contact: Contact) -> Forecast {
+  since = @since else panic("the spare has arrived")
   var seen = Forecast { aircraft: neighbor.aircraft, time: since, stretch: neighbor.stretch }
-  if @contacts[neighbor.id].last_heard is some(time) and time >= since {
-    seen.aircraft = neighbor.aircraft.parked_near(@goal, is_full: @aircraft.fence.is_charger(@goal))
+  if contact.last_heard is some(time) and time >= since {
+    here = spare.position
+    seen.aircraft = neighbor.aircraft.parked_near(here, is_full: spare.fence.is_charger(here))
     seen.time = time
   }
 
   seen
 }
 
-// Forecasts a neighbor's way round and back to the spare, with its longest wait at each end.
+// Forecasts a neighbor's way to both ends of its stretch, with its longest wait at each.
 //
 // The spare can't tell what the neighbor has arranged with the drone at either end, so it allows
 // for both kinds of wait. A booked meeting is no later than the one that the beacon gives. Any
 // other wait goes by that next drone's lap, and not by who is waiting, so the spare can work it out
 // too. It takes two laps, which only the full charge in `one_slow_lap` can outlast.
-fn Patrol.slowest_lap(self, neighbor: Neighbor, take trip: Forecast, heading: Side) -> Forecast {
+fn Watch.slowest_lap(
+  self,
+  neighbor: Neighbor,
+  contact: Contact,
+  take trip: Forecast,
+  heading: Side,
+) -> Forecast {
   for side in [heading, heading.other()] {
     trip = trip.after_flying_to(neighbor.stretch.end(side))
     if @next_drones[neighbor.id].on(side) is some(next) {
-      begins =
-        max(next.back_by(two_laps, trip.time), @contacts[neighbor.id].busy_until else trip.time)
-      trip = trip.after_waiting_until(@end_of_meeting(begins))
+      begins = max(next.back_by(two_laps, trip.time), contact.busy_until else trip.time)
+      trip = after_meeting(trip, begins)
     }
   }
 
-  trip.after_flying_to(@goal)
+  trip
+}
+
+pub fn Watch.begin_search(edit self, take places: List<Int>, now: Int) {
+  @to_search = places
+  @leaving_at = now
+  @last_search = now
+  @since = none
+}
+
+pub fn Watch.has_searched_since(self, time: Int) -> Bool {
+  @last_search is some(last) and last >= time
+}
+
+// Returns the next action of a search, if the spare is on one.
+pub fn Watch.search(edit self, edit spare: Aircraft, now: Int) -> Action? {
+  claim match result {
+    some(action) =>
+      action.accounts_for(old spare, spare, now) and action.keeps_to_schedule(old spare, spare, now)
+    none => identical(spare, old spare)
+  }
+
+  @to_search.retain(each => each != spare.position)
+  place = try @to_search.first()
+  if now >= @leaving_at { @leaving_at = spare.departure(place, place, now) }
+  step_or_wait(edit spare, place, @leaving_at, now)
 }
