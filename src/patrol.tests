@@ -124,7 +124,7 @@ test "a drone that a stop has kept from a meeting doesn't count it as missed" {
   briefing = Frozen.of(Briefing(fence, List.filled(3, Profile(fence, "", model, 0)), 2, schedule))
   var patrol = Patrol(briefing, ledger_with(0, 5), Roll(3))
   patrol.contacts[2].settle([400], 0)
-  patrol.set_off_at = 1
+  patrol.route = Route(patrol.assignment.stretch, :right, here: 0, now: 1)
   while patrol.contacts[2].meeting is not none { _ = patrol.decide(patrol.busy_until) }
   expect patrol.contacts[2].misses == if is_grounded { 0 } else { 1 }
 }
