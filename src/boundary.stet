@@ -32,43 +32,75 @@ pub spec fn keeps_to_limit(briefing: Briefing, before: Ledger, after: Ledger) ->
 }
 
 // What keeps to the limit from some of a drone's sections does so from all of them.
-pub proof fn keeps_to_limit_from_more(
-  briefing: Briefing,
-  more: Ledger,
-  fewer: Ledger,
-  after: Ledger,
-) {
+proof fn keeps_to_limit_from_more(briefing: Briefing, more: Ledger, fewer: Ledger, after: Ledger) {
   claim if fewer.holds_only(more) and keeps_to_limit(briefing, fewer, after) {
     keeps_to_limit(briefing, more, after)
   }
 }
 
-// Takes what falls to the ledger's owner in a bargain with `peer`. A drone holds its old sections
-// until it sees them taken, so it may have no room yet. Then it takes nothing, and this is false.
-// `start` is the ledger without the share that the peer has just taken, if it went first.
-pub fn take_share(
+// How a bargain turns out for one of the two drones.
+pub type Outcome =
+  | nothing_to_take
+  | taken
+  | peer_goes_first  // It holds its old sections until it sees them taken, so has no room yet.
+  | declined         // Its only room comes from sections that it holds on a false alarm.
+
+// Bargains for the ledger's owner, which has just heard `peer`'s deeds. `earlier` is its ledger
+// from before that, so the two show any share that the peer has already taken.
+pub fn bargain(
+  briefing: Briefing,
+  edit ledger: Ledger,
+  peer: Int,
+  earlier: Ledger,
+  roll: Roll,
+) -> Outcome {
+  claim ledger.follows(old ledger, [])
+  claim if (old ledger).holds_only(earlier) { keeps_to_limit(briefing, earlier, ledger) }
+
+  start = ledger.before_handover(peer, earlier)
+  outcome = take_share(briefing, edit ledger, peer, start, roll)
+  prove if (old ledger).holds_only(earlier) { start.holds_only(earlier) }
+  proof keeps_to_limit_from_more(briefing, earlier, start, ledger)
+  outcome
+}
+
+// Takes all that falls to the ledger's owner, or nothing. `start` is the ledger as the bargain
+// began, before either drone took its share.
+fn take_share(
   briefing: Briefing,
   edit ledger: Ledger,
   peer: Int,
   start: Ledger,
   roll: Roll,
-) -> Bool {
+) -> Outcome {
   claim ledger.follows(old ledger, [])
-  claim ledger == old ledger or keeps_to_limit(briefing, start, ledger)
+  claim if result is :taken {
+    keeps_to_limit(briefing, start, ledger)
+  } else {
+    ledger == old ledger
+  }
 
-  // The peer's half of a bargain can lower an excess, which mustn't rule out the other half.
+  share = share_of(briefing, ledger, peer, start)
+  if share.is_empty() { return :nothing_to_take }
+
+  var proposed = ledger
+  proposed.take_over(share)
+  if is_further_past(briefing, start, proposed) { return :peer_goes_first }
+  if relies_on_false_alarm(briefing, start, proposed, roll) { return :declined }
+  ledger = proposed
+  :taken
+}
+
+// The peer's half of a bargain can lower an excess, which mustn't rule out the other half. So if
+// either drone began past its limit, both divide the sections as they stood at the start.
+fn share_of(briefing: Briefing, ledger: Ledger, peer: Int, start: Ledger) -> List<Int> {
   was_past = [ledger.owner, peer].any(id => Party(briefing, start, id).excess > 0)
-  share = sections_to_take(briefing, if was_past { start } else { ledger }, peer)
-  if share.is_empty() { return true }
+  sections_to_take(briefing, if was_past { start } else { ledger }, peer)
+}
 
-  var after = ledger
-  after.take_over(share)
-  if is_further_past(briefing, start, after) { return false }
-
-  // Sections that are only held on a false alarm will go back, so they make no room for others.
-  kept = start.without_false_alarms(roll)
-  if not is_further_past(briefing, kept, after.without_false_alarms(roll)) { ledger = after }
-  true
+// Sections that are only held on a false alarm will go back, so they make no room for others.
+fn relies_on_false_alarm(briefing: Briefing, before: Ledger, after: Ledger, roll: Roll) -> Bool {
+  is_further_past(briefing, before.without_false_alarms(roll), after.without_false_alarms(roll))
 }
 
 fn is_further_past(briefing: Briefing, before: Ledger, after: Ledger) -> Bool {

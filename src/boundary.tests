@@ -203,6 +203,6 @@ test "one of two drones always has room to take its share first" (
   holders = runs.flat_map(((holder, length)) => List.filled(length, Int(holder)))
   briefing = briefing_for([ordinary, ordinary, ordinary], limits: limits_km.map(km => km * 1000))
   var first = Ledger(0, holders[..12]), second = Ledger(1, holders[..12])
-  expect take_share(briefing, edit first, 1, first, Roll(3))
-    or take_share(briefing, edit second, 0, second, Roll(3))
+  expect take_share(briefing, edit first, 1, first, Roll(3)) is not :peer_goes_first
+    or take_share(briefing, edit second, 0, second, Roll(3)) is not :peer_goes_first
 }

@@ -10,7 +10,7 @@
 // that the other takes first. They can't both need that, since either they keep their order, or
 // one holds both sides of the other and so has room.
 import ./action { Action }
-import ./boundary
+import ./boundary { Outcome, bargain }
 import ./briefing { Briefing }
 import ./deeds { Deed, Ledger }
 import ./flight { Forecast, Landing }
@@ -117,11 +117,15 @@ fn Drone.note_miss(edit self, peer: Int, now: Int) -> Miss {
   gave_up = count >= @briefing.miss_limit
   if gave_up {
     @roll.give_up_on(peer, now)
-    @ledger.take_over(abandoned_sections(@briefing, @ledger, @roll), is_cover: true)
+    cover_for_losses(@briefing, edit @ledger, @roll)
     @patrol.follow(@briefing, @ledger, @roll)
   }
 
   Miss { peer, count, gave_up }
+}
+
+fn cover_for_losses(briefing: Briefing, edit ledger: Ledger, roll: Roll) {
+  ledger.take_over(abandoned_sections(briefing, ledger, roll), is_cover: true)
 }
 
 // Returns the sections within reach of the ledger's owner whose holders are thought to be lost.
@@ -201,43 +205,50 @@ pub fn Drone.hear(edit self, message: Message, now: Int) -> Message? {
 
   peer = message.from
   is_bargaining = not @patrol.contacts[peer].expects(message.meeting, now)
-  @patrol.contacts[peer].hear(now)
-  @logbook.merge(message.logbook)
-  @roll.merge(message.roll)
-  for id in [@ledger.owner, peer] { @roll.note(id, Word { time: now, is_lost: false }) }
-  earlier = @ledger
-  @ledger.merge(message.deeds)
-  @ledger.take_over(abandoned_sections(@briefing, @ledger, @roll), is_cover: true)
-  spec is_only_bargaining = @knows_of_no_loss() and (old @ledger).knows_own(message.deeds)
-  prove if is_only_bargaining { @ledger.holds_only(earlier) }
-  prove if is_only_bargaining { @keeps_to_limit(old self) }
-  var has_room = true
-  if is_bargaining and message.stage is not :confirm {
-    @patrol.note_bargaining(now)
-    start = @ledger.before_handover(peer, earlier)
-    has_room = boundary.take_share(@briefing, edit @ledger, peer, start, @roll)
-    prove if is_only_bargaining { start.holds_only(earlier) }
-    proof boundary.keeps_to_limit_from_more(@briefing, earlier, start, @ledger)
-  }
-
-  prove if is_only_bargaining { @keeps_to_limit(old self) }
-  @patrol.follow(@briefing, @ledger, @roll)
+  is_our_turn = is_bargaining and message.stage is not :confirm
+  @merge_records(message, now)
+  outcome = @update_sections(message, is_our_turn)
+  if is_our_turn { @patrol.note_bargaining(now) }
   if message.stage is :hello {
-    return @message(if has_room { :reply } else { :hello }, peer, now)
+    return @message(if outcome is :peer_goes_first { :hello } else { :reply }, peer, now)
   }
 
   @patrol.contacts[peer].last_exchange = now
-  if is_bargaining {
-    proposals = [message.meeting, @propose_meeting(message, now)]
-    @patrol.contacts[peer].settle(proposals, now)
-  }
-
+  if is_bargaining { @book_meeting(message, now) }
   if message.stage is :reply { @message(:confirm, peer, now) } else { none }
 }
 
+// Takes in the sender's inspections and its word of losses. Both drones are plainly alive.
+fn Drone.merge_records(edit self, message: Message, now: Int) {
+  @patrol.contacts[message.from].hear(now)
+  @logbook.merge(message.logbook)
+  @roll.merge(message.roll)
+  for id in [@ledger.owner, message.from] { @roll.note(id, Word { time: now, is_lost: false }) }
+}
+
+// Lets go of what others have taken, covers for lost drones, and takes its share of a bargain if
+// it's this drone's turn.
+fn Drone.update_sections(edit self, message: Message, is_our_turn: Bool) -> Outcome {
+  earlier = @ledger
+  @ledger.merge(message.deeds)
+  cover_for_losses(@briefing, edit @ledger, @roll)
+  outcome: Outcome = if is_our_turn {
+    bargain(@briefing, edit @ledger, message.from, earlier, @roll)
+  } else {
+    :nothing_to_take
+  }
+
+  @patrol.follow(@briefing, @ledger, @roll)
+  outcome
+}
+
 // The drone that hears the reply picks the time, since by then both know their new stretches.
+fn Drone.book_meeting(edit self, message: Message, now: Int) {
+  proposal = if message.stage is :reply { @propose_meeting(message, now) } else { none }
+  @patrol.contacts[message.from].settle([message.meeting, proposal], now)
+}
+
 fn Drone.propose_meeting(edit self, message: Message, now: Int) -> Int? {
-  if message.stage is not :reply { return none }
   theirs = try message.next_return
   time = first_time_for(try @patrol.next_return(message.from, now), theirs, now)
   @patrol.contacts[message.from].is_unbookable = time is none

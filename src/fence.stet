@@ -51,6 +51,12 @@ pub fn Fence.section(self, section: Int) -> Span {
 
 // Returns the span from the first of these sections to the last. They have to be in order.
 pub fn Fence.stretch(self, sections: [Int]) -> Span? {
+  claim if sections.is_sorted() {
+    every section in sections {
+      result is some(span) and span.from <= @posts[section] and @posts[section + 1] <= span.to
+    }
+  }
+
   Span { from: @posts[try sections.first()], to: @posts[(try sections.last()) + 1] }
 }
 
