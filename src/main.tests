@@ -1,12 +1,10 @@
 // These tests run the real main on a simulated machine.
 import json
 import server/scenarios { CommandResult, run_command, write_file }
+import ./builders { flyer, grounded, sections_of, station_of }
 import ./expected { check_report }
-import ./sketch { drawn, grounded_every }
-import ./station {
-  Damage, Daylight, DroneEntry, Grounding, Hours, Km, Limit, Name, Positive, RadioEntry, Section,
-  Station,
-}
+import ./sketch { drawn }
+import ./station { Damage, Daylight, Grounding, Name, Station }
 import ./watcher { watch }
 
 const paddock = """
@@ -138,26 +136,7 @@ test "a missing file is reported" with scenarios {
   })
 }
 
-const kestrel = DroneEntry {
-  name: "Kestrel",
-  speed_kmh: 60,
-  range_km: 60,
-  recharge_minutes: 30,
-  base_km: 0,
-}
-
-const wren = DroneEntry { ..kestrel, name: "Wren", speed_kmh: 20, range_km: 100 }
-
-fn station_of(lengths: [Km], drones: [DroneEntry], hours: Hours) -> Station {
-  names = ["Gate", "Creek", "Ridge", "Bore", "Claypan", "Corner"]
-  Station {
-    hours,
-    sections: List.filled_by(lengths.size, n => Section { name: names[n], km: lengths[n] }),
-    chargers_km: [0],
-    drones: copy drones,
-    radio: RadioEntry { range_km: 1 },
-  }
-}
+const three_sections = sections_of([10, 10, 10], ["Gate", "Creek", "Ridge"])
 
 fn check_output(plan: Station, expected: Str) {
   with_tool(() => {
@@ -166,7 +145,8 @@ fn check_output(plan: Station, expected: Str) {
 }
 
 test "a section that no drone can fly in one day is refused" with scenarios {
-  var plan = station_of([10, 10, 10], [wren], 48)
+  wren = flyer("Wren", speed_kmh: 20, range_km: 100)
+  var plan = station_of([wren], three_sections, chargers_km: [0], hours: 48)
   plan.daylight = Daylight { from_hour: 9, to_hour: 11 }
   with_tool(() => {
     expect run_on(json.encode(plan)) == CommandResult {
@@ -177,9 +157,11 @@ test "a section that no drone can fly in one day is refused" with scenarios {
 }
 
 test "a slow drone starts with only what it can fly in one day" with scenarios {
-  wedgie = DroneEntry { ..kestrel, name: "Wedgie", speed_kmh: 90, range_km: 120, base_km: 60 }
-  var plan = station_of([10, 10, 10, 10, 10, 10], [DroneEntry { ..wren, speed_kmh: 10 }, wedgie], 5)
-  plan.chargers_km = [0, 60]
+  wren = flyer("Wren", base_km: 0, speed_kmh: 10, range_km: 100)
+  wedgie = flyer("Wedgie", base_km: 60, speed_kmh: 90, range_km: 120)
+  names: List<Name> = ["Gate", "Creek", "Ridge", "Bore", "Claypan", "Corner"]
+  sections = sections_of([10, 10, 10, 10, 10, 10], names)
+  var plan = station_of([wren, wedgie], sections, chargers_km: [0, 60], hours: 5)
   plan.daylight = Daylight { from_hour: 9, to_hour: 11 }
   expected = """
     Territories
@@ -209,7 +191,7 @@ test "a slow drone starts with only what it can fly in one day" with scenarios {
 }
 
 test "damage that happens in the dark is found in the morning" with scenarios {
-  var plan = station_of([10, 10, 10], [kestrel], 48)
+  var plan = station_of([flyer("Kestrel")], three_sections, chargers_km: [0], hours: 48)
   plan.daylight = Daylight { from_hour: 6, to_hour: 18 }
   plan.damage = [Damage { what: "Top wire down", km: 25, hour: 20 }]
   expected = """
@@ -236,8 +218,9 @@ test "damage that happens in the dark is found in the morning" with scenarios {
 }
 
 test "a drone spends the night partway along a section, and then carries on" with scenarios {
-  var plan = station_of([10, 40, 10], [DroneEntry { ..kestrel, recharge_minutes: 60 }], 36)
-  plan.chargers_km = [0, 30, 60]
+  kestrel = flyer("Kestrel", recharge_minutes: 60)
+  sections = sections_of([10, 40, 10], ["Gate", "Creek", "Ridge"])
+  var plan = station_of([kestrel], sections, chargers_km: [0, 30, 60], hours: 36)
   plan.homestead_km = 30
   plan.daylight = Daylight { from_hour: 8, to_hour: 10.5 }
   expected = """
@@ -263,7 +246,7 @@ test "a drone spends the night partway along a section, and then carries on" wit
 }
 
 test "groundings may overlap, and a gap that's too short for a trip isn't flown" with scenarios {
-  var plan = station_of([10, 10, 10], [kestrel], 12)
+  var plan = station_of([flyer("Kestrel")], three_sections, chargers_km: [0], hours: 12)
   plan.damage = [Damage { what: "Dingo dig", km: 15, hour: 1 }]
   plan.groundings = [
     Grounding { from_hour: 5.75, to_hour: 8 },
@@ -295,8 +278,9 @@ test "groundings may overlap, and a gap that's too short for a trip isn't flown"
 }
 
 test "with daylight from 0 to 24, a drone flies through midnight" with scenarios {
-  slow = DroneEntry { ..kestrel, speed_kmh: 20, range_km: 100, recharge_minutes: 120 }
-  var plan = station_of([25, 25], [slow], 26)
+  slow = flyer("Kestrel", speed_kmh: 20, range_km: 100, recharge_minutes: 120)
+  sections = sections_of([25, 25], ["Gate", "Creek"])
+  var plan = station_of([slow], sections, chargers_km: [0], hours: 26)
   plan.daylight = Daylight { from_hour: 0, to_hour: 24 }
   plan.damage = [Damage { what: "Dingo dig", km: 30, hour: 23 }]
   expected = """
@@ -322,9 +306,9 @@ test "with daylight from 0 to 24, a drone flies through midnight" with scenarios
 }
 
 test "a drone that's lost during a stop isn't missed while the stop lasts" with scenarios {
-  galah = DroneEntry { ..kestrel, name: "Galah", base_km: 20, lost_at_hour: 10 }
-  var plan = station_of([10, 10], [kestrel, galah], 54)
-  plan.chargers_km = [0, 20]
+  galah = flyer("Galah", base_km: 20, lost_at_hour: 10)
+  sections = sections_of([10, 10], ["Gate", "Creek"])
+  var plan = station_of([flyer("Kestrel"), galah], sections, chargers_km: [0, 20], hours: 54)
   plan.missed_meetings = 1
   plan.daylight = Daylight { from_hour: 6, to_hour: 18 }
   plan.groundings = [Grounding { from_hour: 0, to_hour: 50 }]
@@ -361,14 +345,9 @@ test "a limit has to be a distance of more than zero" with scenarios {
   })
 }
 
-// A drone that can reach the whole fence, and takes no time to charge.
-fn flyer(name: Name, base_km: Km, limit: Limit? = none, speed_kmh: Positive = 60) -> DroneEntry {
-  DroneEntry { name, speed_kmh, range_km: 150, recharge_minutes: 0, base_km, max_stretch_km: limit }
-}
-
 test "a drone flies a stretch of exactly its limit, which the key gives" with scenarios {
-  var plan = station_of([6, 4.5], [flyer("Kestrel", 0, limit: 10.5)], 2)
-  plan.sections[1].name = "Bore"
+  kestrel = flyer("Kestrel", base_km: 0, range_km: 150, recharge_minutes: 0, limit_km: 10.5)
+  var plan = station_of([kestrel], sections_of([6, 4.5]), chargers_km: [0], hours: 2)
   plan.damage = [Damage { what: "Top wire down", km: 8, hour: 0.5 }]
   expected = """
     Territories
@@ -392,20 +371,14 @@ test "a drone flies a stretch of exactly its limit, which the key gives" with sc
   check_output(plan, expected)
 }
 
-// A run that's over before dawn, so that only the opening and the bargains at the bases show.
-fn night_station(drones: [DroneEntry]) -> Station {
-  names = ["Gate", "Bore", "Creek", "Ridge", "Claypan", "Corner"]
-  Station {
-    hours: 1,
-    daylight: Daylight { from_hour: 6, to_hour: 18 },
-    sections: names.map(name => Section { name, km: 10 }),
-    chargers_km: Set.of(drones.map(drone => drone.base_km)).keys(),
-    drones: copy drones,
-    radio: RadioEntry { range_km: 1 },
-  }
+// Ends the run before dawn, so that only the opening and the bargains at the bases show.
+fn before_dawn(plan: Station) -> Station {
+  Station { ..plan, hours: 1, daylight: Daylight { from_hour: 6, to_hour: 18 } }
 }
 
-// The rest of that run's report, after the drones in the key.
+const six_sections = sections_of([10, 10, 10, 10, 10, 10])
+
+// The rest of such a run's report on those sections, after the drones in the key.
 const nothing_flown = """
   *  more than one drone
   .  a lost drone's, and not taken over
@@ -424,11 +397,17 @@ const nothing_flown = """
 
   """
 
-fn check_chart(plan: Station, chart: Str) { check_output(plan, "{chart}\n{nothing_flown}") }
+fn check_chart(plan: Station, chart: Str) {
+  check_output(before_dawn(plan), "{chart}\n{nothing_flown}")
+}
 
 test "a drone starts with no more than its limit, and the next nearest has the rest"
     with scenarios {
-  plan = night_station([flyer("Kestrel", 0, limit: 20), flyer("Galah", 60)])
+  drones = [
+    flyer("Kestrel", base_km: 0, range_km: 150, recharge_minutes: 0, limit_km: 20),
+    flyer("Galah", base_km: 60, range_km: 150, recharge_minutes: 0),
+  ]
+  plan = station_of(drones, six_sections, chargers_km: [0, 60])
   chart = """
     Territories
                  km 0                                          60
@@ -442,7 +421,11 @@ test "a drone starts with no more than its limit, and the next nearest has the r
 }
 
 test "a drone may start on both sides of one that's at its limit" with scenarios {
-  plan = night_station([flyer("Kestrel", 0), flyer("Galah", 35, limit: 29.999)])
+  drones = [
+    flyer("Kestrel", base_km: 0, range_km: 150, recharge_minutes: 0),
+    flyer("Galah", base_km: 35, range_km: 150, recharge_minutes: 0, limit_km: 29.999),
+  ]
+  plan = station_of(drones, six_sections, chargers_km: [0, 35])
   chart = """
     Territories
                  km 0                                          60
@@ -456,7 +439,11 @@ test "a drone may start on both sides of one that's at its limit" with scenarios
 }
 
 test "a drone whose limit is shorter than every section stands by" with scenarios {
-  plan = night_station([flyer("Kestrel", 0, limit: 9.5), flyer("Galah", 0)])
+  drones = [
+    flyer("Kestrel", base_km: 0, range_km: 150, recharge_minutes: 0, limit_km: 9.5),
+    flyer("Galah", base_km: 0, range_km: 150, recharge_minutes: 0),
+  ]
+  plan = station_of(drones, six_sections, chargers_km: [0])
   chart = """
     Territories
                  km 0                                          60
@@ -470,13 +457,12 @@ test "a drone whose limit is shorter than every section stands by" with scenario
 }
 
 test "another drone's sections in between count toward a limit" with scenarios {
-  var plan = night_station([
-    flyer("Kestrel", 20, limit: 20),
-    flyer("Galah", 21, limit: 2),
-    flyer("Wedgie", 42),
-  ])
-  plan.sections.truncate(5)
-  plan.sections[2].km = 2
+  drones = [
+    flyer("Kestrel", base_km: 20, range_km: 150, recharge_minutes: 0, limit_km: 20),
+    flyer("Galah", base_km: 21, range_km: 150, recharge_minutes: 0, limit_km: 2),
+    flyer("Wedgie", base_km: 42, range_km: 150, recharge_minutes: 0),
+  ]
+  var plan = station_of(drones, sections_of([10, 10, 2, 10, 10]), chargers_km: [20, 21, 42])
   plan.radio.range_km = 0.5
   expected = """
     Territories
@@ -503,14 +489,15 @@ test "another drone's sections in between count toward a limit" with scenarios {
     Claypan  32-42            0             1h 00m          0h 00m  not yet
 
     """
-  check_output(plan, expected)
+  check_output(before_dawn(plan), expected)
 }
 
 test "a quick drone bargains for no more than its limit" with scenarios {
-  var plan = night_station([
-    flyer("Kestrel", 0, limit: 45, speed_kmh: 150),
-    flyer("Galah", 60, speed_kmh: 30),
-  ])
+  drones = [
+    flyer("Kestrel", base_km: 0, speed_kmh: 150, range_km: 150, recharge_minutes: 0, limit_km: 45),
+    flyer("Galah", base_km: 60, speed_kmh: 30, range_km: 150, recharge_minutes: 0),
+  ]
+  var plan = station_of(drones, six_sections, chargers_km: [0, 60])
   plan.radio.range_km = 60
   chart = """
     Territories
@@ -527,10 +514,11 @@ test "a quick drone bargains for no more than its limit" with scenarios {
 }
 
 test "a bargain keeps both drones within their limits" with scenarios {
-  var plan = night_station([
-    flyer("Kestrel", 0, limit: 30, speed_kmh: 30),
-    flyer("Galah", 60, limit: 40, speed_kmh: 150),
-  ])
+  drones = [
+    flyer("Kestrel", base_km: 0, speed_kmh: 30, range_km: 150, recharge_minutes: 0, limit_km: 30),
+    flyer("Galah", base_km: 60, speed_kmh: 150, range_km: 150, recharge_minutes: 0, limit_km: 40),
+  ]
+  var plan = station_of(drones, six_sections, chargers_km: [0, 60])
   plan.radio.range_km = 60
   chart = """
     Territories
@@ -547,8 +535,11 @@ test "a bargain keeps both drones within their limits" with scenarios {
 }
 
 test "a drone with room takes what it can from one that's past its limit" with scenarios {
-  var plan = night_station([flyer("Kestrel", 20, limit: 10), flyer("Galah", 0, limit: 20)])
-  plan.sections.truncate(5)
+  drones = [
+    flyer("Kestrel", base_km: 20, range_km: 150, recharge_minutes: 0, limit_km: 10),
+    flyer("Galah", base_km: 0, range_km: 150, recharge_minutes: 0, limit_km: 20),
+  ]
+  var plan = station_of(drones, sections_of([10, 10, 10, 10, 10]), chargers_km: [20, 0])
   plan.radio.range_km = 60
   expected = """
     Territories
@@ -575,13 +566,15 @@ test "a drone with room takes what it can from one that's past its limit" with s
     Claypan  40-50            0             1h 00m          0h 00m  not yet
 
     """
-  check_output(plan, expected)
+  check_output(before_dawn(plan), expected)
 }
 
 test "a drone that's past its limit on both sides of another may take either side" with scenarios {
-  galah = DroneEntry { ..flyer("Galah", 20, limit: 30), range_km: 30 }
-  var plan = night_station([flyer("Kestrel", 40, limit: 20), galah])
-  plan.sections.truncate(5)
+  drones = [
+    flyer("Kestrel", base_km: 40, range_km: 150, recharge_minutes: 0, limit_km: 20),
+    flyer("Galah", base_km: 20, range_km: 30, recharge_minutes: 0, limit_km: 30),
+  ]
+  var plan = station_of(drones, sections_of([10, 10, 10, 10, 10]), chargers_km: [40, 20])
   plan.radio.range_km = 60
   expected = """
     Territories
@@ -608,14 +601,15 @@ test "a drone that's past its limit on both sides of another may take either sid
     Claypan  40-50            0             1h 00m          0h 00m  not yet
 
     """
-  check_output(plan, expected)
+  check_output(before_dawn(plan), expected)
 }
 
 test "nothing moves unless it lowers the km past two drones' limits" with scenarios {
-  var plan = night_station([
-    flyer("Kestrel", 0, limit: 10, speed_kmh: 150),
-    flyer("Galah", 60, limit: 30, speed_kmh: 30),
-  ])
+  drones = [
+    flyer("Kestrel", base_km: 0, speed_kmh: 150, range_km: 150, recharge_minutes: 0, limit_km: 10),
+    flyer("Galah", base_km: 60, speed_kmh: 30, range_km: 150, recharge_minutes: 0, limit_km: 30),
+  ]
+  var plan = station_of(drones, six_sections, chargers_km: [0, 60])
   plan.radio.range_km = 60
   chart = """
     Territories
@@ -630,12 +624,11 @@ test "nothing moves unless it lowers the km past two drones' limits" with scenar
 }
 
 test "neighbors keep their order, even if that leaves one past its limit" with scenarios {
-  worn = DroneEntry { ..kestrel, range_km: 100, base_km: 30, max_stretch_km: 10 }
-  var plan =
-    night_station([worn, DroneEntry { ..worn, name: "Galah", base_km: 0, max_stretch_km: 25 }])
-  plan.sections.truncate(3)
-  lengths: List<Km> = [6, 12, 12]
-  for n, km in lengths { plan.sections[n].km = km }
+  drones = [
+    flyer("Kestrel", base_km: 30, range_km: 100, limit_km: 10),
+    flyer("Galah", base_km: 0, range_km: 100, limit_km: 25),
+  ]
+  var plan = station_of(drones, sections_of([6, 12, 12]), chargers_km: [30, 0])
   plan.radio.range_km = 60
   expected = """
     Territories
@@ -658,13 +651,13 @@ test "neighbors keep their order, even if that leaves one past its limit" with s
     Creek    18-30            0             1h 00m          0h 00m  not yet
 
     """
-  check_output(plan, expected)
+  check_output(before_dawn(plan), expected)
 }
 
 test "a lone drone keeps flying between groundings, though it's slow to charge" with scenarios {
-  slow = DroneEntry { ..kestrel, recharge_minutes: 480 }
-  var plan = grounded_every(8, 0.5, station_of([15, 15], [slow], 72))
-  plan.sections[1].name = "Bore"
+  slow = flyer("Kestrel", recharge_minutes: 480)
+  var plan = station_of([slow], sections_of([15, 15]), chargers_km: [0], hours: 72)
+  plan = grounded(plan, every_hours: 8, for_hours: 0.5)
   plan.damage = [Damage { what: "Wire down", km: 20, hour: 30 }]
   expected = """
     Territories
@@ -689,8 +682,8 @@ test "a lone drone keeps flying between groundings, though it's slow to charge" 
 }
 
 test "groundings don't change a drone's reach, even if its trip fits no gap" with scenarios {
-  var plan = station_of([5, 60], [DroneEntry { ..kestrel, speed_kmh: 30, range_km: 150 }], 48)
-  plan.sections[1].name = "Bore"
+  slow = flyer("Kestrel", speed_kmh: 30, range_km: 150)
+  var plan = station_of([slow], sections_of([5, 60]), chargers_km: [0], hours: 48)
   plan.daylight = Daylight { from_hour: 6, to_hour: 18 }
   plan.groundings = [
     Grounding { from_hour: 10, to_hour: 14 },

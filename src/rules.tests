@@ -1,10 +1,11 @@
 // Whole runs, each watched for any breach of the rules in NOTES.md.
+import ./builders { thousandths }
 import ./expected { check_report }
 import ./report
 import ./simulation
 import ./sketch {
-  DroneSketch, Sketch, drawn, odd_station, thousandths, with_daylight, with_limits,
-  with_repeated_groundings, with_slow_charging, with_stops,
+  DroneSketch, Sketch, drawn, odd_station, with_daylight, with_limits, with_repeated_groundings,
+  with_slow_charging, with_stops,
 }
 import ./station { DroneEntry, Outage, Station }
 import ./timeline { Territory }

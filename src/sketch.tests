@@ -1,5 +1,6 @@
 // Generated stations. Every sketch makes a station that the program accepts.
 import random { Rng }
+import ./builders { grounded, thousandths }
 import ./station {
   Damage, Daylight, Delay, DroneEntry, Grounding, Hours, Outage, Percent, RadioEntry, Section,
   Station, Thousandths, seconds,
@@ -90,8 +91,6 @@ fn draw_drone(edit rng: Rng) -> DroneSketch {
   }
 }
 
-pub fn thousandths(count: Int) -> Thousandths { Thousandths.units(count) }
-
 fn Sketch.length(self) -> Int { @lengths.sum(each => Int(each)) }
 
 fn Sketch.km(self, place: Place) -> Thousandths {
@@ -178,16 +177,6 @@ pub fn with_stops(take station: Station, seed: Int) -> Station {
   with_daylight(station, dawn, rng.between(1, one_of(edit rng, [1, 1000, 24_000])))
 }
 
-// Grounds the drones at each multiple of `period`, until the run ends.
-pub fn grounded_every(period: Hours, lasts: Hours, take station: Station) -> Station {
-  for from in period.units..station.hours.units by period.units {
-    from_hour = thousandths(from)
-    station.groundings.push(Grounding { from_hour, to_hour: from_hour + lasts })
-  }
-
-  station
-}
-
 // Gives the drones big batteries that may take hours to fill, and a clear radio of 1 km.
 pub fn with_slow_charging(take station: Station, seed: Int) -> Station {
   var rng = random.new(seed + 3)
@@ -208,7 +197,7 @@ pub fn with_repeated_groundings(station: Station, seed: Int) -> Station {
   var gap = rng.between(100, one_of(edit rng, [100, 4000, 8000]))
   while not fits_survivors_trips(station, thousandths(gap)) { gap += 10 }
   lasts = rng.between(1, gap)
-  grounded_every(thousandths(gap + lasts), thousandths(lasts), station)
+  grounded(station, every_hours: thousandths(gap + lasts), for_hours: thousandths(lasts))
 }
 
 fn fits_survivors_trips(station: Station, gap: Hours) -> Bool {
