@@ -29,12 +29,15 @@ fn run_on(source: Str, options: Str = "") -> CommandResult {
   run_command("station.json {options}")
 }
 
-// Returns why the paddock is refused once a part of it is replaced.
-fn refusal(part: Str, replacement: Str) -> Text {
-  outcome = run_on(paddock.replace(part, replacement))
-  expect outcome.exit_code == 1 and outcome.stdout == ""
-  copy outcome.stderr.trim_prefix("fenceline: ").trim_end()
+fn check_output(plan: Station, expected: Str) {
+  with_tool(() => {
+    expect run_on(json.encode(plan)) == CommandResult { stdout: expected }
+  })
 }
+
+const three_sections = sections_of([10, 10, 10], ["Gate", "Creek", "Ridge"])
+
+// --- The report ---
 
 test "one drone on a short fence" with scenarios {
   with_tool(() => {
@@ -97,6 +100,18 @@ test "a generated station's file and seed give the report that the watcher expec
   })
 }
 
+// --- Refusals ---
+
+// Returns why the paddock is refused once a part of it is replaced.
+fn refusal(part: Str, replacement: Str) -> Text {
+  outcome = run_on(paddock.replace(part, replacement))
+  expect outcome.exit_code == 1 and outcome.stdout == ""
+  copy outcome.stderr.trim_prefix("fenceline: ").trim_end()
+}
+
+// Returns why the paddock is refused with one more field.
+fn refusal_of(field: Str) -> Text { refusal(`"hours"`, "{field}, \"hours\"") }
+
 test "a station that makes no sense is refused, with the reason" with scenarios {
   with_tool(() => {
     expect refusal("30", "29.999") == "no drone can fly all of Ridge and get back to a charger"
@@ -112,9 +127,6 @@ test "a station that makes no sense is refused, with the reason" with scenarios 
   })
 }
 
-// Returns why the paddock is refused with one more field.
-fn refusal_of(field: Str) -> Text { refusal(`"hours"`, "{field}, \"hours\"") }
-
 test "daylight that isn't part of a day is refused, and so is a backward grounding" with scenarios {
   with_tool(() => {
     for (from, to) in [("18", "6"), ("6", "6"), ("6", "24.001")] {
@@ -129,21 +141,6 @@ test "daylight that isn't part of a day is refused, and so is a backward groundi
   })
 }
 
-test "a missing file is reported" with scenarios {
-  with_tool(() => {
-    expect run_command("x")
-      == CommandResult { exit_code: 2, stderr: "fenceline: \"x\": no such file or folder\n" }
-  })
-}
-
-const three_sections = sections_of([10, 10, 10], ["Gate", "Creek", "Ridge"])
-
-fn check_output(plan: Station, expected: Str) {
-  with_tool(() => {
-    expect run_on(json.encode(plan)) == CommandResult { stdout: expected }
-  })
-}
-
 test "a section that no drone can fly in one day is refused" with scenarios {
   wren = flyer("Wren", speed_kmh: 20, range_km: 100)
   var plan = station_of([wren], three_sections, chargers_km: [0], hours: 48)
@@ -155,6 +152,24 @@ test "a section that no drone can fly in one day is refused" with scenarios {
     }
   })
 }
+
+test "a limit has to be a distance of more than zero" with scenarios {
+  with_tool(() => {
+    for limit in ["0", "-0.001", "0.0005", "1000000.001"] {
+      expect refusal(`"base_km"`, "\"max_stretch_km\": {limit}, \"base_km\"")
+        .starts_with(`"drones[0].max_stretch_km": `)
+    }
+  })
+}
+
+test "a missing file is reported" with scenarios {
+  with_tool(() => {
+    expect run_command("x")
+      == CommandResult { exit_code: 2, stderr: "fenceline: \"x\": no such file or folder\n" }
+  })
+}
+
+// --- Nights ---
 
 test "a slow drone starts with only what it can fly in one day" with scenarios {
   wren = flyer("Wren", base_km: 0, speed_kmh: 10, range_km: 100)
@@ -245,6 +260,36 @@ test "a drone spends the night partway along a section, and then carries on" wit
   check_output(plan, expected)
 }
 
+test "with daylight from 0 to 24, a drone flies through midnight" with scenarios {
+  slow = flyer("Kestrel", speed_kmh: 20, range_km: 100, recharge_minutes: 120)
+  sections = sections_of([25, 25], ["Gate", "Creek"])
+  var plan = station_of([slow], sections, chargers_km: [0], hours: 26)
+  plan.daylight = Daylight { from_hour: 0, to_hour: 24 }
+  plan.damage = [Damage { what: "Dingo dig", km: 30, hour: 23 }]
+  expected = """
+    Territories
+                 km 0                                          50
+    day 1 00:00  AAAAAAAAAAAAAAAAAAAAAAAAAAAAAAAAAAAAAAAAAAAAAAAA  Kestrel has km 0-50
+
+    A  Kestrel
+    *  more than one drone
+    .  a lost drone's, and not taken over
+
+    Damage
+    what       km  happened     found        by       homestead told
+    Dingo dig  30  day 1 23:00  day 2 00:30  Kestrel  day 2 01:57
+
+    Sections
+    section  km     inspections  longest unchecked  in flying time  homestead's latest
+    Gate     0-25             8             3h 45m          3h 45m  day 2 02:00
+    Creek    25-50            8             5h 45m          5h 45m  day 2 00:45
+
+    """
+  check_output(plan, expected)
+}
+
+// --- Groundings ---
+
 test "groundings may overlap, and a gap that's too short for a trip isn't flown" with scenarios {
   var plan = station_of([flyer("Kestrel")], three_sections, chargers_km: [0], hours: 12)
   plan.damage = [Damage { what: "Dingo dig", km: 15, hour: 1 }]
@@ -272,34 +317,6 @@ test "groundings may overlap, and a gap that's too short for a trip isn't flown"
     Gate     0-10             8             7h 10m          1h 55m  day 1 12:00
     Creek    10-20            8             7h 30m          2h 15m  day 1 11:50
     Ridge    20-30            8             7h 50m          2h 35m  day 1 11:40
-
-    """
-  check_output(plan, expected)
-}
-
-test "with daylight from 0 to 24, a drone flies through midnight" with scenarios {
-  slow = flyer("Kestrel", speed_kmh: 20, range_km: 100, recharge_minutes: 120)
-  sections = sections_of([25, 25], ["Gate", "Creek"])
-  var plan = station_of([slow], sections, chargers_km: [0], hours: 26)
-  plan.daylight = Daylight { from_hour: 0, to_hour: 24 }
-  plan.damage = [Damage { what: "Dingo dig", km: 30, hour: 23 }]
-  expected = """
-    Territories
-                 km 0                                          50
-    day 1 00:00  AAAAAAAAAAAAAAAAAAAAAAAAAAAAAAAAAAAAAAAAAAAAAAAA  Kestrel has km 0-50
-
-    A  Kestrel
-    *  more than one drone
-    .  a lost drone's, and not taken over
-
-    Damage
-    what       km  happened     found        by       homestead told
-    Dingo dig  30  day 1 23:00  day 2 00:30  Kestrel  day 2 01:57
-
-    Sections
-    section  km     inspections  longest unchecked  in flying time  homestead's latest
-    Gate     0-25             8             3h 45m          3h 45m  day 2 02:00
-    Creek    25-50            8             5h 45m          5h 45m  day 2 00:45
 
     """
   check_output(plan, expected)
@@ -336,40 +353,63 @@ test "a drone that's lost during a stop isn't missed while the stop lasts" with 
   check_output(plan, expected)
 }
 
-test "a limit has to be a distance of more than zero" with scenarios {
-  with_tool(() => {
-    for limit in ["0", "-0.001", "0.0005", "1000000.001"] {
-      expect refusal(`"base_km"`, "\"max_stretch_km\": {limit}, \"base_km\"")
-        .starts_with(`"drones[0].max_stretch_km": `)
-    }
-  })
-}
-
-test "a drone flies a stretch of exactly its limit, which the key gives" with scenarios {
-  kestrel = flyer("Kestrel", base_km: 0, range_km: 150, recharge_minutes: 0, limit_km: 10.5)
-  var plan = station_of([kestrel], sections_of([6, 4.5]), chargers_km: [0], hours: 2)
-  plan.damage = [Damage { what: "Top wire down", km: 8, hour: 0.5 }]
+test "a lone drone keeps flying between groundings, though it's slow to charge" with scenarios {
+  slow = flyer("Kestrel", recharge_minutes: 480)
+  var plan = station_of([slow], sections_of([15, 15]), chargers_km: [0], hours: 72)
+  plan = grounded(plan, every_hours: 8, for_hours: 0.5)
+  plan.damage = [Damage { what: "Wire down", km: 20, hour: 30 }]
   expected = """
     Territories
-                 km 0                                        10.5
-    day 1 00:00  AAAAAAAAAAAAAAAAAAAAAAAAAAAAAAAAAAAAAAAAAAAAAAAA  Kestrel has km 0-10.5
+                 km 0                                          30
+    day 1 00:00  AAAAAAAAAAAAAAAAAAAAAAAAAAAAAAAAAAAAAAAAAAAAAAAA  Kestrel has km 0-30
 
-    A  Kestrel (limit 10.5 km)
+    A  Kestrel
     *  more than one drone
     .  a lost drone's, and not taken over
 
     Damage
-    what           km  happened     found        by       homestead told
-    Top wire down  8   day 1 00:30  day 1 00:34  Kestrel  day 1 00:41
+    what       km  happened     found        by       homestead told
+    Wire down  20  day 2 06:00  day 2 12:20  Kestrel  day 2 12:59
 
     Sections
-    section  km      inspections  longest unchecked  homestead's latest
-    Gate     0-6              11             0h 15m  day 1 01:45
-    Bore     6-10.5           12             0h 17m  day 1 01:39
+    section  km     inspections  longest unchecked  in flying time  homestead's latest
+    Gate     0-15            16             8h 15m          7h 45m  day 3 16:00
+    Bore     15-30           16             8h 45m          8h 15m  day 3 15:45
 
     """
   check_output(plan, expected)
 }
+
+test "groundings don't change a drone's reach, even if its trip fits no gap" with scenarios {
+  slow = flyer("Kestrel", speed_kmh: 30, range_km: 150)
+  var plan = station_of([slow], sections_of([5, 60]), chargers_km: [0], hours: 48)
+  plan.daylight = Daylight { from_hour: 6, to_hour: 18 }
+  plan.groundings = [
+    Grounding { from_hour: 10, to_hour: 14 },
+    Grounding { from_hour: 34, to_hour: 38 },
+  ]
+  expected = """
+    Territories
+                 km 0                                          65
+    day 1 00:00  AAAAAAAAAAAAAAAAAAAAAAAAAAAAAAAAAAAAAAAAAAAAAAAA  Kestrel has km 0-65
+
+    A  Kestrel
+    *  more than one drone
+    .  a lost drone's, and not taken over
+
+    Damage
+    none
+
+    Sections
+    section  km    inspections  longest unchecked  in flying time  homestead's latest
+    Gate     0-5             0            48h 00m         16h 00m  not yet
+    Bore     5-65            0            48h 00m         16h 00m  not yet
+
+    """
+  check_output(plan, expected)
+}
+
+// --- Limits at the opening ---
 
 // Ends the run before dawn, so that only the opening and the bargains at the bases show.
 fn before_dawn(plan: Station) -> Station {
@@ -399,6 +439,32 @@ const nothing_flown = """
 
 fn check_chart(plan: Station, chart: Str) {
   check_output(before_dawn(plan), "{chart}\n{nothing_flown}")
+}
+
+test "a drone flies a stretch of exactly its limit, which the key gives" with scenarios {
+  kestrel = flyer("Kestrel", base_km: 0, range_km: 150, recharge_minutes: 0, limit_km: 10.5)
+  var plan = station_of([kestrel], sections_of([6, 4.5]), chargers_km: [0], hours: 2)
+  plan.damage = [Damage { what: "Top wire down", km: 8, hour: 0.5 }]
+  expected = """
+    Territories
+                 km 0                                        10.5
+    day 1 00:00  AAAAAAAAAAAAAAAAAAAAAAAAAAAAAAAAAAAAAAAAAAAAAAAA  Kestrel has km 0-10.5
+
+    A  Kestrel (limit 10.5 km)
+    *  more than one drone
+    .  a lost drone's, and not taken over
+
+    Damage
+    what           km  happened     found        by       homestead told
+    Top wire down  8   day 1 00:30  day 1 00:34  Kestrel  day 1 00:41
+
+    Sections
+    section  km      inspections  longest unchecked  homestead's latest
+    Gate     0-6              11             0h 15m  day 1 01:45
+    Bore     6-10.5           12             0h 17m  day 1 01:39
+
+    """
+  check_output(plan, expected)
 }
 
 test "a drone starts with no more than its limit, and the next nearest has the rest"
@@ -491,6 +557,8 @@ test "another drone's sections in between count toward a limit" with scenarios {
     """
   check_output(before_dawn(plan), expected)
 }
+
+// --- Limits in a bargain ---
 
 test "a quick drone bargains for no more than its limit" with scenarios {
   drones = [
@@ -652,60 +720,4 @@ test "neighbors keep their order, even if that leaves one past its limit" with s
 
     """
   check_output(before_dawn(plan), expected)
-}
-
-test "a lone drone keeps flying between groundings, though it's slow to charge" with scenarios {
-  slow = flyer("Kestrel", recharge_minutes: 480)
-  var plan = station_of([slow], sections_of([15, 15]), chargers_km: [0], hours: 72)
-  plan = grounded(plan, every_hours: 8, for_hours: 0.5)
-  plan.damage = [Damage { what: "Wire down", km: 20, hour: 30 }]
-  expected = """
-    Territories
-                 km 0                                          30
-    day 1 00:00  AAAAAAAAAAAAAAAAAAAAAAAAAAAAAAAAAAAAAAAAAAAAAAAA  Kestrel has km 0-30
-
-    A  Kestrel
-    *  more than one drone
-    .  a lost drone's, and not taken over
-
-    Damage
-    what       km  happened     found        by       homestead told
-    Wire down  20  day 2 06:00  day 2 12:20  Kestrel  day 2 12:59
-
-    Sections
-    section  km     inspections  longest unchecked  in flying time  homestead's latest
-    Gate     0-15            16             8h 15m          7h 45m  day 3 16:00
-    Bore     15-30           16             8h 45m          8h 15m  day 3 15:45
-
-    """
-  check_output(plan, expected)
-}
-
-test "groundings don't change a drone's reach, even if its trip fits no gap" with scenarios {
-  slow = flyer("Kestrel", speed_kmh: 30, range_km: 150)
-  var plan = station_of([slow], sections_of([5, 60]), chargers_km: [0], hours: 48)
-  plan.daylight = Daylight { from_hour: 6, to_hour: 18 }
-  plan.groundings = [
-    Grounding { from_hour: 10, to_hour: 14 },
-    Grounding { from_hour: 34, to_hour: 38 },
-  ]
-  expected = """
-    Territories
-                 km 0                                          65
-    day 1 00:00  AAAAAAAAAAAAAAAAAAAAAAAAAAAAAAAAAAAAAAAAAAAAAAAA  Kestrel has km 0-65
-
-    A  Kestrel
-    *  more than one drone
-    .  a lost drone's, and not taken over
-
-    Damage
-    none
-
-    Sections
-    section  km    inspections  longest unchecked  in flying time  homestead's latest
-    Gate     0-5             0            48h 00m         16h 00m  not yet
-    Bore     5-65            0            48h 00m         16h 00m  not yet
-
-    """
-  check_output(plan, expected)
 }
