@@ -4,7 +4,7 @@ import server/scenarios { CommandResult, run_command, write_file }
 import ./builders { flyer, grounded, sections_of, station_of }
 import ./expected { check_report }
 import ./sketch { drawn }
-import ./station { Damage, Daylight, Grounding, Name, Station }
+import ./station { Damage, Daylight, Grounding, Name, Outage, Station }
 import ./watcher { watch }
 
 const paddock = """
@@ -89,6 +89,124 @@ test "missed meetings, a takeover and the overlap are charted" with scenarios {
   })
 }
 
+test "damage that a lost drone found is listed, though the homestead was never told"
+    with scenarios {
+  kestrel = flyer("Kestrel", lost_at_hour: 1.45)
+  var plan = station_of([kestrel], sections_of([10, 10]), chargers_km: [0], hours: 3)
+  plan.damage = [
+    Damage { what: "Wire down", km: 4, hour: 1 },
+    Damage { what: "Dingo dig", km: 12, hour: 1 },
+  ]
+  expected = """
+    Territories
+                 km 0                                          20
+    day 1 00:00  AAAAAAAAAAAAAAAAAAAAAAAAAAAAAAAAAAAAAAAAAAAAAAAA  Kestrel has km 0-20
+    day 1 01:27  ................................................  Kestrel is lost at km 13
+
+    A  Kestrel
+    *  more than one drone
+    .  a lost drone's, and not taken over
+
+    Damage
+    what       km  happened     found        by       homestead told
+    Wire down  4   day 1 01:00  day 1 01:04  Kestrel  not yet
+    Dingo dig  12  day 1 01:00  day 1 01:12  Kestrel  not yet
+
+    Sections
+    section  km     inspections  longest unchecked  homestead's latest
+    Gate     0-10             3             1h 50m  day 1 00:40
+    Bore     10-20            3             1h 40m  day 1 00:30
+
+    """
+  check_output(plan, expected)
+}
+
+test "the homestead isn't told of damage until the finder's outage is over" with scenarios {
+  var plan = station_of([flyer("Kestrel")], sections_of([10, 10]), chargers_km: [0], hours: 4)
+  plan.drones[0].radio_outages = [Outage { from_hour: 0.5, to_hour: 2 }]
+  plan.damage = [Damage { what: "Wire down", km: 15 }]
+  expected = """
+    Territories
+                 km 0                                          20
+    day 1 00:00  AAAAAAAAAAAAAAAAAAAAAAAAAAAAAAAAAAAAAAAAAAAAAAAA  Kestrel has km 0-20
+
+    A  Kestrel
+    *  more than one drone
+    .  a lost drone's, and not taken over
+
+    Damage
+    what       km  happened     found        by       homestead told
+    Wire down  15  day 1 00:00  day 1 00:15  Kestrel  day 1 02:00
+
+    Sections
+    section  km     inspections  longest unchecked  homestead's latest
+    Gate     0-10             8             0h 30m  day 1 03:40
+    Bore     10-20            8             0h 50m  day 1 03:30
+
+    """
+  check_output(plan, expected)
+}
+
+test "a spare stands by, and then takes over from a lost drone" with scenarios {
+  drones = [
+    flyer("Kestrel", recharge_minutes: 0, lost_at_hour: 0),
+    flyer("Spare", recharge_minutes: 0),
+  ]
+  var plan = station_of(drones, sections_of([10]), chargers_km: [0], hours: 2)
+  plan.missed_meetings = 1
+  expected = """
+    Territories
+                 km 0                                          10
+    day 1 00:00  AAAAAAAAAAAAAAAAAAAAAAAAAAAAAAAAAAAAAAAAAAAAAAAA  Kestrel has km 0-10
+                                                                   Spare stands by
+    day 1 00:01  ................................................  Kestrel is lost at km 0
+    day 1 00:55  BBBBBBBBBBBBBBBBBBBBBBBBBBBBBBBBBBBBBBBBBBBBBBBB  Spare gives up on Kestrel
+                                                                   Spare has km 0-10
+
+    A  Kestrel
+    B  Spare
+    *  more than one drone
+    .  a lost drone's, and not taken over
+
+    Damage
+    none
+
+    Sections
+    section  km    inspections  longest unchecked  homestead's latest
+    Gate     0-10            6             1h 05m  day 1 01:55
+
+    """
+  check_output(plan, expected)
+}
+
+test "a drone that's past its limit isn't flagged, and damage after the run is not found"
+    with scenarios {
+  kestrel = flyer("Kestrel", range_km: 100, limit_km: 10)
+  var plan = station_of([kestrel], sections_of([6, 12, 12]), chargers_km: [0], hours: 3)
+  plan.damage = [Damage { what: "Wire down", km: 20, hour: 100 }]
+  expected = """
+    Territories
+                 km 0                                          30
+    day 1 00:00  AAAAAAAAAAAAAAAAAAAAAAAAAAAAAAAAAAAAAAAAAAAAAAAA  Kestrel has km 0-30
+
+    A  Kestrel (limit 10 km)
+    *  more than one drone
+    .  a lost drone's, and not taken over
+
+    Damage
+    what       km  happened     found      by  homestead told
+    Wire down  20  day 5 04:00  not found
+
+    Sections
+    section  km     inspections  longest unchecked  homestead's latest
+    Gate     0-6              5             0h 54m  day 1 02:18
+    Bore     6-18             5             0h 42m  day 1 02:12
+    Creek    18-30            4             1h 06m  day 1 02:00
+
+    """
+  check_output(plan, expected)
+}
+
 test "a generated station's file and seed give the report that the watcher expects" (seed: u32)
     with scenarios {
   plan = drawn(seed).station(6)
@@ -112,6 +230,11 @@ fn refusal(part: Str, replacement: Str) -> Text {
 // Returns why the paddock is refused with one more field.
 fn refusal_of(field: Str) -> Text { refusal(`"hours"`, "{field}, \"hours\"") }
 
+fn check_refused(plan: Station, reason: Str) {
+  expected = CommandResult { exit_code: 1, stderr: "fenceline: {reason}\n" }
+  with_tool(() => { expect run_on(json.encode(plan)) == expected })
+}
+
 test "a station that makes no sense is refused, with the reason" with scenarios {
   with_tool(() => {
     expect refusal("30", "29.999") == "no drone can fly all of Ridge and get back to a charger"
@@ -125,6 +248,17 @@ test "a station that makes no sense is refused, with the reason" with scenarios 
     expect refusal("60", "0") == `"drones[0].speed_kmh": must be 1 to 1000000`
     expect refusal("hours", "hour").contains("hour")
   })
+}
+
+test "a base away from every charger is refused" with scenarios {
+  plan = station_of([flyer("Kestrel", base_km: 5)], sections_of([10]), chargers_km: [0], hours: 2)
+  check_refused(plan, "Kestrel's base has to be at a charger")
+}
+
+test "damage past the fence's end is refused" with scenarios {
+  var plan = station_of([flyer("Kestrel")], sections_of([10]), chargers_km: [0], hours: 2)
+  plan.damage = [Damage { what: "Wire down", km: 10.5 }]
+  check_refused(plan, "damage at km 10.5 is past the fence's end at km 10")
 }
 
 test "daylight that isn't part of a day is refused, and so is a backward grounding" with scenarios {
@@ -145,12 +279,7 @@ test "a section that no drone can fly in one day is refused" with scenarios {
   wren = flyer("Wren", speed_kmh: 20, range_km: 100)
   var plan = station_of([wren], three_sections, chargers_km: [0], hours: 48)
   plan.daylight = Daylight { from_hour: 9, to_hour: 11 }
-  with_tool(() => {
-    expect run_on(json.encode(plan)) == CommandResult {
-      exit_code: 1,
-      stderr: "fenceline: no drone can fly all of Ridge and get back to a charger before dark\n",
-    }
-  })
+  check_refused(plan, "no drone can fly all of Ridge and get back to a charger before dark")
 }
 
 test "a limit has to be a distance of more than zero" with scenarios {
@@ -348,6 +477,42 @@ test "a drone that's lost during a stop isn't missed while the stop lasts" with 
     section  km     inspections  longest unchecked  in flying time  homestead's latest
     Gate     0-10             0            54h 00m          0h 00m  not yet
     Creek    10-20            0            54h 00m          0h 00m  not yet
+
+    """
+  check_output(plan, expected)
+}
+
+test "a wait for a lost neighbor carries on after a grounding" with scenarios {
+  drones = [
+    flyer("Kestrel", base_km: 0, recharge_minutes: 0),
+    flyer("Galah", base_km: 20, recharge_minutes: 0, lost_at_hour: 0),
+  ]
+  var plan = station_of(drones, sections_of([10, 10]), chargers_km: [0, 10, 20], hours: 2.5)
+  plan.missed_meetings = 1
+  plan.groundings = [Grounding { from_hour: 0.525, to_hour: 1.525 }]
+  plan.damage = [Damage { what: "Wire down", km: 15 }]
+  expected = """
+    Territories
+                 km 0                                          20
+    day 1 00:00  AAAAAAAAAAAAAAAAAAAAAAAABBBBBBBBBBBBBBBBBBBBBBBB  Kestrel has km 0-10
+                                                                   Galah has km 10-20
+    day 1 00:01  AAAAAAAAAAAAAAAAAAAAAAAA........................  Galah is lost at km 20
+    day 1 01:33  AAAAAAAAAAAAAAAAAAAAAAAAAAAAAAAAAAAAAAAAAAAAAAAA  Kestrel gives up on Galah
+                                                                   Kestrel has km 0-20
+
+    A  Kestrel
+    B  Galah
+    *  more than one drone
+    .  a lost drone's, and not taken over
+
+    Damage
+    what       km  happened     found        by       homestead told
+    Wire down  15  day 1 00:00  day 1 01:38  Kestrel  day 1 02:02
+
+    Sections
+    section  km     inspections  longest unchecked  in flying time  homestead's latest
+    Gate     0-10             3             1h 53m          0h 53m  day 1 02:03
+    Bore     10-20            3             1h 43m          0h 43m  day 1 01:53
 
     """
   check_output(plan, expected)
