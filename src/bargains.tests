@@ -2,6 +2,7 @@
 import random { Rng }
 import ./briefing { Briefing, Profile }
 import ./drone { Miss }
+import ./exchanges { exchange, exchange_checking }
 import ./fence { Fence, Span }
 import ./fleet { Fleet }
 import ./flight { Model }
@@ -77,19 +78,15 @@ fn holders_known_to(fleet: Fleet, id: Int) -> List<Int> {
 fn check_bargain(briefing: Briefing, starter: Int) {
   before = briefing.opening_holders
   var fleet = Fleet(Frozen.of(briefing))
-  fleet.deliver_beacon(1 - starter, starter, 0, [0])
-  for _ in 0..4 {
-    if not fleet.in_air.is_empty() { fleet.deliver(0, 0, [0]) }
-
-    // The exchange could be cut off here.
+  messages = exchange_checking(edit fleet, starter, peer: 1 - starter, now: 0, check: partway => {
     for id in 0..2 {
-      expect metres_past(briefing, holders_known_to(fleet, id), id)
+      expect metres_past(briefing, holders_known_to(partway, id), id)
         <= metres_past(briefing, before, id)
     }
-  }
+  })
 
   after = holders_known_to(fleet, 0)
-  expect fleet.in_air.is_empty() and holders_known_to(fleet, 1) == after
+  expect messages <= 4 and holders_known_to(fleet, 1) == after
 
   // boundary.tests has the bargains of drones that are within their limits already.
   if score(briefing, before).0 == 0 { return }
@@ -103,11 +100,6 @@ test "a bargain leaves two drones as little past their limits as the rules allow
   for _ in 0..200 {
     check_bargain(draw_briefing(edit rng, drones: 2), starter: rng.below(2))
   }
-}
-
-fn meet(edit fleet: Fleet, a: Int, b: Int, now: Int) {
-  fleet.deliver_beacon(a, b, now, [0])
-  while not fleet.in_air.is_empty() { fleet.deliver(0, now, [0]) }
 }
 
 fn is_within_limits(briefing: Briefing, fleet: Fleet) -> Bool {
@@ -125,10 +117,11 @@ test "three drones fit their limits again after one has given up on both the oth
     }
 
     // The other two have kept in touch. Then all three meet, in any order.
-    meet(edit fleet, 1, 2, now)
+    exchange(edit fleet, starter: 2, peer: 1, now: now)
     for day in 1..40 {
-      first = rng.below(3)
-      meet(edit fleet, first, (first + rng.between(1, 2)) % 3, now + day * 86_400)
+      peer = rng.below(3)
+      starter = (peer + rng.between(1, 2)) % 3
+      exchange(edit fleet, starter, peer, now + day * 86_400)
     }
 
     expect is_within_limits(briefing, fleet)

@@ -1,4 +1,5 @@
 import ./briefing { Profile }
+import ./exchanges { exchange, exchange_checking }
 import ./fence { Fence }
 import ./flight { Model }
 
@@ -26,8 +27,7 @@ test "an exchange that's cut off before its last message leaves an overlap" {
   fleet.deliver(0, 0, [])
   expect fleet.holder_counts() == [1, 1, 1, 2, 2, 2]
 
-  fleet.deliver_beacon(1, 0, 600, [0])
-  while not fleet.in_air.is_empty() { fleet.deliver(0, 600, [0]) }
+  exchange(edit fleet, starter: 0, peer: 1, now: 600)
   expect fleet.holder_counts() == [1, 1, 1, 1, 1, 1]
   expect fleet.drones[0].ledger.sections_of(0) == [0, 1, 2]
 }
@@ -82,11 +82,9 @@ test "a drone at its limit lets go before it takes, whichever drone starts the e
   expect fleet.drones[0].ledger.sections_of(0) == [2, 3]
 
   starter = each(0, 1)
-  fleet.deliver_beacon(1 - starter, starter, 0, [0])
-  while not fleet.in_air.is_empty() {
-    fleet.deliver(0, 0, [0])
-    expect fleet.stretch_km(0) <= 2
-  }
+  _ = exchange_checking(edit fleet, starter, peer: 1 - starter, now: 0, check: partway => {
+    expect partway.stretch_km(0) <= 2
+  })
 
   expect fleet.drones[0].ledger.sections_of(0) == [0, 1]
   expect fleet.holder_counts() == [1, 1, 1, 1, 1, 1]
