@@ -8,6 +8,9 @@ pub fn thousandths(count: Int) -> Thousandths { Thousandths.units(count) }
 
 pub fn km(count: Int) -> Km { thousandths(count * 1000) }
 
+// The tests' own conversion, which they don't share with the program.
+pub fn in_seconds(hours: Hours) -> Int { hours.units * 36 / 10 }
+
 // `station_of` numbers the drones that have this name.
 const unnamed: Name = "drone"
 

@@ -1,7 +1,8 @@
 // The report that a run should print, going by what the watcher saw. It shares no code with the
 // real one. Lines are compared word by word, and src/main.tests checks how the columns line up.
+import ./builders { in_seconds }
 import ./timeline { Event }
-import ./watcher { Sample, Watcher, in_seconds }
+import ./watcher { Sample, Watcher }
 
 fn km(metres: Int) -> Text {
   var text = "{metres / 1000}.{(metres % 1000).zero_pad(3)}"

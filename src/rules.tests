@@ -1,6 +1,7 @@
 // Whole runs, each watched for any breach of the rules in NOTES.md.
 import ./builders { thousandths }
 import ./expected { check_report }
+import ./recovery { check_recovery_within, check_waits_within }
 import ./report
 import ./simulation
 import ./sketch {
@@ -9,7 +10,7 @@ import ./sketch {
 }
 import ./station { DroneEntry, Outage, Station }
 import ./timeline { Territory }
-import ./watcher { Watcher, check_recovery_within, check_waits_within, watch }
+import ./watcher { Watcher, watch }
 
 // Every loss and outage is over in the first 12 hours, which leaves the survivors time to recover.
 const hours = 48

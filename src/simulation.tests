@@ -1,8 +1,8 @@
 import random
 import ./builders { flyer, grounded, km, sections_of, station_of, thousandths }
 import ./drone { Stage }
+import ./recovery { check_waits_within }
 import ./station { Damage, Daylight, DroneEntry, Grounding, Outage, RadioEntry }
-import ./watcher { check_waits_within }
 
 fn World.section_counts(self) -> List<Int> {
   @fleet.drones.map(drone => drone.ledger.sections_of(drone.ledger.owner).size)

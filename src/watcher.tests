@@ -1,14 +1,14 @@
 // Watches a run, a second at a time, for any breach of the rules in NOTES.md. The watcher goes by
 // where the drones physically are, and keeps its own batteries and records. It calls none of the
 // drones' rules.
+import ./builders { in_seconds }
 import ./deeds { Deed }
 import ./drone { Miss }
 import ./logbook { Finding, Logbook }
+import ./reach { ReachModel }
 import ./simulation { World }
 import ./station { Hours, Station }
 import ./timeline { Event }
-
-pub fn in_seconds(hours: Hours) -> Int { hours.units * 36 / 10 }
 
 // A drone on a clear radio is heard at least this often.
 const beacon_seconds = 10
@@ -38,6 +38,7 @@ pub data Sample { time: Int, holds: List<List<Bool>>, survivors: List<Int>, even
 pub data Watcher {
   station: Station,
   posts: List<Int>,
+  reach: ReachModel,
   ids: List<Int>,
   tracks: List<Track>,
   inspection_times: List<List<Int>>,
@@ -53,12 +54,14 @@ pub data Watcher {
 
 fn Watcher.new(station: Station, world: World) -> Watcher {
   sections = station.sections
+  reach = ReachModel(station)
   ids = List.filled_by(station.drones.size, id => Int(id))
   expect world.homestead.last_inspected.all(time => time is none)
   expect world.homestead.findings.is_empty()
   Watcher {
     station,
-    posts: List.filled_by(sections.size + 1, n => sections[..n].sum(section => section.km.units)),
+    posts: reach.posts,
+    reach,
     ids,
     tracks: ids.map(id => {
       base = station.drones[id].base_km.units
@@ -206,7 +209,7 @@ fn Watcher.check_miss(edit self, world: World, id: Int, miss: Miss, now: Int) {
 
   @given_up_on.add(miss.peer)
   for section, deed in @tracks[id].deeds {
-    if deed.holder == miss.peer and @can_reach(id, section) {
+    if deed.holder == miss.peer and @reach.includes(id, section) {
       expect world.fleet.drones[id].ledger.deeds[section].edition > deed.edition
     }
   }
@@ -279,7 +282,7 @@ fn Watcher.check_hearsay(edit self, world: World, id: Int) {
 
   for section, deed in deeds {
     if deed == @tracks[id].deeds[section] { continue }
-    expect @can_reach(deed.holder, section)
+    expect @reach.includes(deed.holder, section)
     expect deed.holder == id
       or peers.any(peer => drones[peer].ledger.deeds[section].edition >= deed.edition)
   }
@@ -352,32 +355,6 @@ fn Watcher.is_patrolled_by(self, world: World, id: Int, section: Int) -> Bool {
   })
 }
 
-// Whether a drone can fly between two places this many times, on one battery and in one day.
-fn Watcher.can_make_trip(self, id: Int, a: Int, b: Int, times: Int) -> Bool {
-  drone = @station.drones[id]
-  if times * (a - b).abs() > drone.range_km.units { return false }
-  light = @station.daylight else return true
-  day = in_seconds(light.to_hour) - in_seconds(light.from_hour)
-
-  places = @posts + @station.chargers_km.map(charger => charger.units)
-  way = places.filter(place => min(a, b) <= place <= max(a, b)).sorted()
-  legs = List.filled_by(way.size - 1, n => way[n + 1] - way[n])
-  day == 86_400 or times * legs.sum(leg => (leg * 3600).ceil_div(drone.speed_kmh * 1000)) <= day
-}
-
-fn Watcher.can_reach(self, id: Int, section: Int) -> Bool {
-  chargers = @station.chargers_km.map(charger => charger.units)
-  var usable: List<Int> = [@station.drones[id].base_km.units]
-  for _ in chargers {
-    usable = chargers.filter(charger => usable.any(other => @can_make_trip(id, other, charger, 1)))
-  }
-
-  @posts[section..section + 2].all(post => usable.any(charger => {
-    @can_make_trip(id, charger, post, 2)
-      or usable.any(next => charger < post < next and @can_make_trip(id, charger, next, 1))
-  }))
-}
-
 pub fn Watcher.longest_wait(self, section: Int) -> Int {
   marks = [0] + @inspection_times[section] + [in_seconds(@station.hours)]
   List.filled_by(marks.size - 1, n => marks[n + 1] - marks[n]).max()
@@ -389,47 +366,10 @@ fn Watcher.survivors(self) -> List<Int> { @ids.filter(id => not @tracks[id].is_l
 // By the end of a long run, the survivors hold all that they can reach, and are inspecting it.
 pub fn Watcher.check_recovery(self) {
   survivors = @survivors()
-  for section, times in @inspection_times {
-    if survivors.any(id => @can_reach(id, section)) {
-      expect survivors.any(id => @holds(id, section))
-      expect times.any(time => time > in_seconds(@station.hours) * 3 / 4)
-    }
+  for section in @reach.sections_for(survivors) {
+    expect survivors.any(id => @holds(id, section))
+    expect @inspection_times[section].any(time => time > in_seconds(@station.hours) * 3 / 4)
   }
-}
-
-// Runs until the survivors hold all that they can reach, and have inspected it since the first day,
-// when the losses happen. That can take months of short days, so it only looks once a day.
-pub fn check_recovery_within(days: Int, station: Station, seed: Int) {
-  var world = World(station, seed)
-  watcher = Watcher(station, world)
-  survivors = watcher.ids.filter(id => station.drones[id].lost_at_hour is none)
-  owed = List
-    .filled_by(station.sections.size, section => Int(section))
-    .filter(section => survivors.any(id => watcher.can_reach(id, section)))
-
-  var day = 0
-  while not owed.all(section => is_recovered(world, survivors, section)) {
-    expect day < days
-    for now in day * 86_400..(day + 1) * 86_400 { world.tick(now) }
-    day += 1
-  }
-}
-
-// No section that a survivor can reach waits longer than this, at any time in the run.
-pub fn check_waits_within(days: Int, station: Station, seed: Int) {
-  watcher = Watcher(station, World(station, seed))
-  survivors = watcher.ids.filter(id => station.drones[id].lost_at_hour is none)
-  world = simulation.run(station, seed)
-  for section in 0..station.sections.size {
-    if survivors.any(id => watcher.can_reach(id, section)) {
-      expect world.longest_unchecked(section) <= days * 86_400
-    }
-  }
-}
-
-fn is_recovered(world: World, survivors: [Int], section: Int) -> Bool {
-  survivors.any(id => world.fleet.drones[id].ledger.deeds[section].holder == id)
-    and world.coverage[section].last_checked > 86_400
 }
 
 // Returns how far past its limit a drone is, if these are the sections' holders.
@@ -454,7 +394,7 @@ fn Watcher.check_limit(self, id: Int, deeds: [Deed]) {
 
 fn Watcher.check_opening(self) {
   sections = List.filled_by(@station.sections.size, section => Int(section))
-  able = sections.map(section => @ids.filter(id => @can_reach(id, section)))
+  able = sections.map(section => @ids.filter(id => @reach.includes(id, section)))
   middles = sections.map(section => (@posts[section] + @posts[section + 1]) / 2)
   pairings = sections.flat_map(section => {
     able[section].map(id => ((@tracks[id].position - middles[section]).abs(), id, section))
