@@ -7,35 +7,62 @@ import ./schedule { Period, Schedule, all_day }
 
 const section_count = 12
 
-// Three drones that can each reach the whole fence, and that never give up on each other.
-fn draw_briefing(edit rng: Rng, schedule: Schedule) -> Frozen<Briefing> {
+// Drone 1 patrols between drones 0 and 2 until `now`. Then its boundary with `peer` moves, and they
+// book a meeting, which the peer puts off by `delay`.
+data Booking {
+  daylight: Period = all_day,
+  groundings: List<Period> = [],
+  fence: Fence,
+  drones: List<Profile>,
+  before: (Int, Int),  // Its first and last sections.
+  after: (Int, Int),
+  peer: Int,
+  now: Int,
+  delay: Int = 0,
+}
+
+fn draw_booking(edit rng: Rng, has_stops: Bool) -> Booking {
+  (daylight, groundings) = if has_stops { draw_stops(edit rng) } else { (all_day, List<Period>()) }
   lengths = List.filled_by(section_count, _ => rng.between(1000, 8000))
   spacing = rng.between(5000, 30_000)
   fence = Fence(lengths, List.filled_by(lengths.sum() / spacing + 1, n => n * spacing))
-  last_charger = fence.chargers[fence.chargers.size - 1]
-  least_range = max(spacing, 2 * (fence.length() - last_charger))
-  profiles = List.filled_by(3, _ => {
-    model = Model {
-      speed_kmh: rng.between(30, 120),
-      range: rng.between(least_range, 2 * least_range),
-      recharge_seconds: rng.below(2) * rng.between(0, 7200),
-    }
+  drones = List.filled_by(3, _ => draw_drone(edit rng, fence, spacing))
+  first = rng.between(1, section_count - 2)
+  last = rng.between(first, section_count - 2)
+  now = rng.between(1, [100, 10_000, 100_000][rng.below(3)])
+  (peer, after) = if rng.below(2) == 0 {
+    (0, (rng.between(1, last), last))
+  } else {
+    (2, (first, rng.between(first, section_count - 2)))
+  }
 
-    Profile(fence, "", model, fence.chargers[rng.below(fence.chargers.size)])
-  })
-
-  Frozen.of(Briefing(fence, profiles, 1_000_000, schedule))
+  delay = rng.below(2) * rng.between(0, 20_000)
+  Booking { daylight, groundings, fence, drones, before: (first, last), after, peer, now, delay }
 }
 
-// No trip takes over two hours, so these days keep the whole fence within reach.
-fn draw_schedule(edit rng: Rng) -> Schedule {
+// Returns a drone that can reach the whole fence, whose chargers are `spacing` apart.
+fn draw_drone(edit rng: Rng, fence: Fence, spacing: Int) -> Profile {
+  last_charger = fence.chargers[fence.chargers.size - 1]
+  least_range = max(spacing, 2 * (fence.length() - last_charger))
+  model = Model {
+    speed_kmh: rng.between(30, 120),
+    range: rng.between(least_range, 2 * least_range),
+    recharge_seconds: rng.below(2) * rng.between(0, 7200),
+  }
+
+  Profile(fence, "", model, fence.chargers[rng.below(fence.chargers.size)])
+}
+
+// Returns daylight and groundings. No trip takes over two hours, so these days keep the whole fence
+// within reach.
+fn draw_stops(edit rng: Rng) -> (Period, List<Period>) {
   daylight = Period { from: 0, to: rng.between(7300, 86_400) }
   groundings = List.filled_by(rng.between(0, 20), _ => {
     from = rng.between(0, 130_000)
     Period { from, to: from + rng.between(0, [600, 20_000][rng.below(2)]) }
   })
 
-  Schedule(if rng.below(4) == 0 { all_day } else { daylight }, groundings)
+  (if rng.below(4) == 0 { all_day } else { daylight }, groundings)
 }
 
 // Drone 1 holds the sections from `first` up to `last`, between drones 0 and 2.
@@ -67,26 +94,19 @@ fn Patrol.keeps_meeting(edit self, peer: Int, now: Int, delay: Int) -> Bool {
   @aircraft.position == @assignment.stretch.end(side) and @stay is not none
 }
 
-// The first third of the rounds have no stops.
+fn Booking.is_kept(self) -> Bool {
+  schedule = Schedule(@daylight, @groundings)
+  briefing = Frozen.of(Briefing(@fence, @drones, miss_limit: 1_000_000, schedule: schedule))
+  var patrol = Patrol(briefing, ledger_with(@before.0, @before.1), Roll(3))
+  patrol.run_until(@now)
+  patrol.follow(briefing, ledger_with(@after.0, @after.1), Roll(3))
+  patrol.keeps_meeting(@peer, @now, @delay)
+}
+
 fn check_meetings_are_kept(seed: Int) {
   var rng = random.new(seed)
   for round in 0..60 {
-    schedule = if round < 20 { Schedule() } else { draw_schedule(edit rng) }
-    briefing = draw_briefing(edit rng, schedule)
-    first = rng.between(1, section_count - 2)
-    last = rng.between(first, section_count - 2)
-    var patrol = Patrol(briefing, ledger_with(first, last), Roll(3))
-    now = rng.between(1, [100, 10_000, 100_000][rng.below(3)])
-    patrol.run_until(now)
-
-    (peer, ledger) = if rng.below(2) == 0 {
-      (0, ledger_with(rng.between(1, last), last))
-    } else {
-      (2, ledger_with(first, rng.between(first, section_count - 2)))
-    }
-
-    patrol.follow(briefing, ledger, Roll(3))
-    expect patrol.keeps_meeting(peer, now, rng.below(2) * rng.between(0, 20_000))
+    expect draw_booking(edit rng, has_stops: round >= 20).is_kept()
   }
 }
 
