@@ -45,10 +45,10 @@ pub fn Assignment.new(briefing: Briefing, ledger: Ledger, roll: Roll) -> Assignm
 // A spare waits at its base, where no stop calls it away, and the drone that works there has to
 // pass on every lap. If that one is lost, it moves to where it can watch the next.
 fn place_for_spare(briefing: Briefing, ledger: Ledger, roll: Roll) -> Span {
-  profile = briefing.drones[ledger.owner]
-  is_deserted = briefing.fence.section_beside(profile.base, :left) is some(section)
+  base = briefing.drones[ledger.owner].base
+  is_deserted = briefing.fence.section_beside(base, :left) is some(section)
     and roll.is_lost(ledger.holder(section))
-  place = if is_deserted { profile.nearest_post } else { profile.base }
+  place = if is_deserted { briefing.aircraft[ledger.owner].nearest_post() else base } else { base }
   Span { from: place, to: place }
 }
 

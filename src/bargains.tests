@@ -17,7 +17,7 @@ fn draw_briefing(edit rng: Rng, drones: Int) -> Briefing {
     range = if id == 1 { rng.between(1, 2 * km) } else { 2 * km }
     model = Model { speed_kmh: rng.between(1, 4) * 30, range: range * 1000, recharge_seconds: 0 }
     limit = rng.between(1, km.ceil_div(drones - 1))
-    Profile(fence, "", model, bases[id], max_stretch: limit * 1000)
+    Profile { model, base: bases[id], max_stretch: limit * 1000 }
   })
 
   Briefing(fence, profiles, 2)

@@ -13,7 +13,7 @@ fn briefing_for(
 ) -> Briefing {
   fence = Fence(List.filled(12, 1000), chargers)
   profiles = List.filled_by(models.size, id => {
-    Profile(fence, "", models[id], chargers[0], max_stretch: limits.get(id))
+    Profile { model: models[id], base: chargers[0], max_stretch: limits.get(id) }
   })
 
   Briefing(fence, profiles, 2)
@@ -106,7 +106,7 @@ test "the sections that only one drone can reach count toward its limit" {
 
 fn ten_minute_days(models: [Model], chargers: [Int]) -> Briefing {
   fence = Fence(List.filled(12, 1000), chargers)
-  profiles = models.map(model => Profile(fence, "", model, 0, longest_trip: 600))
+  profiles = models.map(model => Profile { model, base: 0 })
   Briefing(fence, profiles, 2, Schedule(Period { from: 0, to: 600 }))
 }
 

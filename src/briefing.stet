@@ -2,31 +2,10 @@
 import ./fence { Fence, Span, distance, first_on_way }
 import ./flight { Aircraft, Model }
 import ./opening
-import ./pace { Pace }
 import ./schedule { Schedule }
 
-pub data Profile {
-  name: Text,
-  model: Model,
-  base: Int,
-  reach: Span,
-  nearest_post: Int,  // To the base, or the base itself if no post is within reach.
-  max_stretch: Int?,
-}
-
-pub fn Profile.new(
-  fence: Fence,
-  name: Str,
-  model: Model,
-  base: Int,
-  longest_trip: Int? = none,
-  max_stretch: Int? = none,
-) -> Profile {
-  reach = Pace(Frozen.of(fence), model).reach(base, longest_trip)
-  posts_in_reach = fence.posts.filter(post => reach.from <= post <= reach.to)
-  nearest_post = posts_in_reach.min_by(post => distance(post, base)) else base
-  Profile { name, model, base, reach, nearest_post, max_stretch }
-}
+// A base has to be at a charger.
+pub data Profile { model: Model, base: Int, max_stretch: Int? = none }
 
 // Returns how many metres a stretch goes past the drone's limit.
 pub fn Profile.excess(self, stretch: Span?) -> Int {
@@ -41,7 +20,7 @@ pub type Briefing {
   pub readonly fence: Frozen<Fence>,
   pub readonly schedule: Frozen<Schedule>,
   pub readonly drones: List<Profile>,
-  pub readonly aircraft: List<Aircraft>,  // Each drone's at launch, for forecasts of its flights.
+  pub readonly aircraft: List<Aircraft>,  // Each drone's at launch, for its reach and forecasts.
   pub readonly opening_holders: List<Int>,
   // Drones give up on a neighbor that misses this many meetings in a row.
   pub readonly miss_limit: Int,
@@ -57,9 +36,9 @@ pub fn Briefing.new(
   miss_limit: Int,
   take schedule: Schedule = Schedule(),
 ) -> Briefing {
-  opening_holders = opening.holders(fence, drones)
   (shared_fence, shared_schedule) = (Frozen.of(fence), Frozen.of(schedule))
   aircraft = drones.map(drone => Aircraft(shared_fence, drone.model, drone.base, shared_schedule))
+  opening_holders = opening.holders(shared_fence, drones, aircraft.map(each => each.reach))
   Briefing {
     fence: shared_fence,
     schedule: shared_schedule,
@@ -71,7 +50,7 @@ pub fn Briefing.new(
 }
 
 pub fn Briefing.can_reach(self, drone: Int, section: Int) -> Bool {
-  @drones[drone].reach.covers(@fence.section(section))
+  @aircraft[drone].reach.covers(@fence.section(section))
 }
 
 // Returns how long a drone takes to fly out and back over a stretch, from a full battery to a full

@@ -3,6 +3,8 @@
 // The positions from `from` to `to`, including both.
 pub data Span { from: Int, to: Int }
 
+pub fn Span.has(self, position: Int) -> Bool { @from <= position <= @to }
+
 pub fn Span.covers(self, other: Span) -> Bool { @from <= other.from and other.to <= @to }
 
 // Left is toward the fence's start.

@@ -7,7 +7,7 @@ import ./flight { Model }
 fn fleet_of(speeds: [Int]) -> Fleet {
   fence = Fence(List.filled(6, 1000), [0, 6000])
   profiles = speeds.map(speed_kmh => {
-    Profile(fence, "", Model { speed_kmh, range: 12_000, recharge_seconds: 0 }, 0)
+    Profile { model: Model { speed_kmh, range: 12_000, recharge_seconds: 0 }, base: 0 }
   })
 
   Fleet(Frozen.of(Briefing(fence, profiles, 2)))
@@ -66,7 +66,7 @@ fn worn_fleet(drones: [Worn]) -> Fleet {
   fence = Fence(List.filled(6, 1000), drones.map(drone => drone.base_km * 1000))
   profiles = drones.map(drone => {
     model = Model { speed_kmh: drone.speed_kmh, range: 12_000, recharge_seconds: 0 }
-    Profile(fence, "", model, drone.base_km * 1000, max_stretch: drone.limit_km * 1000)
+    Profile { model, base: drone.base_km * 1000, max_stretch: drone.limit_km * 1000 }
   })
 
   Fleet(Frozen.of(Briefing(fence, profiles, 2)))

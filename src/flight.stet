@@ -50,8 +50,8 @@ pub type Aircraft {
   pub readonly pace: Frozen<Pace>,
   pub readonly position: Int,
   pub readonly charge: Int,
-  refuge: Int,  // The charger that it makes for if it can't go on.
-  reach: Span,
+  pub readonly reach: Span,  // Where it can get to, by trips that each fit a battery and a day.
+  refuge: Int,               // The charger that it makes for if it can't go on.
 }
   // An aircraft is never stranded.
   claim @fence.chargers.has(@refuge) and (@refuge - @position).abs() <= @charge
@@ -85,7 +85,7 @@ pub fn Aircraft.new(
 // Returns the same aircraft, full or empty, at the nearest charger to `place` that it can use.
 pub fn Aircraft.parked_near(self, place: Int, is_full: Bool) -> Aircraft {
   var charger = @fence.nearest_charger(place)
-  if not (@reach.from <= charger <= @reach.to) {
+  if not @reach.has(charger) {
     charger = @fence.far_charger(place) else panic("the place is within the aircraft's reach")
   }
 
@@ -98,7 +98,12 @@ pub fn Aircraft.parked_near(self, place: Int, is_full: Bool) -> Aircraft {
 }
 
 pub fn Aircraft.can_reach_a_section(self) -> Bool {
-  @fence.posts.count(post => @reach.from <= post <= @reach.to) >= 2
+  @fence.posts.count(post => @reach.has(post)) >= 2
+}
+
+// Returns the nearest post that's within reach, if any is.
+pub fn Aircraft.nearest_post(self) -> Int? {
+  @fence.posts.filter(post => @reach.has(post)).min_by(post => distance(post, @position))
 }
 
 // Returns the first and last of the posts and chargers in `span` that the aircraft can reach.

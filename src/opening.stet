@@ -4,26 +4,27 @@ import ./fence { Fence, Span, distance, join }
 
 data Pairing { drone: Int, section: Int, distance: Int }
 
-spec fn can_reach(fence: Fence, drones: [Profile], drone: Int, section: Int) -> Bool {
-  0 <= drone < drones.size
+spec fn can_reach(fence: Fence, reaches: [Span], drone: Int, section: Int) -> Bool {
+  0 <= drone < reaches.size
     and 0 <= section < fence.posts.size - 1
-    and drones[drone].reach.from <= fence.posts[section]
-    and fence.posts[section + 1] <= drones[drone].reach.to
+    and reaches[drone].from <= fence.posts[section]
+    and fence.posts[section + 1] <= reaches[drone].to
 }
 
 // Each section goes to the nearest drone that has room for it. Every section has to be somebody's,
 // so one that's left over joins the nearest stretch, though that takes a drone past its limit.
-pub fn holders(fence: Fence, drones: [Profile]) -> List<Int> {
+pub fn holders(fence: Fence, drones: [Profile], reaches: [Span]) -> List<Int> {
+  require reaches.size == drones.size
   claim if succeeds {
     result.size == fence.section_count()
-      and every section, holder in result { can_reach(fence, drones, holder, section) }
+      and every section, holder in result { can_reach(fence, reaches, holder, section) }
   }
 
   var chosen: List<Int?> = List.filled(fence.section_count(), none)
   var stretches: List<Span?> = List.filled(drones.size, none)
-  for pairing in nearest_first(fence, drones) {
+  for pairing in nearest_first(fence, drones, reaches) {
     invariant every at, choice in chosen {
-      if choice is some(id) { can_reach(fence, drones, id, at) }
+      if choice is some(id) { can_reach(fence, reaches, id, at) }
     }
 
     Pairing { drone, section, .. } = pairing
@@ -38,7 +39,7 @@ pub fn holders(fence: Fence, drones: [Profile]) -> List<Int> {
   var opening_holders = List<Int>()
   for section, choice in chosen {
     span = fence.section(section)
-    holder = (choice else nearest_by_stretch(drones, stretches, span))
+    holder = (choice else nearest_by_stretch(drones, reaches, stretches, span))
       else fail OutOfReach { section }
     opening_holders.push(holder)
   }
@@ -47,14 +48,14 @@ pub fn holders(fence: Fence, drones: [Profile]) -> List<Int> {
 }
 
 // Pairs each drone with each section that it can reach. Ties stay in order of drone, then section.
-fn nearest_first(fence: Fence, drones: [Profile]) -> List<Pairing> {
-  claim every pairing in result { can_reach(fence, drones, pairing.drone, pairing.section) }
+fn nearest_first(fence: Fence, drones: [Profile], reaches: [Span]) -> List<Pairing> {
+  claim every pairing in result { can_reach(fence, reaches, pairing.drone, pairing.section) }
 
   var pairings = List<Pairing>()
   for drone, profile in drones {
     for section in 0..fence.section_count() {
       span = fence.section(section)
-      if profile.reach.covers(span) {
+      if reaches[drone].covers(span) {
         pairings.push(Pairing { drone, section, distance: distance(profile.base, span.middle()) })
       }
     }
@@ -66,9 +67,9 @@ fn nearest_first(fence: Fence, drones: [Profile]) -> List<Pairing> {
 
 // Among the drones that can reach `span`, returns the one whose stretch is nearest to its middle.
 // A drone with no stretch counts from its base.
-fn nearest_by_stretch(drones: [Profile], stretches: [Span?], span: Span) -> Int? {
+fn nearest_by_stretch(drones: [Profile], reaches: [Span], stretches: [Span?], span: Span) -> Int? {
   middle = span.middle()
-  able = List.filled_by(drones.size, id => Int(id)).filter(id => drones[id].reach.covers(span))
+  able = List.filled_by(drones.size, id => Int(id)).filter(id => reaches[id].covers(span))
   able.min_by(id => {
     place =
       stretches[id].map(stretch => middle.clamp(stretch.from, stretch.to)) else drones[id].base

@@ -4,8 +4,9 @@ import ./flight { Model }
 fn opening(drones: [(Int, Int?)]) -> Text {
   fence = Fence(List.filled(6, 1000), drones.map(drone => drone.0))
   model = Model { speed_kmh: 60, range: 60_000, recharge_seconds: 0 }
-  profiles = drones.map(((base, limit)) => Profile(fence, "", model, base, max_stretch: limit))
-  holders(fence, profiles).map(holder => "{holder}").join("")
+  profiles = drones.map(((base, limit)) => Profile { model, base, max_stretch: limit })
+  reaches = List.filled(drones.size, Span { from: 0, to: fence.length() })
+  holders(fence, profiles, reaches).map(holder => "{holder}").join("")
 }
 
 test "a tie goes to the first drone, and then to the section nearer the start" {

@@ -50,7 +50,7 @@ fn draw_drone(edit rng: Rng, fence: Fence, spacing: Int) -> Profile {
     recharge_seconds: rng.below(2) * rng.between(0, 7200),
   }
 
-  Profile(fence, "", model, fence.chargers[rng.below(fence.chargers.size)])
+  Profile { model, base: fence.chargers[rng.below(fence.chargers.size)] }
 }
 
 // Returns daylight and groundings. No trip takes over two hours, so these days keep the whole fence
@@ -130,7 +130,7 @@ test "a drone that's early for a meeting isn't held up by a second wait at its o
   // Its lap takes two minutes, so it has time for more after it breaks off a wait for drone 0.
   fence = Fence(List.filled(section_count, 1000), [0])
   model = Model { speed_kmh: 60, range: 1_000_000, recharge_seconds: 0 }
-  briefing = Frozen.of(Briefing(fence, List.filled(3, Profile(fence, "", model, 0)), 1_000_000))
+  briefing = Frozen.of(Briefing(fence, List.filled(3, Profile { model, base: 0 }), 1_000_000))
   var patrol = Patrol(briefing, ledger_with(5, 5), Roll(3))
   patrol.run_until(1)
   expect patrol.keeps_meeting(2, 1, delay: each(0..20) * 60)
@@ -141,7 +141,7 @@ test "a drone that a stop has kept from a meeting doesn't count it as missed" {
   model = Model { speed_kmh: 60, range: 1_000_000, recharge_seconds: 0 }
   is_grounded = each(false, true)
   schedule = Schedule(groundings: [Period { from: 0, to: if is_grounded { 5000 } else { 0 } }])
-  briefing = Frozen.of(Briefing(fence, List.filled(3, Profile(fence, "", model, 0)), 2, schedule))
+  briefing = Frozen.of(Briefing(fence, List.filled(3, Profile { model, base: 0 }), 2, schedule))
   var patrol = Patrol(briefing, ledger_with(0, 5), Roll(3))
   patrol.contacts[2].settle([400], 0)
   patrol.route = Route(patrol.assignment.stretch, :right, here: 0, now: 1)

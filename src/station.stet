@@ -91,7 +91,7 @@ pub fn Station.briefing(self) -> Briefing {
   check_on_fence(fence, "the homestead", @homestead_km)
 
   schedule = @schedule()
-  profiles = @drones.map(drone => drone.profile(fence, schedule))
+  profiles = @drones.map(drone => drone.profile(fence))
   Briefing(fence, profiles, @missed_meetings, schedule) catch OutOfReach { section } {
     name = @sections[section].name
     when = if schedule.longest_trip() is none { "" } else { " before dark" }
@@ -108,7 +108,7 @@ fn Station.schedule(self) -> Schedule {
 
 fn period(from: Hours, to: Hours) -> Period { Period { from: seconds(from), to: seconds(to) } }
 
-fn DroneEntry.profile(self, fence: Fence, schedule: Schedule) -> Profile {
+fn DroneEntry.profile(self, fence: Fence) -> Profile {
   if not fence.chargers.has(metres(@base_km)) {
     fail Invalid { message: "{@name}'s base has to be at a charger" }
   }
@@ -120,7 +120,7 @@ fn DroneEntry.profile(self, fence: Fence, schedule: Schedule) -> Profile {
   }
 
   max_stretch = @max_stretch_km.map(km => metres(km))
-  Profile(fence, @name, model, metres(@base_km), schedule.longest_trip(), max_stretch)
+  Profile { model, base: metres(@base_km), max_stretch }
 }
 
 fn check_names(kind: Str, names: [Name]) {
