@@ -114,16 +114,105 @@ test "a drone keeps a meeting that it books, wherever it is when the boundary mo
   check_meetings_are_kept(seed)
 }
 
+fn profile_of(speed_kmh: Int, range: Int, recharge_seconds: Int, base: Int) -> Profile {
+  Profile { model: Model { speed_kmh, range, recharge_seconds }, base }
+}
+
+// A change to `draw_booking` gives these seeds other bookings, and nothing would show it. So a
+// booking that has found a bug is written out in a test of its own, like the four after this one.
+test "a drone keeps every booking of the seeds that have found bugs" {
+  check_meetings_are_kept(each(2, 15, 240, 256, 3_155_654_711, 3_271_843_392))
+}
+
+test "a meeting leaves time to come back for a drone that's early and is caught by a stop" {
+  booking = Booking {
+    daylight: Period { from: 0, to: 10_239 },
+    fence: Fence(
+      [7379, 6289, 4569, 7394, 3026, 4397, 2847, 5520, 6965, 2584, 6954, 1043],
+      chargers: [0, 22_140, 44_280],
+    ),
+    drones: [
+      profile_of(speed_kmh: 68, range: 46_279, recharge_seconds: 0, base: 22_140),
+      profile_of(speed_kmh: 60, range: 31_655, recharge_seconds: 1327, base: 44_280),
+      profile_of(speed_kmh: 99, range: 46_776, recharge_seconds: 1381, base: 44_280),
+    ],
+    before: (10, 10),
+    after: (10, 10),
+    peer: 2,
+    now: 83,
+    delay: 17_889,
+  }
+
+  expect booking.is_kept()
+}
+
 test "a meeting leaves time to charge for a drone that comes early and is caught by a stop" {
-  check_meetings_are_kept(each(2, 15, 240, 256))
+  booking = Booking {
+    groundings: [Period { from: 27_141, to: 27_321 }],
+    fence: Fence(
+      [3951, 4867, 6216, 3983, 1530, 6917, 2002, 2489, 7004, 6000, 4389, 6264],
+      chargers: [0, 9573, 19_146, 28_719, 38_292, 47_865],
+    ),
+    drones: [
+      profile_of(speed_kmh: 62, range: 22_711, recharge_seconds: 2952, base: 9573),
+      profile_of(speed_kmh: 102, range: 15_963, recharge_seconds: 4064, base: 38_292),
+      profile_of(speed_kmh: 55, range: 20_627, recharge_seconds: 3806, base: 19_146),
+    ],
+    before: (8, 8),
+    after: (8, 9),
+    peer: 2,
+    now: 11_334,
+  }
+
+  expect booking.is_kept()
 }
 
 test "a drone leaves for a meeting even if a whole lap wouldn't fit before the next stop" {
-  check_meetings_are_kept(3_155_654_711)
+  booking = Booking {
+    daylight: Period { from: 0, to: 26_886 },
+    groundings: [
+      Period { from: 20_334, to: 29_680 },
+      Period { from: 80_320, to: 93_025 },
+      Period { from: 93_988, to: 113_745 },
+    ],
+    fence: Fence(
+      [4833, 1968, 4415, 6356, 2119, 1162, 1746, 4786, 6625, 7256, 5731, 5402],
+      chargers: [0, 25_407, 50_814],
+    ),
+    drones: [
+      profile_of(speed_kmh: 42, range: 32_999, recharge_seconds: 3858, base: 25_407),
+      profile_of(speed_kmh: 100, range: 49_220, recharge_seconds: 6143, base: 0),
+      profile_of(speed_kmh: 35, range: 44_569, recharge_seconds: 0, base: 50_814),
+    ],
+    before: (1, 6),
+    after: (1, 3),
+    peer: 2,
+    now: 17_540,
+  }
+
+  expect booking.is_kept()
 }
 
 test "a drone doesn't linger after a bargain until a stop keeps it from the meeting" {
-  check_meetings_are_kept(3_271_843_392)
+  booking = Booking {
+    daylight: Period { from: 0, to: 48_788 },
+    groundings: [Period { from: 15_412, to: 15_525 }, Period { from: 18_289, to: 18_669 }],
+    fence: Fence(
+      [2019, 5145, 2416, 7551, 1702, 3673, 5578, 7056, 6892, 5743, 7353, 5056],
+      chargers: [0, 19_113, 38_226, 57_339],
+    ),
+    drones: [
+      profile_of(speed_kmh: 69, range: 34_921, recharge_seconds: 0, base: 19_113),
+      profile_of(speed_kmh: 31, range: 30_976, recharge_seconds: 0, base: 57_339),
+      profile_of(speed_kmh: 97, range: 35_142, recharge_seconds: 0, base: 0),
+    ],
+    before: (4, 7),
+    after: (1, 7),
+    peer: 0,
+    now: 16_270,
+  }
+
+  expect booking.is_kept()
 }
 
 test "a drone that's early for a meeting isn't held up by a second wait at its other end" {
