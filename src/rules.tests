@@ -5,8 +5,8 @@ import ./recovery { check_recovery_within, check_waits_within }
 import ./report
 import ./simulation
 import ./sketch {
-  DroneSketch, Sketch, drawn, odd_station, with_daylight, with_limits, with_repeated_groundings,
-  with_slow_charging, with_stops,
+  DamageSketch, DroneSketch, OutageSketch, Sketch, drawn, odd_station, with_daylight, with_limits,
+  with_repeated_groundings, with_slow_charging, with_stops,
 }
 import ./station { DroneEntry, Outage, Station }
 import ./timeline { Territory }
@@ -20,6 +20,8 @@ fn check_run(station: Station, seed: Int) -> Watcher {
   check_report(report.text(station, simulation.run(station, seed)), watcher)
   watcher
 }
+
+// --- Every rule, on generated stations ---
 
 test "no rule is broken, whichever drones and messages are lost" (sketch: Sketch, seed: u32) {
   set_time_limit(120s)
@@ -65,6 +67,8 @@ test "no rule is broken by limits and stops, with the smallest and largest numbe
   _ = check_run(with_limits(with_stops(odd_station(seed), seed), seed), seed)
 }
 
+// --- Covering for losses between stops ---
+
 test "the survivors take over and inspect, in the shortest days that are accepted" (seed: u32) {
   set_time_limit(120s)
   var station = drawn(seed).station(0)
@@ -87,6 +91,8 @@ test "the survivors take over and keep inspecting, however often groundings come
   lost.speed_kmh = 10 + Int(seed) % 91
   check_waits_within(6, with_repeated_groundings(station, seed), seed)
 }
+
+// --- Limits after an outage ---
 
 fn stretch_length(territory: Territory) -> Int {
   (territory.spans.last()?.to else 0) - (territory.spans.first()?.from else 0)
@@ -111,6 +117,8 @@ test "two drones that fitted their limits before an outage fit them again after 
   after = entries[entries.partition_point(entry => entry.time <= 36 * 3600) - 1..]
   expect after.any(entry => [0, 1].all(id => stretch_length(entry.territories[id]) <= limits[id]))
 }
+
+// --- Spares ---
 
 // The boundaries are at rest if they stay as the first minute left them, or once a day has passed
 // with no change.
@@ -149,6 +157,10 @@ test "a spare misses nobody in a healthy fleet, with or without stops" (seed: u3
   )
 }
 
+// --- Stations that have found bugs ---
+// Write these out, since a seed would give another station once `drawn` changed. The seeds here
+// only choose what the radio does.
+
 test "a drone with a tight timetable still gives up on its lost neighbor" {
   slow = DroneSketch { speed: 30, range: 3000, base: 1 }
   sketch = Sketch {
@@ -167,12 +179,86 @@ test "a drone with a tight timetable still gives up on its lost neighbor" {
   check_run(sketch.station(hours), 0).check_recovery()
 }
 
-test "no drone gives up at launch and then takes nothing over" {
-  seed = each(2_645_184_230, 3_024_017_748)
-  _ = check_run(drawn(seed).station(1), seed)
+test "no drone of five gives up at launch and then takes nothing over" {
+  outages = [OutageSketch { from: 1716, lasts: 3967 }, OutageSketch { from: 4452, lasts: 1378 }]
+  outage = OutageSketch { from: 2599, lasts: 5990 }
+  sketch = Sketch {
+    lengths: [1899, 1721, 1342, 1145, 1222, 1234, 1704, 1074, 1567, 1294],
+    chargers: [:post(5), :post(10)],
+    drones: [
+      DroneSketch { speed: 40, range: 1414, recharge: 9, base: 0 },
+      DroneSketch { speed: 115, range: 5562, recharge: 1, base: 0, lost_at: 5443 },
+      DroneSketch { speed: 75, range: 1935, recharge: 8, base: 1 },
+      DroneSketch { speed: 84, range: 15_052, recharge: 10, base: 1, outages },
+      DroneSketch { speed: 79, range: 5536, recharge: 5, base: 0, outages: [outage] },
+    ],
+    radio_range: 69,
+    loss: 23,
+    repeats: 28,
+    miss_limit: 1,
+    homestead: :along(56_895),
+    damage: [
+      DamageSketch { place: :along(5052), at: 1073 },
+      DamageSketch { place: :post(4), at: 1150 },
+      DamageSketch { place: :along(19_994), at: 4499 },
+      DamageSketch { place: :along(31_735), at: 3862 },
+    ],
+  }
+
+  _ = check_run(sketch.station(hours: 1), seed: 2_645_184_230)
+}
+
+test "neither of two drones gives up at launch and then takes nothing over" {
+  sketch = Sketch {
+    lengths: [1814, 515, 1678, 549, 1154, 1993, 796, 1072, 573, 1374, 1438, 1804],
+    chargers: [:post(8), :post(12), :post(9), :post(10)],
+    drones: [
+      DroneSketch { speed: 78, range: 2323, recharge: 1, base: 1 },
+      DroneSketch { speed: 74, range: 2155, recharge: 4, base: 2, lost_at: 4358 },
+    ],
+    radio_range: 1756,
+    repeats: 98,
+    miss_limit: 1,
+    homestead: :along(12_510),
+    damage: [
+      DamageSketch { place: :along(45_021), at: 2111 },
+      DamageSketch { place: :post(0), at: 5118 },
+    ],
+  }
+
+  _ = check_run(sketch.station(hours: 1), seed: 3_024_017_748)
 }
 
 test "one flight over a drone's sections isn't two missed meetings, if the stretch then grows" {
-  seed = 50_656_503
-  _ = check_run(drawn(seed).station(6), seed)
+  outages = [
+    OutageSketch { from: 887, lasts: 512 },
+    OutageSketch { from: 3710, lasts: 2500 },
+    OutageSketch { from: 5945, lasts: 2952 },
+  ]
+  sketch = Sketch {
+    lengths: [515, 230, 1580, 1393, 1071, 918, 783, 1470, 789, 459, 1504],
+    chargers: [:along(15_841), :post(11), :along(4748), :post(3)],
+    drones: [
+      DroneSketch { speed: 52, range: 4042, recharge: 2, base: 1, lost_at: 3185 },
+      DroneSketch { speed: 115, range: 19_204, base: 3 },
+      DroneSketch { speed: 67, range: 12_199, recharge: 7, base: 2, outages },
+      DroneSketch { speed: 65, range: 628, recharge: 1, base: 1 },
+      DroneSketch { speed: 100, range: 4174, recharge: 3, base: 0 },
+      DroneSketch { speed: 89, range: 4022, recharge: 2, base: 2 },
+    ],
+    radio_range: 23,
+    loss: 21,
+    repeats: 100,
+    delay: 16,
+    miss_limit: 3,
+    homestead: :post(3),
+    damage: [
+      DamageSketch { place: :along(324), at: 4499 },
+      DamageSketch { place: :along(2341), at: 5300 },
+      DamageSketch { place: :post(4), at: 4520 },
+      DamageSketch { place: :along(43_013), at: 3414 },
+    ],
+  }
+
+  _ = check_run(sketch.station(hours: 6), seed: 50_656_503)
 }
