@@ -65,8 +65,8 @@ pub fn Briefing.lap_seconds(self, drone: Int, stretch: Span?) -> Int {
 
 // Extends a stretch that has no charger as far as the nearest one.
 fn with_charger(fence: Fence, stretch: Span) -> Span {
+  if fence.has_charger_in(stretch) { return stretch }
   Span { from, to } = stretch
-  if first_on_way(fence.chargers, from, to) != to { return stretch }
   end = if fence.distance_to_charger(from) <= fence.distance_to_charger(to) { from } else { to }
   charger = fence.nearest_charger(end)
   Span { from: min(from, charger), to: max(to, charger) }

@@ -112,6 +112,11 @@ pub fn Fence.nearest_charger(self, position: Int) -> Int {
 
 pub fn Fence.is_charger(self, position: Int) -> Bool { @nearest_charger(position) == position }
 
+pub fn Fence.has_charger_in(self, span: Span) -> Bool {
+  next = @chargers.partition_point(each => each < span.from)
+  @chargers.get(next) is some(charger) and charger <= span.to
+}
+
 // Returns the first charger on the other side of a position from the nearest.
 pub fn Fence.far_charger(self, position: Int) -> Int? {
   end = if @nearest_charger(position) < position { @length() } else { 0 }

@@ -82,7 +82,7 @@ pub const two_laps = Patience { laps: 2, idle_seconds: 2 * meeting_seconds }
 pub fn Neighbor.one_slow_lap(self) -> Patience {
   fence = @aircraft.fence
   is_last = fence.section_beside(@stretch.end(@side), @side) is none
-  has_charger = fence.chargers.any(charger => @stretch.from <= charger <= @stretch.to)
+  has_charger = fence.has_charger_in(@stretch)
   waiting = if is_last { 0 } else { @lap_seconds }
   charging = if has_charger { 0 } else { max(@aircraft.model.recharge_seconds - @lap_seconds, 0) }
   Patience { laps: 1, idle_seconds: waiting + charging }
