@@ -9,7 +9,7 @@ pub data Contact {
   was_wait_broken_off: Bool = false,  // Whether the last wait for it gave way to another meeting.
   is_unbookable: Bool = false,        // Whether the stops left no room for a meeting, last time.
   last_heard: Int? = none,
-  busy_until: Int? = none,  // The latest meeting that it has booked with anyone.
+  latest_booking: Int? = none,  // The latest meeting that it has booked with anyone.
   last_exchange: Int? = none,
   last_bargain: Int? = none,  // The last exchange that settled their boundary and next meeting.
 }

@@ -163,14 +163,14 @@ pub fn Drone.land(edit self, landing: Landing, seen: [Finding]) -> Int? {
   section
 }
 
-pub fn Drone.hear_beacon(edit self, peer: Int, busy_until: Int?, now: Int) -> Message? {
+pub fn Drone.hear_beacon(edit self, peer: Int, latest_booking: Int?, now: Int) -> Message? {
   claim identical(@pass, old @pass) and identical(@logbook, old @logbook)
   claim identical(@patrol.aircraft, old @patrol.aircraft)
   claim @ledger == old @ledger
   claim if result is some(answer) { answer.is_from(self) }
 
   @patrol.contacts[peer].hear(now)
-  @patrol.contacts[peer].busy_until = busy_until
+  @patrol.contacts[peer].latest_booking = latest_booking
   contact = @patrol.contacts[peer]
   needs_meeting = contact.meeting is none
     and not contact.is_unbookable

@@ -120,8 +120,8 @@ pub fn Fleet.land(edit self, id: Int, landing: Landing, seen: [Finding]) -> Int?
 
 // Any answer arrives at each of the times in `answer_arrivals`, so an empty list loses it.
 pub fn Fleet.deliver_beacon(edit self, from: Int, to: Int, now: Int, answer_arrivals: [Int]) {
-  busy_until = @drones[from].patrol.last_meeting()
-  answer = @drones[to].hear_beacon(from, busy_until, now) else return
+  latest_booking = @drones[from].patrol.latest_booking()
+  answer = @drones[to].hear_beacon(from, latest_booking, now) else return
   @send(answer, from, answer_arrivals)
 }
 

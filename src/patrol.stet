@@ -25,7 +25,7 @@ pub type Patrol {
   stay: Stay? = none,
   watch: Watch,
   bargaining_until: Int = 0,
-  busy_until: Int = 0,
+  action_ends_at: Int = 0,
   leaving_at: Int = 0,  // When its route next fits between stops, unless that route changes.
 }
 
@@ -66,7 +66,7 @@ fn Patrol.neighbor(self, side: Side) -> read Neighbor? { @assignment.neighbors.o
 fn Patrol.meeting(self, side: Side) -> Int? { @contacts[(try @neighbor(side)).id].meeting }
 
 // The drone's beacon gives this, so that a spare knows how long it may be kept at a boundary.
-pub fn Patrol.last_meeting(self) -> Int? { Side.all.filter_map(side => @meeting(side)).max() }
+pub fn Patrol.latest_booking(self) -> Int? { Side.all.filter_map(side => @meeting(side)).max() }
 
 // After a report of missing drones, call this again for the action.
 pub fn Patrol.decide(edit self, now: Int) -> Decision {
@@ -127,7 +127,7 @@ fn Patrol.wait(edit self, until: Int, now: Int) -> Decision {
 }
 
 fn Patrol.start(edit self, action: Action) -> Decision {
-  @busy_until = action.until
+  @action_ends_at = action.until
   :act(action)
 }
 
@@ -149,7 +149,7 @@ fn Patrol.forecast(self, time: Int) -> Forecast {
 // end.
 pub fn Patrol.next_return(self, peer: Int, now: Int) -> Forecast? {
   side = try @assignment.meeting_side(peer)
-  var trip = @forecast(max(now, @busy_until))
+  var trip = @forecast(max(now, @action_ends_at))
   if @route.heading == side {
     // A drone that's still on its way may yet sit through the meeting that this one replaces.
     trip = trip.after_flying_to(@assignment.stretch.end(side))

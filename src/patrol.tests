@@ -78,7 +78,7 @@ fn ledger_with(first: Int, last: Int) -> Ledger {
 
 // Plays out each action that begins before `time`. Nobody else is ever heard.
 fn Patrol.run_until(edit self, time: Int) {
-  while @busy_until < time { _ = @decide(@busy_until) }
+  while @action_ends_at < time { _ = @decide(@action_ends_at) }
 }
 
 // Books a meeting, which the neighbor puts off by `delay`, and returns whether the drone is still
@@ -234,6 +234,6 @@ test "a drone that a stop has kept from a meeting doesn't count it as missed" {
   var patrol = Patrol(briefing, ledger_with(0, 5), Roll(3))
   patrol.contacts[2].settle([400], 0)
   patrol.route = Route(patrol.assignment.stretch, :right, here: 0, now: 1)
-  while patrol.contacts[2].meeting is not none { _ = patrol.decide(patrol.busy_until) }
+  while patrol.contacts[2].meeting is not none { _ = patrol.decide(patrol.action_ends_at) }
   expect patrol.contacts[2].misses == if is_grounded { 0 } else { 1 }
 }

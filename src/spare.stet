@@ -113,7 +113,7 @@ fn Watch.slowest_lap(
   for side in [heading, heading.other()] {
     trip = trip.after_flying_to(neighbor.stretch.end(side))
     if @next_drones[neighbor.id].on(side) is some(next) {
-      begins = max(next.back_by(two_laps, trip.time), contact.busy_until else trip.time)
+      begins = max(next.back_by(two_laps, trip.time), contact.latest_booking else trip.time)
       trip = after_meeting(trip, begins)
     }
   }
