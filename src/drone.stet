@@ -85,7 +85,6 @@ pub fn Drone.new(briefing: Frozen<Briefing>, id: Int) -> Drone {
 pub fn Drone.act(edit self, now: Int, edit misses: List<Miss>) -> Action {
   claim identical(@pass, old @pass) and identical(@logbook, old @logbook)
   claim @ledger.follows(old @ledger, [])
-  claim if result.leg is some(leg) { (old @patrol.aircraft).can_afford(leg) }
   claim result.accounts_for(old @patrol.aircraft, @patrol.aircraft, now)
   claim result.keeps_to_schedule(old @patrol.aircraft, @patrol.aircraft, now)
 

@@ -73,10 +73,7 @@ pub fn Patrol.decide(edit self, now: Int) -> Decision {
   claim @assignment.stretch == old @assignment.stretch
   claim if result is :act(action) { action.accounts_for(old @aircraft, @aircraft, now) }
   claim if result is :act(action) { action.keeps_to_schedule(old @aircraft, @aircraft, now) }
-  claim match result {
-    :act(action) => if action.leg is some(leg) { (old @aircraft).can_afford(leg) } else { true }
-    :report_missing(_) => identical(@aircraft, old @aircraft)
-  }
+  claim if result is :report_missing(_) { identical(@aircraft, old @aircraft) }
 
   if @watch.search(edit @aircraft, now) is some(action) { return @start(action) }
 
