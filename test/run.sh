@@ -5,6 +5,13 @@ station="$(dirname "$0")/../examples/station.json"
 
 "$PROGRAM" --help | grep -q usage
 
+# The README's station is the small example, and gives just the report that it shows.
+top="$(dirname "$0")/.."
+readme_block() { awk -v start="\`\`\`$1" '/^```/ { inside = $0 == start; next } inside' "$top/README.md"; }
+readme_block json | cmp - "$top/examples/small.json"
+"$PROGRAM" "$top/examples/small.json" > small
+readme_block text | cmp - small
+
 # In the example, the survivors cover for Brolga, and all the damage is found.
 "$PROGRAM" "$station" > first
 grep -q 'gives up on Brolga' first
