@@ -31,13 +31,6 @@ pub spec fn keeps_to_limit(briefing: Briefing, before: Ledger, after: Ledger) ->
   }
 }
 
-// What keeps to the limit from some of a drone's sections does so from all of them.
-proof fn keeps_to_limit_from_more(briefing: Briefing, more: Ledger, fewer: Ledger, after: Ledger) {
-  claim if fewer.holds_only(more) and keeps_to_limit(briefing, fewer, after) {
-    keeps_to_limit(briefing, more, after)
-  }
-}
-
 // How a bargain turns out for one of the two drones.
 pub type Outcome =
   | nothing_to_take
@@ -58,10 +51,7 @@ pub fn bargain(
   claim if (old ledger).holds_only(earlier) { keeps_to_limit(briefing, earlier, ledger) }
 
   start = ledger.before_handover(peer, earlier)
-  outcome = take_share(briefing, edit ledger, peer, start, roll)
-  prove if (old ledger).holds_only(earlier) { start.holds_only(earlier) }
-  proof keeps_to_limit_from_more(briefing, earlier, start, ledger)
-  outcome
+  take_share(briefing, edit ledger, peer, start, roll)
 }
 
 // Takes all that falls to the ledger's owner, or nothing. `start` is the ledger as the bargain
