@@ -36,6 +36,10 @@ pub fn Briefing.new(
   miss_limit: Int,
   take schedule: Schedule = Schedule(),
 ) -> Briefing {
+  claim if succeeds {
+    every section, holder in result.opening_holders { result.can_reach(holder, section) }
+  }
+
   (shared_fence, shared_schedule) = (Frozen.of(fence), Frozen.of(schedule))
   aircraft = drones.map(drone => Aircraft(shared_fence, drone.model, drone.base, shared_schedule))
   opening_holders = opening.holders(shared_fence, drones, aircraft.map(each => each.reach))
